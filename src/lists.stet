@@ -1,0 +1,135 @@
+// A requirement in the new system's form: one course is needed from each list.
+import ./choices { Attempt, Choice, counts_in, is_within, lies_within, satisfies }
+
+pub spec fn admits(lists: [List<Choice>], history: [Attempt]) -> Bool {
+  every list in lists { satisfies(history, list) }
+}
+
+// No list is made redundant by another.
+pub spec fn is_lean(lists: [List<Choice>]) -> Bool {
+  every j in 0..lists.size {
+    every i in 0..j {
+      not lies_within(lists[i], lists[j]) and not lies_within(lists[j], lists[i])
+    }
+  }
+}
+
+// Whoever satisfies all of `lists` satisfies `wide`, because one of them lies within it.
+pub spec fn enforce(lists: [List<Choice>], wide: [Choice]) -> Bool {
+  any list in lists { lies_within(list, wide) }
+}
+
+pub fn is_enforced(wide: [Choice], lists: [List<Choice>]) -> Bool {
+  claim result == enforce(lists, wide)
+
+  lists.any(list => is_within(list, wide))
+}
+
+// Requires one more list, and keeps no list that's redundant.
+pub fn add(edit lists: List<List<Choice>>, added: [Choice]) {
+  claim every history: List<Attempt> {
+    admits(lists, history) == (admits(old lists, history) and satisfies(history, added))
+  }
+
+  claim if is_lean(old lists) { is_lean(lists) }
+
+  if is_enforced(added, lists) { return }
+  lists.retain(list => not is_within(added, list))
+  lists.push(copy added)
+}
+
+pub fn both(take first: List<List<Choice>>, second: [List<Choice>]) -> List<List<Choice>> {
+  claim every history: List<Attempt> {
+    admits(result, history) == (admits(old first, history) and admits(second, history))
+  }
+
+  claim if is_lean(old first) { is_lean(result) }
+
+  for at, list in second {
+    invariant every history: List<Attempt> {
+      admits(first, history) == (admits(old first, history) and admits(second[..at], history))
+    }
+
+    add(edit first, list)
+  }
+
+  first
+}
+
+// "(A and B) or C" is "(A or C) and (B or C)", so each pair of lists makes one.
+fn either(first: [List<Choice>], second: [List<Choice>]) -> List<List<Choice>> {
+  claim every history: List<Attempt> {
+    admits(result, history) == (admits(first, history) or admits(second, history))
+  }
+
+  var lists = List<List<Choice>>()
+  for at, list in first {
+    invariant every history: List<Attempt> {
+      admits(lists, history) == (admits(first[..at], history) or admits(second, history))
+    }
+
+    add_unions(edit lists, list, second)
+  }
+
+  lists
+}
+
+fn add_unions(edit lists: List<List<Choice>>, list: [Choice], others: [List<Choice>]) {
+  claim every history: List<Attempt> {
+    admits(lists, history)
+      == (admits(old lists, history) and (satisfies(history, list) or admits(others, history)))
+  }
+
+  for at, other in others {
+    invariant every history: List<Attempt> {
+      admits(lists, history)
+        == (admits(old lists, history)
+          and (satisfies(history, list) or admits(others[..at], history)))
+    }
+
+    add(edit lists, choices.union(list, other))
+  }
+}
+
+// Everyone is admitted when there's no list to satisfy.
+fn everyone() -> List<List<Choice>> { [] }
+
+// Nobody can satisfy an empty list.
+fn nobody() -> List<List<Choice>> { [[]] }
+
+pub spec fn count_met(parts: [List<List<Choice>>], history: [Attempt]) -> Int {
+  parts.count(part => admits(part, history))
+}
+
+// Admits whoever meets at least `needed` of the parts. "And" needs all of them, and "or" needs one.
+pub fn at_least(needed: Size, parts: [List<List<Choice>>]) -> List<List<Choice>> {
+  claim every history: List<Attempt> {
+    admits(result, history) == (count_met(parts, history) >= needed)
+  }
+
+  claim is_lean(result)
+
+  // `reached[n]` admits whoever meets n of the parts so far. It isn't kept for an n from which the
+  // remaining parts can't reach `needed`, since those can take far more lists than the result.
+  var reached = List.filled(needed + 1, nobody())
+  reached[0] = everyone()
+  for at, part in parts {
+    invariant reached.size == needed + 1
+    invariant every lists in reached { is_lean(lists) }
+    invariant every n in 0..=needed {
+      if n + parts.size - at >= needed {
+        every history: List<Attempt> {
+          admits(reached[n], history) == (count_met(parts[..at], history) >= n)
+        }
+      }
+    }
+
+    remaining = parts.size - at - 1
+    reached = List.filled_by(needed + 1, n => {
+      if n == 0 or n + remaining < needed { return everyone() }
+      both(reached[n - 1], either(reached[n], part))
+    })
+  }
+
+  reached[needed]
+}
