@@ -57,10 +57,12 @@ pub fn both(take first: List<List<Choice>>, second: [List<Choice>]) -> List<List
 }
 
 // "(A and B) or C" is "(A or C) and (B or C)", so each pair of lists makes one.
-fn either(first: [List<Choice>], second: [List<Choice>]) -> List<List<Choice>> {
+pub fn either(first: [List<Choice>], second: [List<Choice>]) -> List<List<Choice>> {
   claim every history: List<Attempt> {
     admits(result, history) == (admits(first, history) or admits(second, history))
   }
+
+  claim is_lean(result)
 
   var lists = List<List<Choice>>()
   for at, list in first {
@@ -92,10 +94,10 @@ fn add_unions(edit lists: List<List<Choice>>, list: [Choice], others: [List<Choi
 }
 
 // Everyone is admitted when there's no list to satisfy.
-fn everyone() -> List<List<Choice>> { [] }
+pub fn everyone() -> List<List<Choice>> { [] }
 
 // Nobody can satisfy an empty list.
-fn nobody() -> List<List<Choice>> { [[]] }
+pub fn nobody() -> List<List<Choice>> { [[]] }
 
 pub spec fn count_met(parts: [List<List<Choice>>], history: [Attempt]) -> Int {
   parts.count(part => admits(part, history))
