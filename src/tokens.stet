@@ -1,0 +1,93 @@
+// Splits the input into statements, and each statement into words and marks.
+import printf
+import scan
+
+// A mistake in the input file.
+pub data Mistake { line: Int, message: Text }
+
+// A mark is any other single character. The parser rejects those that it has no use for.
+pub type Kind = word | quoted | mark
+
+pub data Token { kind: Kind, text: Text, line: Int }
+
+// A statement's tokens, and how many of them have been read.
+pub type Statement { tokens: List<Token>, at: Size = 0 } where not tokens.is_empty()
+
+const word_bytes = ascii_set_where(c => c is 'a'..='z' | 'A'..='Z' | '0'..='9' | '-' | '+' | '_')
+
+// A statement starts in the first column. An indented line or a closing parenthesis continues it.
+pub fn statements(text: Str) -> List<Statement> {
+  var found = List<Statement>()
+  for index, line in text.trim_prefix("\u{feff}").lines() {
+    tokens = line_tokens(line, index + 1)
+    if tokens.is_empty() { continue }
+    if not found.is_empty() and line[0] is ' ' | '\t' | ')' {
+      found[found.size - 1].tokens.append(tokens)
+    } else {
+      found.push(Statement { tokens })
+    }
+  }
+
+  found
+}
+
+fn line_tokens(text: Str, line: Int) -> List<Token> {
+  var input = scan.new(text, scan.Comments { line: "#" }), tokens = List<Token>()
+  while input.skip_to_token() is some(first) {
+    if word_bytes.has(first) {
+      tokens.push(Token { kind: :word, text: input.eat_while(word_bytes), line })
+    } else if first == '"' and input.rest.count("\"") > 1 {
+      _ = input.next()
+      tokens.push(Token { kind: :quoted, text: input.eat_until('"'), line })
+      _ = input.next()
+    } else {
+      mark = input.next() else panic("the line has another character")
+      tokens.push(Token { kind: :mark, text: "{mark}", line })
+    }
+  }
+
+  tokens
+}
+
+pub fn Statement.line(self) -> Int { @tokens[0].line }
+
+pub fn Statement.peek(self) -> Token? { @tokens.get(@at) }
+
+pub fn Statement.skip(edit self) { @at += 1 }
+
+// Says whether a keyword or a mark comes next, in any case.
+pub fn Statement.is_next(self, text: Str) -> Bool {
+  @tokens.get(@at) is some(token)
+    and token.kind != :quoted
+    and token.text.equals_no_case_ascii(text)
+}
+
+pub fn Statement.eat(edit self, text: Str) -> Bool {
+  is_there = @is_next(text)
+  if is_there { @skip() }
+  is_there
+}
+
+// A mistake at the next token, or at the last if there's no more.
+pub fn Statement.mistake(self, message: Str) -> Mistake {
+  Mistake { line: @tokens[min(@at, @tokens.size - 1)].line, message }
+}
+
+pub fn Statement.expected(self, what: Str) -> Mistake {
+  token = @peek()
+    else return @mistake("expected {what}, but the statement ends (indent a line to continue it)")
+
+  @mistake("expected {what}, but found '{printf.replace_control_chars(token.text)}'")
+}
+
+// The unread tokens on one line, for showing a requirement as it was written.
+pub fn Statement.remaining_text(self) -> Text {
+  var text = "", is_at_start = true
+  for token in @tokens[@at..] {
+    if not is_at_start and not (token.kind == :mark and token.text is "," | ")") { text.add(" ") }
+    text.add(if token.kind == :quoted { "\"{token.text}\"" } else { token.text })
+    is_at_start = token.kind == :mark and token.text == "("
+  }
+
+  text
+}

@@ -1,0 +1,107 @@
+// Reads the wording of one requirement, such as "A min C and any two of (B, C, D concurrent)".
+import ./choices { Choice, Grade, grade_names }
+import ./names { Names }
+import ./requirements { Rule }
+import ./tokens { Statement }
+
+const number_words: List<Text> = [
+  "zero", "one", "two", "three", "four", "five", "six", "seven", "eight", "nine", "ten",
+]
+
+pub fn read_rule(edit input: Statement, edit names: Names) -> Rule {
+  max_depth 200  // This only keeps absurd nesting from overflowing the stack.
+
+  var parts: List<Rule> = [read_term(edit input, edit names)]
+  is_and = input.is_next("and")
+  while input.eat(if is_and { "and" } else { "or" }) {
+    parts.push(read_term(edit input, edit names))
+  }
+
+  // Catalogs disagree on which binds tighter, and a wrong guess would admit the wrong students.
+  if input.is_next("and") or input.is_next("or") {
+    fail input.mistake("'and' and 'or' are mixed, so add parentheses to say which comes first")
+  }
+
+  if parts.size == 1 { return parts.remove(0) }
+  :at_least(if is_and { parts.size } else { 1 }, parts)
+}
+
+fn read_term(edit input: Statement, edit names: Names) -> Rule {
+  var rule: Rule = if input.eat("any") {
+    read_any_of(edit input, edit names)
+  } else if input.eat("(") {
+    inner = read_rule(edit input, edit names)
+    if not input.eat(")") { fail input.expected("'and', 'or' or ')'") }
+    inner
+  } else {
+    :course(Choice { course: names.read_course(edit input) })
+  }
+
+  loop {
+    if input.eat("min") {
+      raise_minimum(edit rule, read_grade(edit input))
+    } else if input.eat("concurrent") {
+      allow_concurrent(edit rule)
+    } else {
+      return rule
+    }
+  }
+}
+
+// Reads what follows "any".
+fn read_any_of(edit input: Statement, edit names: Names) -> Rule {
+  needed = read_count(edit input)
+  if not input.eat("of") { fail input.expected("'of'") }
+  _ = input.eat("these")
+  if not input.eat("(") { fail input.expected("'('") }
+
+  var parts = List<Rule>()
+  loop {
+    part = read_rule(edit input, edit names)
+    if part is :course(choice)
+        and parts.any(it => it is :course(other) and other.course == choice.course) {
+      fail input.mistake("{names.of(choice.course)} is listed twice, and would count twice")
+    }
+
+    parts.push(part)
+    if not input.eat(",") { break }
+  }
+
+  if needed > parts.size and input.is_next(")") {
+    fail input.mistake("this asks for {needed}, but lists only {parts.size}")
+  }
+
+  if not input.eat(")") { fail input.expected("',' or ')'") }
+  :at_least(needed, parts)
+}
+
+fn read_count(edit input: Statement) -> Size {
+  number = number_words.find_where(word => input.is_next(word)) else input.peek()?.text.to_int()
+  if number is some(n) and n > 0 and Size.of(n) is some(count) {
+    input.skip()
+    return count
+  }
+
+  fail input.expected("a number from 1 up")
+}
+
+fn read_grade(edit input: Statement) -> Grade {
+  position = grade_names.find_where(name => input.is_next(name))
+    else fail input.expected("a grade from D- to A+")
+  input.skip()
+  position
+}
+
+fn raise_minimum(edit rule: Rule, minimum: Grade) {
+  match edit rule {
+    :course(choice) => choice.minimum = max(choice.minimum, minimum)
+    :at_least(_, parts) => for edit part in parts { raise_minimum(edit part, minimum) }
+  }
+}
+
+fn allow_concurrent(edit rule: Rule) {
+  match edit rule {
+    :course(choice) => choice.is_concurrent = true
+    :at_least(_, parts) => for edit part in parts { allow_concurrent(edit part) }
+  }
+}

@@ -1,0 +1,49 @@
+import ./tokens { Mistake }
+
+fn read(text: Str) -> Rule {
+  var input = copy tokens.statements(text)[0], names = Names.new()
+  rule = read_rule(edit input, edit names)
+  expect input.peek() is none
+  rule
+}
+
+fn mistake_in(text: Str) -> Text {
+  _ = read(text) catch Mistake(mistake) { return mistake.message }
+  "no mistake"
+}
+
+fn plain(course: Size) -> Rule { :course(Choice { course }) }
+
+test "and, or and any N of nest" {
+  expect read("A and (B or C)") == :at_least(2, [plain(0), :at_least(1, [plain(1), plain(2)])])
+  expect read("Any two of these (A, B AND C, D)")
+    == :at_least(2, [plain(0), :at_least(2, [plain(1), plain(2)]), plain(3)])
+  expect read("any 2 of (A, B, C)") == read("any two of (A, B, C)")
+}
+
+test "a grade or 'concurrent' belongs to the course just before it" {
+  expect read("A or B min c+ concurrent")
+    == :at_least(1, [plain(0), :course(Choice { course: 1, minimum: 5, is_concurrent: true })])
+}
+
+test "after parentheses they apply to each course, and never lower a grade" {
+  expect read("(A min B or B min D) concurrent min C")
+    == read("A min B concurrent or B min C concurrent")
+}
+
+test "a code is the same course however it's spaced or capitalized" {
+  expect read("AUTO 101 or auto101 or AUTO-101 or \"Auto 101\" or AUTO 101L or MIN 101")
+    == :at_least(1, [plain(0), plain(0), plain(0), plain(0), plain(1), plain(2)])
+}
+
+test "unclear wording is refused" {
+  mixed = "'and' and 'or' are mixed, so add parentheses to say which comes first"
+  expect mistake_in("A and B or C") == mixed and mistake_in("A or B and C") == mixed
+  expect mistake_in("any three of (A, B)") == "this asks for 3, but lists only 2"
+  expect mistake_in("any 0 of (A)") == "expected a number from 1 up, but found '0'"
+  expect mistake_in("any 2 of (A, B, a min C)") == "A is listed twice, and would count twice"
+  expect mistake_in("A min F") == "expected a grade from D- to A+, but found 'F'"
+  expect mistake_in("AUTO 101 or 102") == "expected a course, but found '102'"
+  expect mistake_in("(A B)") == "expected 'and', 'or' or ')', but found 'B'"
+  expect read("(".repeat(1000)) fails TooDeep {}
+}
