@@ -1,0 +1,123 @@
+// The input file: the old requirements, and how the courses were reorganized.
+import graph
+import ./choices { Course }
+import ./names { Names }
+import ./requirements { Rule, Transfer }
+import ./tokens { Mistake, Statement }
+import ./wording
+
+pub data Requirement { course: Course, rule: Rule, wording: Text, line: Int }
+
+// The retired courses together are equivalent to their replacements together.
+pub data Change { retired: List<Course>, replacements: List<Course>, line: Int }
+
+pub data Source {
+  names: Names,
+  requirements: Map<Course, Requirement> = Map(),
+  changes: List<Change> = [],
+}
+
+pub data Invalid { mistakes: List<Mistake> }
+
+// Fails with the first mistake of each statement that has one.
+pub fn read(text: Str) -> Source {
+  var source = Source { names: Names.new() }, mistakes = List<Mistake>()
+  var statements = tokens.statements(text)
+  for edit statement in statements {
+    source.read_statement(edit statement) catch e {
+      mistakes.push(match e {
+        Mistake(mistake) => mistake
+        TooDeep(_) => statement.mistake("the parentheses are nested too deeply")
+      })
+    }
+  }
+
+  if source.circular_change() is some(mistake) { mistakes.push(mistake) }
+  if mistakes.is_empty() and source.requirements.is_empty() {
+    mistakes.push(Mistake { line: 1, message: "the file has no requirements" })
+  }
+
+  if not mistakes.is_empty() { fail Invalid { mistakes: mistakes.sorted_by(it => it.line) } }
+  source
+}
+
+fn Source.read_statement(edit self, edit input: Statement) {
+  subjects = read_courses(edit input, edit @names, "and")
+  if subjects.size == 1 and input.eat("requires") {
+    @read_requirement(edit input, subjects[0])
+  } else if input.eat("becomes") or input.eat("become") {
+    @read_change(edit input, subjects)
+  } else {
+    fail input.expected(if subjects.size == 1 { "'requires' or 'becomes'" } else { "'become'" })
+  }
+}
+
+fn read_courses(edit input: Statement, edit names: Names, separator: Str) -> List<Course> {
+  var courses: List<Course> = [names.read_course(edit input)]
+  while input.eat(separator) { courses.push(names.read_course(edit input)) }
+  courses
+}
+
+fn Source.read_requirement(edit self, edit input: Statement, course: Course) {
+  if @requirements.get(course) is some(earlier) {
+    fail input.mistake("{@names.of(course)} already has a requirement, on line {earlier.line}")
+  }
+
+  text = input.remaining_text()
+  rule = wording.read_rule(edit input, edit @names)
+  if input.peek() is not none {
+    fail input.expected("'and', 'or' or the end of the requirement")
+  }
+
+  @requirements[course] = Requirement { course, rule, wording: text, line: input.line() }
+}
+
+fn Source.read_change(edit self, edit input: Statement, retired: [Course]) {
+  replacements = read_courses(edit input, edit @names, "and")
+  if input.peek() is not none { fail input.expected("'and' or the end of the equivalence") }
+  var seen = Set<Course>()
+  for course in retired + replacements {
+    if not seen.add(course) {
+      fail input.mistake("{@names.of(course)} is named twice, but each course needs its own code")
+    }
+  }
+
+  @changes.push(Change { retired: copy retired, replacements, line: input.line() })
+}
+
+// A course that comes back was a code that got reused, and would merge unrelated courses.
+fn Source.circular_change(self) -> Mistake? {
+  var successors = List.filled(@names.count(), List<Int>())
+  for change in @changes {
+    for course in change.retired {
+      successors[course].extend(change.replacements.map(it => Int(it)))
+    }
+  }
+
+  _ = graph.Graph.of_lists(successors).reverse_toposort() catch cycle {
+    course = Int(cycle.nodes[0])
+    change = @changes.first_where(it => it.retired.has(course)) else panic("it has a successor")
+    message = "{@names.of(course)} ends up replacing itself, but each course needs its own code"
+    return Mistake { line: change.line, message }
+  }
+
+  none
+}
+
+// An equivalence gives credit in both directions.
+pub fn Source.transfers(self) -> List<Transfer> {
+  @changes.flat_map(change => {
+    change.retired.map(gives => Transfer { needs: change.replacements, gives })
+      + change.replacements.map(gives => Transfer { needs: change.retired, gives })
+  })
+}
+
+// The courses that are still offered, and so are open to a new student.
+pub fn Source.current_courses(self) -> Set<Course> {
+  var current = Set<Course>()
+  for course in 0..@names.count() {
+    if not @changes.any(change => change.retired.has(course)) { current.add(course) }
+  }
+
+  current
+}

@@ -1,0 +1,41 @@
+fn mistakes_in(text: Str) -> List<Text> {
+  _ = read(text) catch invalid { return invalid.mistakes.map(it => "{it.line}: {it.message}") }
+  []
+}
+
+test "a split gives credit in both directions, and retires the old course" {
+  source = read("A becomes B and C\nD requires\n  A   min C")
+  expect source.transfers() == [
+    Transfer { needs: [1, 2], gives: 0 },
+    Transfer { needs: [0], gives: 1 },
+    Transfer { needs: [0], gives: 2 },
+  ]
+  expect source.current_courses().keys() == [1, 2, 3]
+  expect source.requirements[3].wording == "A min C"
+}
+
+test "every statement's mistake is reported" {
+  expect mistakes_in("A requires B C\nA needs B\nA becomes B or C\nD requires B\nand C") == [
+    "1: expected 'and', 'or' or the end of the requirement, but found 'C'",
+    "2: expected 'requires' or 'becomes', but found 'needs'",
+    "3: expected 'and' or the end of the equivalence, but found 'or'",
+    "5: expected a course, but found 'and'",
+  ]
+}
+
+test "a second requirement doesn't silently replace the first" {
+  expect mistakes_in("A requires B\na requires C") == ["2: A already has a requirement, on line 1"]
+}
+
+test "a reused code is refused" {
+  expect mistakes_in("A becomes A and B")
+    == ["1: A is named twice, but each course needs its own code"]
+  expect mistakes_in("A becomes B\nB and C become A")
+    == ["1: A ends up replacing itself, but each course needs its own code"]
+}
+
+test "an empty file and absurd nesting are refused" {
+  expect mistakes_in("# nothing\n") == ["1: the file has no requirements"]
+  expect mistakes_in("A requires {"(".repeat(1000)}")
+    == ["1: the parentheses are nested too deeply"]
+}
