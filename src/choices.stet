@@ -59,6 +59,12 @@ pub fn accepts(list: [Choice], attempt: Attempt) -> Bool {
   }
 }
 
+pub fn is_satisfied(list: [Choice], history: [Attempt]) -> Bool {
+  claim result == satisfies(history, list)
+
+  history.any(attempt => accepts(list, attempt))
+}
+
 // Returns an attempt that counts in `list` and not in `other`, if there is one.
 pub fn attempt_outside(list: [Choice], other: [Choice]) -> Attempt? {
   claim (result is none) == lies_within(list, other)

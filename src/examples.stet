@@ -1,0 +1,66 @@
+// Finds course histories that two requirements treat differently.
+import ./choices { Attempt, Choice, counts_in, satisfies }
+import ./lists { admits, enforce }
+
+const max_examples = 3
+
+// Returns a few histories that the first requirement admits and the second refuses.
+pub fn admitted_only_by(
+  admitting: [List<Choice>],
+  refusing: [List<Choice>],
+) -> List<List<Attempt>> {
+  // Each example is real, and there's one whenever such a student could exist.
+  claim every history in result { admits(admitting, history) and not admits(refusing, history) }
+  claim if result.is_empty() {
+    every history: List<Attempt> {
+      if admits(admitting, history) { admits(refusing, history) }
+    }
+  }
+
+  var found = List<List<Attempt>>()
+  for at, list in refusing {
+    invariant every history in found {
+      admits(admitting, history) and not admits(refusing, history)
+    }
+
+    invariant if found.is_empty() {
+      every done in refusing[..at] { enforce(admitting, done) }
+    }
+
+    if lists.is_enforced(list, admitting) { continue }
+    found.push_unique(shortened(history_avoiding(list, admitting), admitting))
+    if found.size == max_examples { break }
+  }
+
+  found
+}
+
+// Returns a history that satisfies all of `required` with nothing that counts in `avoided`.
+fn history_avoiding(avoided: [Choice], required: [List<Choice>]) -> List<Attempt> {
+  proved require not enforce(required, avoided)
+  claim admits(required, result) and not satisfies(result, avoided)
+
+  var history = List<Attempt>()
+  for at, list in required {
+    invariant admits(required[..at], history) and not satisfies(history, avoided)
+
+    if choices.is_satisfied(list, history) { continue }
+    history.push(choices.attempt_outside(list, avoided) else panic("the list isn't within it"))
+  }
+
+  history
+}
+
+// Leaves out each attempt that the requirement doesn't need.
+fn shortened(history: [Attempt], required: [List<Choice>]) -> List<Attempt> {
+  claim if admits(required, history) { admits(required, result) }
+  claim every attempt in result { history.has(attempt) }
+
+  var kept = copy history
+  for attempt in history {
+    others = kept.filter(it => it != attempt)
+    if required.all(list => choices.is_satisfied(list, others)) { kept = others }
+  }
+
+  kept
+}

@@ -1,0 +1,22 @@
+const a = Choice { course: 0 }
+const b = Choice { course: 1 }
+const c = Choice { course: 2 }
+
+test "the same lists in another order have no example" {
+  expect admitted_only_by([[a, b], [c]], [[c], [b, a]]).is_empty()
+}
+
+test "an example shows the grade or the timing that differs" {
+  easier = Choice { course: 0, minimum: 4, is_concurrent: true }
+  expect admitted_only_by([[easier]], [[Choice { ..easier, minimum: 7 }]])
+    == [[Attempt { course: 0, standing: :finished(4) }]]
+  expect admitted_only_by([[easier]], [[a]]) == [[Attempt { course: 0, standing: :in_progress }]]
+}
+
+test "an example has no course that it doesn't need" {
+  expect admitted_only_by([[a, b], [b]], [[c]]) == [[b.barely_passed()]]
+}
+
+test "each list that refuses someone gets its own example" {
+  expect admitted_only_by([[a, b]], [[a], [b]]) == [[b.barely_passed()], [a.barely_passed()]]
+}
