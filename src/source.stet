@@ -121,3 +121,7 @@ pub fn Source.current_courses(self) -> Set<Course> {
 
   current
 }
+
+pub fn Source.predecessors(self, course: Course) -> List<Course> {
+  @changes.filter(change => change.replacements.has(course)).flat_map(change => change.retired)
+}

@@ -1,0 +1,33 @@
+// Each entry on one line, such as "C: A or B; D", with "?" for one that needs approval.
+fn summary(text: Str) -> List<Text> {
+  input = source.read(text)
+  build(input).map(entry => {
+    shown = entry.lists.map(list => list.map(choice => input.names.of(choice.course)).join(" or "))
+    "{input.names.of(entry.course)}{if entry.is_exact() { ":" } else { "?" }} {shown.join("; ")}"
+  })
+}
+
+test "each part of a split course takes on its requirement" {
+  expect summary("Old becomes P1 and P2\nOld requires A") == ["P1: A", "P2: A"]
+}
+
+test "a requirement follows its course through several changes" {
+  expect summary("B becomes C\nA becomes B\nA requires X") == ["C: X"]
+}
+
+test "a combined course is exact only if its halves required the same" {
+  combined = "A and B become N\nA requires X\n"
+  expect summary("{combined}B requires X and (X or Y)") == ["N: X"]
+  expect summary("{combined}B requires Y") == ["N? X; Y"]
+}
+
+test "a half with no requirement was open to everyone" {
+  entry = build(source.read("A and B become N\nA requires X"))[0]
+  expect not entry.is_exact()
+  expect entry.comparisons[1].now_refused == [[]]
+}
+
+test "a requirement under the new code is exact, and doesn't displace an old one" {
+  expect summary("A and B become N\nN requires X") == ["N: X"]
+  expect summary("A becomes N\nN requires X\nA requires Y") == ["N? X; Y"]
+}
