@@ -1,0 +1,30 @@
+// The catalog as CSV, with a row for each choice.
+import csv
+import ./catalog { Entry }
+import ./choices { grade_names }
+import ./names { Names }
+
+pub fn text(entries: [Entry], names: Names) -> Text {
+  var writer = csv.Writer.for_programs(',', :lf)
+  writer.write_row(["course", "status", "list", "choice", "minimum_grade", "concurrent"])
+  for entry in entries {
+    course = names.of(entry.course)
+    status = if entry.is_exact() { "exact" } else { "needs approval" }
+    for index, list in entry.lists {
+      for choice in list {
+        grade = grade_names[choice.minimum]
+        concurrent = if choice.is_concurrent { "yes" } else { "no" }
+        writer.write_row([
+          course,
+          status,
+          "{index + 1}",
+          names.of(choice.course),
+          grade,
+          concurrent,
+        ])
+      }
+    }
+  }
+
+  writer.take_text()
+}
