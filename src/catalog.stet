@@ -15,7 +15,17 @@ pub data Comparison {
   now_admitted: List<List<Attempt>>,
 }
 
-pub data Entry { course: Course, lists: List<List<Choice>>, comparisons: List<Comparison> }
+// Why an entry needs approval.
+pub table Reason   | explanation: Str {
+  originals_differ | "It takes on several requirements that differ, and asks for all of them."
+}
+
+pub data Entry {
+  course: Course,
+  lists: List<List<Choice>>,
+  comparisons: List<Comparison>,
+  reasons: List<Reason>,
+}
 
 pub fn Comparison.is_same(self) -> Bool { @now_refused.is_empty() and @now_admitted.is_empty() }
 
@@ -79,7 +89,12 @@ pub fn rewrite(course: Course, originals: [Original], transfers: [Transfer]) -> 
     now_admitted: examples.admitted_only_by(required, converted[at]),
   })
 
-  Entry { course, lists: required, comparisons }
+  var reasons = List<Reason>()
+  if converted.any(part => not required.all(list => lists.is_enforced(list, part))) {
+    reasons.push(:originals_differ)
+  }
+
+  Entry { course, lists: required, comparisons, reasons }
 }
 
 spec fn is_truthful(

@@ -3,6 +3,7 @@ import io
 import system
 import ./catalog
 import ./catalog_file
+import ./report
 import ./source
 
 // Rewrites nested entry requirements as choice lists, and reports those that need manual approval.
@@ -35,6 +36,10 @@ fn main() -> u8 {
     add => add(catalog_file.text(entries, input.names)),
   ) catch e {
     return complain(write_failed, "can't write the catalog: {e}")
+  }
+
+  io.write_stdout(report.text(entries, input)) catch e {
+    return complain(write_failed, "the catalog was written, but the report is incomplete: {e}")
   }
 
   if entries.all(entry => entry.is_exact()) { all_exact } else { needs_approval }

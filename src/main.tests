@@ -27,7 +27,8 @@ test "the catalog has a row for each choice" with scenarios {
 
 test "an entry that needs approval is written, marked, and exits with 1" with scenarios {
   with_input("A and B become N\nA requires X", () => {
-    expect run_command("in --out out.csv").exit_code == 1
+    outcome = run_command("in --out out.csv")
+    expect outcome.exit_code == 1 and outcome.stdout.contains("N needs manual approval.")
     expect read_file("out.csv") == "{header}N,needs approval,1,X,D-,no\n"
   })
 }

@@ -114,12 +114,16 @@ pub fn Source.transfers(self) -> List<Transfer> {
 
 // The courses that are still offered, and so are open to a new student.
 pub fn Source.current_courses(self) -> Set<Course> {
-  var current = Set<Course>()
-  for course in 0..@names.count() {
-    if not @changes.any(change => change.retired.has(course)) { current.add(course) }
-  }
+  Set.of(@courses_other_than(@changes.flat_map(change => change.retired)))
+}
 
-  current
+pub fn Source.unchanged_courses(self) -> List<Course> {
+  @courses_other_than(@changes.flat_map(change => change.retired + change.replacements))
+}
+
+fn Source.courses_other_than(self, excluded: [Course]) -> List<Course> {
+  lookup = Set.of(excluded)
+  List<Course>.filled_by(@names.count(), course => course).filter(course => not lookup.has(course))
 }
 
 pub fn Source.predecessors(self, course: Course) -> List<Course> {

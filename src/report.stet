@@ -1,0 +1,64 @@
+// The report for the people who approve the catalog.
+import ./catalog { Entry }
+import ./choices { Attempt, Choice, any_pass, grade_names }
+import ./names { Names }
+import ./source { Source }
+
+pub fn text(entries: [Entry], source: Source) -> Text {
+  exact = entries.filter(entry => entry.is_exact()).map(entry => source.names.of(entry.course))
+  total = entries.size.with_noun("requirement", "requirements")
+  var report = "{total}: {exact.size} exact, {entries.size - exact.size} needing manual approval.\n"
+  for entry in entries {
+    if not entry.is_exact() { report.add(approval_request(entry, source.names)) }
+  }
+
+  if not exact.is_empty() { report.add("\nExact: {exact.join(", ")}\n") }
+
+  // A typing mistake or a forgotten equivalence shows up here.
+  unchanged = source.unchanged_courses().map(course => source.names.of(course)).sorted()
+  if not unchanged.is_empty() {
+    report.add("\nIn no equivalence, so taken as unchanged: {unchanged.join(", ")}\n")
+  }
+
+  report
+}
+
+fn approval_request(entry: Entry, names: Names) -> Text {
+  var text = "\n{names.of(entry.course)} needs manual approval.\n"
+  for reason in entry.reasons { text.add("  {reason.explanation}\n") }
+  text.add("  The catalog asks for one course from each list:\n")
+  for index, list in entry.lists { text.add("    {index + 1}. {list_text(list, names)}\n") }
+  for comparison in entry.comparisons {
+    original = comparison.original
+    text.add("  Original: {names.of(original.course)} requires {original.wording}\n")
+    if comparison.is_same() { text.add("    The catalog admits the same students.\n") }
+    for history in comparison.now_refused {
+      text.add("    Admitted before, refused now: {history_text(history, names)}\n")
+    }
+
+    for history in comparison.now_admitted {
+      text.add("    Refused before, admitted now: {history_text(history, names)}\n")
+    }
+  }
+
+  text
+}
+
+fn list_text(list: [Choice], names: Names) -> Text {
+  list
+    .map(choice => {
+      minimum = if choice.minimum == any_pass { "" } else { " min {grade_names[choice.minimum]}" }
+      "{names.of(choice.course)}{minimum}{if choice.is_concurrent { " concurrent" } else { "" }}"
+    })
+    .join(" or ")
+}
+
+fn history_text(history: [Attempt], names: Names) -> Text {
+  if history.is_empty() { return "no courses" }
+  history
+    .map(attempt => match attempt.standing {
+      :finished(grade) => "{names.of(attempt.course)} ({grade_names[grade]})"
+      :in_progress => "{names.of(attempt.course)} (taking it now)"
+    })
+    .join(", ")
+}
