@@ -118,3 +118,15 @@ pub fn union(first: [Choice], second: [Choice]) -> List<Choice> {
 
   list
 }
+
+// The courses that both lists have, each on the harder terms.
+pub fn intersection(first: [Choice], second: [Choice]) -> List<Choice> {
+  first.filter_map(choice => {
+    other = try second.first_where(it => it.course == choice.course)
+    Choice {
+      course: choice.course,
+      minimum: max(choice.minimum, other.minimum),
+      is_concurrent: choice.is_concurrent and other.is_concurrent,
+    }
+  })
+}
