@@ -1,6 +1,7 @@
 // The new catalog: an entry for each current course, compared with the requirements it came from.
 import ./choices { Attempt, Choice, Course }
 import ./examples
+import ./fit { Limits, fits }
 import ./lists { admits, is_lean }
 import ./requirements { Rule, Transfer, meets }
 import ./source { Source }
@@ -16,9 +17,14 @@ pub data Comparison {
 }
 
 // Why an entry needs approval.
-pub table Reason   | explanation: Str {
-  originals_differ | "It takes on several requirements that differ, and asks for all of them."
-}
+pub type Reason =
+  | originals_differ
+  | too_many_lists(needed: Size, limit: Size)
+  | list_too_long(needed: Size, limit: Size)
+  | closed
+
+// What every entry is rewritten under.
+pub data Setting { transfers: List<Transfer>, current: Set<Course>, limits: Limits }
 
 pub data Entry {
   course: Course,
@@ -31,13 +37,13 @@ pub fn Comparison.is_same(self) -> Bool { @now_refused.is_empty() and @now_admit
 
 pub fn Entry.is_exact(self) -> Bool { @comparisons.all(comparison => comparison.is_same()) }
 
-pub fn build(source: Source) -> List<Entry> {
-  transfers = source.transfers()
+pub fn build(source: Source, limits: Limits = Limits {}) -> List<Entry> {
+  setting = Setting { transfers: source.transfers(), current: source.current_courses(), limits }
   var entries = List<Entry>()
-  for course in source.current_courses() {
+  for course in setting.current {
     originals = originals_of(course, source, is_stated_later: false)
     if originals.any(original => source.requirements.has(original.course)) {
-      entries.push(rewrite(course, originals, transfers))
+      entries.push(rewrite(course, originals, setting))
     }
   }
 
@@ -66,35 +72,69 @@ fn originals_of(course: Course, source: Source, is_stated_later: Bool) -> List<O
   originals
 }
 
-pub fn rewrite(course: Course, originals: [Original], transfers: [Transfer]) -> Entry {
+pub fn rewrite(course: Course, originals: [Original], setting: Setting) -> Entry {
   // An entry that's marked exact admits the same students as each original.
   claim if result.is_exact() {
     every original in originals {
       every history: List<Attempt> {
-        admits(result.lists, history) == meets(history, original.rule, transfers)
+        admits(result.lists, history) == meets(history, original.rule, setting.transfers)
       }
     }
   }
 
-  // Each example is treated as the entry says.
-  claim every comparison in result.comparisons { is_truthful(comparison, result.lists, transfers) }
-  claim is_lean(result.lists)
+  // It admits nobody whom an original refused.
+  claim every original in originals {
+    every history: List<Attempt> {
+      if admits(result.lists, history) { meets(history, original.rule, setting.transfers) }
+    }
+  }
 
-  converted = originals.map(original => requirements.to_lists(original.rule, transfers))
-  var required = lists.everyone()
-  for part in converted { required = lists.both(required, part) }
+  // Each example is treated as the entry says.
+  claim every comparison in result.comparisons {
+    is_truthful(comparison, result.lists, setting.transfers)
+  }
+
+  claim fits(result.lists, setting.limits) and is_lean(result.lists)
+
+  converted = originals.map(original => requirements.to_lists(original.rule, setting.transfers))
+  required = lists.all_of(converted)
+  var reasons = obstacles(converted, required, setting.limits)
+  written = fit.tightened(required, setting.limits, setting.current) else {
+    reasons.push(:closed)
+    lists.nobody()
+  }
+
   comparisons = List.filled_by(originals.size, at => Comparison {
     original: originals[at],
-    now_refused: examples.admitted_only_by(converted[at], required),
-    now_admitted: examples.admitted_only_by(required, converted[at]),
+    now_refused: examples.admitted_only_by(converted[at], written),
+    now_admitted: examples.admitted_only_by(written, converted[at]),
   })
 
+  Entry { course, lists: written, comparisons, reasons }
+}
+
+// What keeps the lists that all the originals require from being an exact entry.
+fn obstacles(
+  converted: [List<List<Choice>>],
+  required: [List<Choice>],
+  limits: Limits,
+) -> List<Reason> {
   var reasons = List<Reason>()
   if converted.any(part => not required.all(list => lists.is_enforced(list, part))) {
     reasons.push(:originals_differ)
   }
 
-  Entry { course, lists: required, comparisons, reasons }
+  if limits.max_lists is some(limit) and required.size > limit {
+    reasons.push(:too_many_lists(required.size, limit))
+  }
+
+  if limits.max_choices is some(limit)
+      and required.max_by(list => list.size) is some(longest)
+      and longest.size > limit {
+    reasons.push(:list_too_long(longest.size, limit))
+  }
+
+  reasons
 }
 
 spec fn is_truthful(

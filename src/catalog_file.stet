@@ -1,8 +1,12 @@
 // The catalog as CSV, with a row for each choice.
 import csv
 import ./catalog { Entry }
-import ./choices { grade_names }
+import ./choices { any_pass, grade_names }
 import ./names { Names }
+
+// An empty list admits nobody, but it would have no rows, and so would seem to admit everybody. It
+// gets this as its only choice, which is on no student's history until staff put it there.
+pub const manual_approval = "MANUAL APPROVAL"
 
 pub fn text(entries: [Entry], names: Names) -> Text {
   var writer = csv.Writer.for_programs(',', :lf)
@@ -11,6 +15,17 @@ pub fn text(entries: [Entry], names: Names) -> Text {
     course = names.of(entry.course)
     status = if entry.is_exact() { "exact" } else { "needs approval" }
     for index, list in entry.lists {
+      if list.is_empty() {
+        writer.write_row([
+          course,
+          status,
+          "{index + 1}",
+          manual_approval,
+          grade_names[any_pass],
+          "no",
+        ])
+      }
+
       for choice in list {
         grade = grade_names[choice.minimum]
         concurrent = if choice.is_concurrent { "yes" } else { "no" }

@@ -32,6 +32,8 @@ pub fn add(edit lists: List<List<Choice>>, added: [Choice]) {
   }
 
   claim if is_lean(old lists) { is_lean(lists) }
+  claim lists.size <= old lists.size + 1
+  claim every list in lists { list == added or (old lists).has(list) }
 
   if is_enforced(added, lists) { return }
   lists.retain(list => not is_within(added, list))
@@ -98,6 +100,18 @@ pub fn everyone() -> List<List<Choice>> { [] }
 
 // Nobody can satisfy an empty list.
 pub fn nobody() -> List<List<Choice>> { [[]] }
+
+pub fn all_of(parts: [List<List<Choice>>]) -> List<List<Choice>> {
+  claim every history: List<Attempt> {
+    admits(result, history) == every part in parts { admits(part, history) }
+  }
+
+  claim is_lean(result)
+
+  var lists = everyone()
+  for part in parts { lists = both(lists, part) }
+  lists
+}
 
 pub spec fn count_met(parts: [List<List<Choice>>], history: [Attempt]) -> Int {
   parts.count(part => admits(part, history))

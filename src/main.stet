@@ -3,13 +3,16 @@ import io
 import system
 import ./catalog
 import ./catalog_file
+import ./fit
 import ./report
 import ./source
 
 // Rewrites nested entry requirements as choice lists, and reports those that need manual approval.
 data Options {
-  file: cli.File,  // the old requirements and the course equivalences
-  out: cli.File,   // where to write the catalog, as CSV
+  file: cli.File,           // the old requirements and the course equivalences
+  out: cli.File,            // where to write the catalog, as CSV
+  max_lists: fit.Limit?,    // the most lists that a course may have
+  max_choices: fit.Limit?,  // the most choices that a list may have
 }
 
 Options is cli.Cli { file as "FILE", out as "-o --out CATALOG" }
@@ -30,7 +33,8 @@ fn main() -> u8 {
     return bad_input
   }
 
-  entries = catalog.build(input)
+  limits = fit.Limits { max_lists: options.max_lists, max_choices: options.max_choices }
+  entries = catalog.build(input, limits)
   io.save_or_print(
     options.out.path(),
     add => add(catalog_file.text(entries, input.names)),

@@ -33,6 +33,33 @@ test "an entry that needs approval is written, marked, and exits with 1" with sc
   })
 }
 
+test "an entry that's over a limit is made stricter, and shows who loses" with scenarios {
+  with_input("N requires any two of (A, B, C, D)", () => {
+    expect run_command("in --out out.csv --max-lists 4 --max-choices 3").exit_code == 0
+    outcome = run_command("in --out out.csv --max-lists 2 --max-choices 2")
+    expect outcome.exit_code == 1
+    expect outcome.stdout.contains("""
+      N needs manual approval.
+        In full it takes 4 lists, and the limit is 2.
+        In full a list has 3 choices, and the limit is 2.
+        The catalog asks for one course from each list:
+          1. A or B
+          2. C or D
+        Original: N requires any two of (A, B, C, D)
+          Admitted before, refused now: C (D-), D (D-)
+          Admitted before, refused now: A (D-), B (D-)
+      """)
+  })
+}
+
+test "an entry that can't fit admits nobody, and not everybody" with scenarios {
+  with_input("N requires A and B", () => {
+    expect run_command("in --out out.csv --max-lists 1").exit_code == 1
+    expect read_file("out.csv") == "{header}N,needs approval,1,MANUAL APPROVAL,D-,no\n"
+    expect run_command("in --out out.csv --max-lists 0").exit_code == 2
+  })
+}
+
 test "bad input leaves the earlier catalog alone" with scenarios {
   with_input("A requires B\nC requires D min Z", () => {
     expect run_command("in --out out.csv") == CommandResult {

@@ -1,5 +1,6 @@
 // The report for the people who approve the catalog.
-import ./catalog { Entry }
+import ./catalog { Entry, Reason }
+import ./catalog_file
 import ./choices { Attempt, Choice, any_pass, grade_names }
 import ./names { Names }
 import ./source { Source }
@@ -25,7 +26,7 @@ pub fn text(entries: [Entry], source: Source) -> Text {
 
 fn approval_request(entry: Entry, names: Names) -> Text {
   var text = "\n{names.of(entry.course)} needs manual approval.\n"
-  for reason in entry.reasons { text.add("  {reason.explanation}\n") }
+  for reason in entry.reasons { text.add("  {explanation(reason)}\n") }
   text.add("  The catalog asks for one course from each list:\n")
   for index, list in entry.lists { text.add("    {index + 1}. {list_text(list, names)}\n") }
   for comparison in entry.comparisons {
@@ -44,7 +45,18 @@ fn approval_request(entry: Entry, names: Names) -> Text {
   text
 }
 
+fn explanation(reason: Reason) -> Text {
+  match reason {
+    :originals_differ => "It takes on several requirements that differ, and asks for all of them."
+    :too_many_lists(needed, limit) => "In full it takes {needed} lists, and the limit is {limit}."
+    :list_too_long(needed, limit) =>
+      "In full a list has {needed} choices, and the limit is {limit}."
+    :closed => "It can't fit without being weakened, so staff have to admit each student."
+  }
+}
+
 fn list_text(list: [Choice], names: Names) -> Text {
+  if list.is_empty() { return catalog_file.manual_approval }
   list
     .map(choice => {
       minimum = if choice.minimum == any_pass { "" } else { " min {grade_names[choice.minimum]}" }

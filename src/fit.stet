@@ -1,0 +1,75 @@
+// Fits a requirement's lists into the new system's size limits.
+import ./choices { Attempt, Choice, Course, lies_within }
+import ./lists { admits, is_lean }
+import ./merge
+
+pub type Limit = Size where it >= 1
+
+pub data Limits { max_lists: Limit? = none, max_choices: Limit? = none }
+
+pub spec fn fits(written: [List<Choice>], limits: Limits) -> Bool {
+  (limits.max_lists is not some(most) or written.size <= most)
+    and (limits.max_choices is not some(longest) or every list in written { list.size <= longest })
+}
+
+// Returns lists that fit and admit nobody new, or none if no new student could satisfy such lists.
+pub fn tightened(
+  required: [List<Choice>],
+  limits: Limits,
+  current: Set<Course>,
+) -> List<List<Choice>>? {
+  proved require is_lean(required)
+  claim if result is some(written) {
+    fits(written, limits) and is_lean(written) and every history: List<Attempt> {
+      if admits(written, history) { admits(required, history) }
+    }
+  }
+
+  // What already fits is left alone.
+  claim if fits(required, limits) { result == required }
+
+  var written = copy required
+  if limits.max_lists is some(most) and written.size > most {
+    written = try merge.down_to(most, required, current)
+  }
+
+  if limits.max_choices is some(longest) and written.any(list => list.size > longest) {
+    written = shortened(written, longest, current)
+  }
+
+  written
+}
+
+fn shortened(
+  required: [List<Choice>],
+  max_choices: Limit,
+  current: Set<Course>,
+) -> List<List<Choice>> {
+  claim result.size <= required.size and is_lean(result)
+  claim every list in result { list.size <= max_choices }
+  claim every history: List<Attempt> {
+    if admits(result, history) { admits(required, history) }
+  }
+
+  var written = lists.everyone()
+  for at, list in required {
+    invariant written.size <= at and is_lean(written)
+    invariant every kept in written { kept.size <= max_choices }
+    invariant every history: List<Attempt> {
+      if admits(written, history) { admits(required[..at], history) }
+    }
+
+    if lists.is_enforced(list, written) { continue }
+    lists.add(edit written, best_choices(list, max_choices, current))
+  }
+
+  written
+}
+
+// Retired courses are the first to go, since no new student can take them.
+fn best_choices(list: [Choice], max_choices: Limit, current: Set<Course>) -> List<Choice> {
+  claim result.size <= max_choices and lies_within(result, list)
+
+  if list.size <= max_choices { return copy list }
+  copy list.sorted_by(choice => not current.has(choice.course))[..max_choices]
+}
