@@ -15,6 +15,7 @@ pub data Source {
   names: Names,
   requirements: Map<Course, Requirement> = Map(),
   changes: List<Change> = [],
+  safety: Map<Course, Int> = Map(),  // Each safety course, and the line that declares it.
 }
 
 pub data Invalid { mistakes: List<Mistake> }
@@ -33,6 +34,7 @@ pub fn read(text: Str) -> Source {
   }
 
   if source.circular_change() is some(mistake) { mistakes.push(mistake) }
+  if mistakes.is_empty() { mistakes = source.unused_safety_courses() }
   if mistakes.is_empty() and source.requirements.is_empty() {
     mistakes.push(Mistake { line: 1, message: "the file has no requirements" })
   }
@@ -42,6 +44,7 @@ pub fn read(text: Str) -> Source {
 }
 
 fn Source.read_statement(edit self, edit input: Statement) {
+  if input.eat("safety") { return @read_safety(edit input) }
   subjects = read_courses(edit input, edit @names, "and")
   if subjects.size == 1 and input.eat("requires") {
     @read_requirement(edit input, subjects[0])
@@ -83,6 +86,28 @@ fn Source.read_change(edit self, edit input: Statement, retired: [Course]) {
   }
 
   @changes.push(Change { retired: copy retired, replacements, line: input.line() })
+}
+
+fn Source.read_safety(edit self, edit input: Statement) {
+  for course in read_courses(edit input, edit @names, ",") { @safety[course] = input.line() }
+  if input.peek() is not none { fail input.expected("',' or the end of the safety courses") }
+}
+
+// A misspelled safety course would leave the real one unprotected.
+fn Source.unused_safety_courses(self) -> List<Mistake> {
+  var used = Set.of(@changes.flat_map(change => change.retired + change.replacements))
+  for course, requirement in @requirements { used.extend([course] + courses_in(requirement.rule)) }
+  @safety.filter_map((course, line) => {
+    if used.has(course) { return none }
+    Mistake { line, message: "{@names.of(course)} isn't in any requirement or equivalence" }
+  })
+}
+
+fn courses_in(rule: Rule) -> List<Course> {
+  match rule {
+    :course(choice) => [choice.course]
+    :at_least(_, parts) => parts.flat_map(part => courses_in(part))
+  }
 }
 
 // A course that comes back was a code that got reused, and would merge unrelated courses.

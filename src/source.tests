@@ -39,3 +39,8 @@ test "an empty file and absurd nesting are refused" {
   expect mistakes_in("A requires {"(".repeat(1000)}")
     == ["1: the parentheses are nested too deeply"]
 }
+
+test "a misspelled safety course is refused" {
+  expect mistakes_in("safety AUTO 100, AUTO 150\nN requires AUTO 100 and AUTO 105")
+    == ["1: AUTO 150 isn't in any requirement or equivalence"]
+}

@@ -1,0 +1,79 @@
+// Which parts of a requirement are safety prerequisites.
+import ./choices { Attempt, Choice, Course }
+import ./lists { admits }
+import ./requirements { Rule, Transfer, meets }
+
+// Adds every course that equivalences link to a declared one, so that either code will do.
+pub fn with_equivalents(declared: [Course], transfers: [Transfer]) -> Set<Course> {
+  claim every course in declared { result.has(course) }
+
+  var courses = Set.of(declared)
+  loop {
+    linked = transfers.filter(
+      it => not courses.has(it.gives) and it.needs.any(course => courses.has(course))
+    )
+    if linked.is_empty() { return courses }
+    for transfer in linked { courses.add(transfer.gives) }
+  }
+}
+
+pub spec fn names_safety(rule: Rule, safety: Set<Course>) -> Bool {
+  match rule {
+    :course(choice) => safety.has(choice.course)
+    :at_least(_, parts) => any part in parts { names_safety(part, safety) }
+  }
+}
+
+// Of the parts that "and" joins, each one that names a safety course is a safety prerequisite, with
+// all its alternatives.
+pub spec fn meets_safety(
+  history: [Attempt],
+  rule: Rule,
+  transfers: [Transfer],
+  safety: Set<Course>,
+) -> Bool {
+  if rule is :at_least(needed, parts) and needed == parts.size {
+    every part in parts { meets_safety(history, part, transfers, safety) }
+  } else {
+    not names_safety(rule, safety) or meets(history, rule, transfers)
+  }
+}
+
+// This starts from the wording and not from the finished lists. In "A and (A or SAFETY)" the second
+// list is redundant, but it's needed again if A is left out.
+pub fn to_lists(rule: Rule, transfers: [Transfer], safety: Set<Course>) -> List<List<Choice>> {
+  claim every history: List<Attempt> {
+    admits(result, history) == meets_safety(history, rule, transfers, safety)
+  }
+
+  if rule is :at_least(needed, parts) and needed == parts.size {
+    return lists.all_of(parts.map(part => to_lists(part, transfers, safety)))
+  }
+
+  if has_safety(rule, safety) { requirements.to_lists(rule, transfers) } else { lists.everyone() }
+}
+
+fn has_safety(rule: Rule, safety: Set<Course>) -> Bool {
+  claim result == names_safety(rule, safety)
+
+  match rule {
+    :course(choice) => safety.has(choice.course)
+    :at_least(_, parts) => parts.any(part => has_safety(part, safety))
+  }
+}
+
+pub proof fn whole_meets_safety(
+  history: [Attempt],
+  rule: Rule,
+  transfers: [Transfer],
+  safety: Set<Course>,
+) {
+  require meets(history, rule, transfers)
+  claim meets_safety(history, rule, transfers, safety)
+
+  if rule is :at_least(needed, parts) and needed == parts.size {
+    prove every part in parts { meets_safety(history, part, transfers, safety) } by {
+      whole_meets_safety(history, part, transfers, safety)
+    }
+  }
+}
