@@ -9,10 +9,11 @@ import ./source
 
 // Rewrites nested entry requirements as choice lists, and reports those that need manual approval.
 data Options {
-  file: cli.File,           // the old requirements and the course equivalences
-  out: cli.File,            // where to write the catalog, as CSV
-  max_lists: fit.Limit?,    // the most lists that a course may have
+  file: cli.File,  // the old requirements and the course equivalences
+  out: cli.File,  // where to write the catalog, as CSV
+  max_lists: fit.Limit?,  // the most lists that a course may have
   max_choices: fit.Limit?,  // the most choices that a list may have
+  loosen: Bool,  // if a requirement can't fit, leave out prerequisites that aren't about safety
 }
 
 Options is cli.Cli { file as "FILE", out as "-o --out CATALOG" }
@@ -34,7 +35,7 @@ fn main() -> u8 {
   }
 
   limits = fit.Limits { max_lists: options.max_lists, max_choices: options.max_choices }
-  entries = catalog.build(input, limits)
+  entries = catalog.build(input, limits, may_loosen: options.loosen)
   io.save_or_print(
     options.out.path(),
     add => add(catalog_file.text(entries, input.names)),

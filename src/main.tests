@@ -60,6 +60,38 @@ test "an entry that can't fit admits nobody, and not everybody" with scenarios {
   })
 }
 
+test "--loosen leaves out an ordinary prerequisite, and says which" with scenarios {
+  with_input("safety S\nN requires A and B and S min C", () => {
+    outcome = run_command("in --out out.csv --max-lists 2 --loosen")
+    expect outcome.exit_code == 1
+    expect outcome.stdout.contains("""
+        These lists were left out, so staff have to check them:
+          - B
+        The catalog asks for one course from each list:
+          1. S min C
+          2. A
+        Original: N requires A and B and S min C
+          Refused before, admitted now: S (C), A (D-)
+
+      """)
+  })
+}
+
+test "--loosen closes a course rather than leave out a safety prerequisite" with scenarios {
+  with_input("safety S, T\nN requires S and T", () => {
+    expect run_command("in --out out.csv --max-lists 1 --loosen").exit_code == 1
+    expect read_file("out.csv") == "{header}N,needs approval,1,MANUAL APPROVAL,D-,no\n"
+  })
+}
+
+test "--loosen doesn't let a course that had to be finished be taken alongside" with scenarios {
+  with_input("N requires (X concurrent or Y concurrent) and Z and (X or W)", () => {
+    expect run_command("in --out out.csv --max-lists 1 --loosen").exit_code == 1
+    expect read_file("out.csv")
+      == "{header}N,needs approval,1,X,D-,no\nN,needs approval,1,Y,D-,yes\n"
+  })
+}
+
 test "bad input leaves the earlier catalog alone" with scenarios {
   with_input("A requires B\nC requires D min Z", () => {
     expect run_command("in --out out.csv") == CommandResult {

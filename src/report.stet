@@ -26,7 +26,7 @@ pub fn text(entries: [Entry], source: Source) -> Text {
 
 fn approval_request(entry: Entry, names: Names) -> Text {
   var text = "\n{names.of(entry.course)} needs manual approval.\n"
-  for reason in entry.reasons { text.add("  {explanation(reason)}\n") }
+  for reason in entry.reasons { text.add("  {explanation(reason, names)}\n") }
   text.add("  The catalog asks for one course from each list:\n")
   for index, list in entry.lists { text.add("    {index + 1}. {list_text(list, names)}\n") }
   for comparison in entry.comparisons {
@@ -45,12 +45,14 @@ fn approval_request(entry: Entry, names: Names) -> Text {
   text
 }
 
-fn explanation(reason: Reason) -> Text {
+fn explanation(reason: Reason, names: Names) -> Text {
   match reason {
     :originals_differ => "It takes on several requirements that differ, and asks for all of them."
     :too_many_lists(needed, limit) => "In full it takes {needed} lists, and the limit is {limit}."
     :list_too_long(needed, limit) =>
       "In full a list has {needed} choices, and the limit is {limit}."
+    :left_out(omitted) => "These lists were left out, so staff have to check them:"
+      + omitted.map(list => "\n    - {list_text(list, names)}").join("")
     :closed => "It can't fit without being weakened, so staff have to admit each student."
   }
 }

@@ -1,0 +1,105 @@
+// The last resort under --loosen: leaving out ordinary prerequisites so that the rest fit.
+import ./choices { Attempt, Choice, Course, lies_within }
+import ./fit { Limits, fits }
+import ./lists { admits, is_lean }
+
+// Keeps the `protected` lists, and as many of the `required` ones as there's room for, in order.
+// Returns none if the protected lists can't fit.
+pub fn leave_out(
+  required: [List<Choice>],
+  protected: [List<Choice>],
+  finished: Set<Course>,
+  limits: Limits,
+  current: Set<Course>,
+) -> List<List<Choice>>? {
+  proved require is_lean(protected)
+  claim if result is some(written) {
+    fits(written, limits) and is_lean(written) and every history: List<Attempt> {
+      if admits(written, history) { admits(protected, history) }
+    }
+  }
+
+  claim if result is some(written) {
+    every course in finished { not counts_alongside(course, written) }
+  }
+
+  var kept = try fit.tightened(protected, Limits { max_lists: limits.max_lists }, current)
+  for list in required {
+    invariant is_lean(kept)
+    invariant every history: List<Attempt> {
+      if admits(kept, history) { admits(protected, history) }
+    }
+
+    longer = lists.both(kept, [list])
+    if limits.max_lists is not some(most) or longer.size <= most { kept = longer }
+  }
+
+  require_finished(finished, try fit.tightened(kept, limits, current))
+}
+
+// The courses that have to be finished beforehand in at least one list of some requirement.
+pub fn finished_courses(requirements: [List<List<Choice>>]) -> Set<Course> {
+  claim every requirement in requirements {
+    every list in requirement {
+      every choice in list { choice.is_concurrent or result.has(choice.course) }
+    }
+  }
+
+  var finished = Set<Course>()
+  for requirement in requirements {
+    for list in requirement {
+      for choice in list {
+        if not choice.is_concurrent { finished.add(choice.course) }
+      }
+    }
+  }
+
+  finished
+}
+
+pub spec fn counts_alongside(course: Course, written: [List<Choice>]) -> Bool {
+  any list in written {
+    any choice in list { choice.course == course and choice.is_concurrent }
+  }
+}
+
+// A course may be concurrent in one list and have to be finished in another. If the second is left
+// out, the first would let it be taken alongside.
+fn require_finished(finished: Set<Course>, written: [List<Choice>]) -> List<List<Choice>> {
+  claim every course in finished { not counts_alongside(course, result) }
+  claim every history: List<Attempt> {
+    if admits(result, history) { admits(written, history) }
+  }
+
+  claim is_lean(result)
+  claim result.size <= written.size
+  claim every list in result {
+    any before in written { before.size == list.size }
+  }
+
+  var stricter = lists.everyone()
+  for at, list in written {
+    invariant stricter.size <= at and is_lean(stricter)
+    invariant every kept in stricter {
+      any before in written { before.size == kept.size }
+    }
+
+    invariant every course in finished { not counts_alongside(course, stricter) }
+    invariant every history: List<Attempt> {
+      if admits(stricter, history) { admits(written[..at], history) }
+    }
+
+    lists.add(edit stricter, without_concurrent(finished, list))
+  }
+
+  stricter
+}
+
+fn without_concurrent(finished: Set<Course>, list: [Choice]) -> List<Choice> {
+  claim result.size == list.size and lies_within(result, list)
+  claim every choice in result { not (choice.is_concurrent and finished.has(choice.course)) }
+
+  list.map(choice => {
+    Choice { ..choice, is_concurrent: choice.is_concurrent and not finished.has(choice.course) }
+  })
+}
