@@ -1,6 +1,6 @@
 // The catalog as CSV, with a row for each choice.
 import csv
-import ./catalog { Entry }
+import ./entries { Entry }
 import ./choices { any_pass, grade_names }
 import ./names { Names }
 
@@ -8,10 +8,10 @@ import ./names { Names }
 // gets this as its only choice, which is on no student's history until staff put it there.
 pub const manual_approval = "MANUAL APPROVAL"
 
-pub fn text(entries: [Entry], names: Names) -> Text {
+pub fn text(catalog: [Entry], names: Names) -> Text {
   var writer = csv.Writer.for_programs(',', :lf)
   writer.write_row(["course", "status", "list", "choice", "minimum_grade", "concurrent"])
-  for entry in entries {
+  for entry in catalog {
     course = names.of(entry.course)
     status = if entry.is_exact() { "exact" } else { "needs approval" }
     for index, list in entry.lists {

@@ -1,15 +1,15 @@
 // The report for the people who approve the catalog.
-import ./catalog { Entry, Reason }
+import ./entries { Entry, Reason }
 import ./catalog_file
 import ./choices { Attempt, Choice, any_pass, grade_names }
 import ./names { Names }
 import ./source { Source }
 
-pub fn text(entries: [Entry], source: Source) -> Text {
-  exact = entries.filter(entry => entry.is_exact()).map(entry => source.names.of(entry.course))
-  total = entries.size.with_noun("requirement", "requirements")
-  var report = "{total}: {exact.size} exact, {entries.size - exact.size} needing manual approval.\n"
-  for entry in entries {
+pub fn text(catalog: [Entry], source: Source) -> Text {
+  exact = catalog.filter(entry => entry.is_exact()).map(entry => source.names.of(entry.course))
+  total = catalog.size.with_noun("requirement", "requirements")
+  var report = "{total}: {exact.size} exact, {catalog.size - exact.size} needing manual approval.\n"
+  for entry in catalog {
     if not entry.is_exact() { report.add(approval_request(entry, source.names)) }
   }
 

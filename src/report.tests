@@ -1,3 +1,5 @@
+import ./catalog
+
 fn report_of(input: Str) -> Text {
   parsed = source.read(input)
   text(catalog.build(parsed), parsed)

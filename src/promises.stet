@@ -1,0 +1,104 @@
+// The terms that an entry's claims use, and the lemmas that prove them.
+part of entries
+
+// Each example is treated as the comparison says.
+spec fn is_truthful(
+  comparison: Comparison,
+  written: [List<Choice>],
+  transfers: [Transfer],
+) -> Bool {
+  rule = comparison.original.rule
+  (every history in comparison.now_refused {
+    meets(history, rule, transfers) and not admits(written, history)
+  })
+    and (every history in comparison.now_admitted {
+      admits(written, history) and not meets(history, rule, transfers)
+    })
+}
+
+// The student is taking the course now and is refused, but finishing it could get them admitted.
+spec fn has_to_finish(
+  course: Course,
+  history: [Attempt],
+  rule: Rule,
+  transfers: [Transfer],
+) -> Bool {
+  history.has(Attempt { course, standing: :in_progress })
+    and not meets(history, rule, transfers)
+    and any later: List<Attempt> {
+      meets(later, rule, transfers)
+        and every attempt in later { attempt.course == course or history.has(attempt) }
+    }
+}
+
+spec fn admits_nobody_new(written: [List<Choice>], rule: Rule, setting: Setting) -> Bool {
+  every history: List<Attempt> {
+    if admits(written, history) { meets(history, rule, setting.transfers) }
+  }
+}
+
+// Whoever is admitted meets every safety prerequisite.
+spec fn keeps_safety(written: [List<Choice>], rule: Rule, setting: Setting) -> Bool {
+  every history: List<Attempt> {
+    if admits(written, history) {
+      safety.meets_safety(history, rule, setting.transfers, setting.safety)
+    }
+  }
+}
+
+// Taking a course alongside never helps to admit a student who had to finish it first.
+spec fn keeps_timing(written: [List<Choice>], rule: Rule, setting: Setting) -> Bool {
+  every course: Course {
+    every history: List<Attempt> {
+      if has_to_finish(course, history, rule, setting.transfers) and admits(written, history) {
+        not loosen.counts_alongside(course, written)
+      }
+    }
+  }
+}
+
+spec fn is_converted(rule: Rule, converted: [List<Choice>], setting: Setting) -> Bool {
+  every history: List<Attempt> {
+    admits(converted, history) == meets(history, rule, setting.transfers)
+  }
+}
+
+spec fn are_converted(
+  originals: [Original],
+  converted: [List<List<Choice>>],
+  setting: Setting,
+) -> Bool {
+  converted.size == originals.size
+    and every at in 0..originals.size { is_converted(originals[at].rule, converted[at], setting) }
+}
+
+proof fn stricter_is_safe(written: [List<Choice>], rule: Rule, setting: Setting) {
+  require admits_nobody_new(written, rule, setting)
+  claim keeps_safety(written, rule, setting)
+
+  prove every history: List<Attempt> {
+    if admits(written, history) {
+      safety.meets_safety(history, rule, setting.transfers, setting.safety)
+    }
+  } by {
+    safety.whole_meets_safety(history, rule, setting.transfers, setting.safety)
+  }
+}
+
+// If finishing a course would admit a student who's taking it, then some list that they don't
+// satisfy has it as a course to be finished.
+proof fn finished_keeps_timing(
+  written: [List<Choice>],
+  rule: Rule,
+  converted: [List<Choice>],
+  setting: Setting,
+) {
+  require is_converted(rule, converted, setting)
+  require every list in converted {
+    every choice in list {
+      choice.is_concurrent or not loosen.counts_alongside(choice.course, written)
+    }
+  }
+
+  claim keeps_timing(written, rule, setting)
+}
