@@ -1,5 +1,6 @@
 // The new catalog: an entry for each current course that has a requirement.
 import ./choices { Course }
+import ./deadlocks
 import ./entries { Entry, Original, Setting }
 import ./fit { Limits }
 import ./safety
@@ -21,6 +22,11 @@ pub fn build(source: Source, limits: Limits = Limits {}, may_loosen: Bool = fals
     if originals.any(original => source.requirements.has(original.course)) {
       catalog.push(entries.rewrite(course, originals, setting))
     }
+  }
+
+  circular = deadlocks.circular_courses(catalog, setting.current)
+  for edit entry in catalog {
+    if circular.has(entry.course) { entry.reasons.push(:circular) }
   }
 
   catalog.sort_by(entry => source.names.of(entry.course))

@@ -31,3 +31,26 @@ test "a requirement under the new code is exact, and doesn't displace an old one
   expect summary("A and B become N\nN requires X") == ["N: X"]
   expect summary("A becomes N\nN requires X\nA requires Y") == ["N? X; Y"]
 }
+
+fn circular_in(text: Str) -> List<Text> {
+  input = source.read(text)
+  build(input)
+    .filter(entry => entry.reasons.has(:circular))
+    .map(entry => Text(input.names.of(entry.course)))
+}
+
+test "a course that's combined with its own prerequisite keeps it, and is flagged" {
+  input = "A and B become N\nB requires A\nLater requires B"
+  expect summary(input) == ["Later: B or N", "N? A or N"]
+  expect circular_in(input) == ["N"]
+}
+
+test "a loop through another course is flagged, though each list is faithful" {
+  expect summary("A and B become N\nN requires M\nM requires A") == ["M? A or N", "N? M"]
+}
+
+test "a loop with a way in isn't flagged" {
+  expect circular_in("A requires B or C\nB requires A\nC requires D").is_empty()
+  expect circular_in("Lab requires Lecture concurrent\nLecture requires Lab concurrent").is_empty()
+  expect circular_in("Lab requires Lecture concurrent\nLecture requires Lab") == ["Lab", "Lecture"]
+}

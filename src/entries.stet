@@ -26,6 +26,7 @@ pub type Reason =
   | list_too_long(needed: Size, limit: Size)
   | left_out(List<List<Choice>>)
   | closed
+  | circular
 
 // What every entry is rewritten under.
 pub data Setting {
@@ -45,7 +46,9 @@ pub data Entry {
 
 pub fn Comparison.is_same(self) -> Bool { @now_refused.is_empty() and @now_admitted.is_empty() }
 
-pub fn Entry.is_exact(self) -> Bool { @comparisons.all(comparison => comparison.is_same()) }
+pub fn Entry.is_exact(self) -> Bool {
+  @reasons.is_empty() and @comparisons.all(comparison => comparison.is_same())
+}
 
 pub fn rewrite(course: Course, originals: [Original], setting: Setting) -> Entry {
   // An entry that's marked exact admits the same students as each original.

@@ -53,6 +53,7 @@ fn explanation(reason: Reason, names: Names) -> Text {
       "In full a list has {needed} choices, and the limit is {limit}."
     :left_out(omitted) => "These lists were left out, so staff have to check them:"
       + omitted.map(list => "\n    - {list_text(list, names)}").join("")
+    :circular => "Its prerequisites lead back to it, so no new student can ever enter it."
     :closed => "It can't fit without being weakened, so staff have to admit each student."
   }
 }

@@ -1,0 +1,57 @@
+// Finds courses that no new student can ever enter, because their prerequisites lead back to them.
+// That happens when a course is combined with its own prerequisite.
+import graph
+import ./choices { Choice, Course }
+import ./entries { Entry }
+
+// Leaves out the courses that merely come after such a loop, since mending the loop frees them.
+pub fn circular_courses(catalog: [Entry], current: Set<Course>) -> Set<Course> {
+  reachable = reachable_courses(catalog, current)
+  positions = Map.of_pairs(List.filled_by(catalog.size, at => (catalog[at].course, at)))
+  waits_for = graph.Graph.of(catalog, (edit edges, entry) => {
+    for list in entry.lists {
+      if list.any(choice => reachable.has(choice.course)) { continue }
+      edges.add_all(list.filter_map(choice => positions.get(choice.course)))
+    }
+  })
+
+  var circular = Set<Course>()
+  for at, cycle in waits_for.cycles() {
+    if cycle is not none { circular.add(catalog[at].course) }
+  }
+
+  circular
+}
+
+// Follows a new student who takes all that they can, term after term.
+fn reachable_courses(catalog: [Entry], current: Set<Course>) -> Set<Course> {
+  var finished = current.difference(Set.of(catalog.map(entry => entry.course)))
+  loop {
+    term = next_term(catalog, finished)
+    if term.is_empty() { return finished }
+    finished.add_all(term)
+  }
+}
+
+// This starts from every course and drops those that are refused, so that a lecture and a lab that
+// need each other alongside both stay.
+fn next_term(catalog: [Entry], finished: Set<Course>) -> Set<Course> {
+  var term = Set.of(catalog.map(entry => entry.course)).difference(finished)
+  loop {
+    size_before = term.size
+    for entry in catalog {
+      if term.has(entry.course) and not entry.lists.all(list => is_open(list, finished, term)) {
+        _ = term.swap_remove(entry.course)
+      }
+    }
+
+    if term.size == size_before { return term }
+  }
+}
+
+// An empty list is one that staff decide.
+fn is_open(list: [Choice], finished: Set<Course>, term: Set<Course>) -> Bool {
+  list.is_empty() or list.any(choice => {
+    finished.has(choice.course) or (choice.is_concurrent and term.has(choice.course))
+  })
+}
