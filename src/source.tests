@@ -44,3 +44,14 @@ test "a misspelled safety course is refused" {
   expect mistakes_in("safety AUTO 100, AUTO 150\nN requires AUTO 100 and AUTO 105")
     == ["1: AUTO 150 isn't in any requirement or equivalence"]
 }
+
+test "damaged input is read or refused, and never crashes" (
+  position: u16,
+  replacement: Text,
+  removed: u8,
+) {
+  valid = "safety S\nA 1 and B become C\n\"D x\" requires S min C+ and\n  any two of (A 1, B or E concurrent, F)"
+  start = Int(position) % valid.size
+  end = min(start + Int(removed) % 8, valid.size)
+  expect mistakes_in("{valid[..start]}{replacement}{valid[end..]}").all(it => not it.contains("\n"))
+}
