@@ -54,3 +54,9 @@ test "a loop with a way in isn't flagged" {
   expect circular_in("Lab requires Lecture concurrent\nLecture requires Lab concurrent").is_empty()
   expect circular_in("Lab requires Lecture concurrent\nLecture requires Lab") == ["Lab", "Lecture"]
 }
+
+test "many alternatives are exact if most of their lists are redundant" {
+  pairs = List.filled_by(30, n => "(S and X{n})").join(" or ")
+  entry = build(source.read("N requires {pairs}"))[0]
+  expect entry.is_exact() and entry.lists.size == 2
+}

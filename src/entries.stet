@@ -26,6 +26,7 @@ pub type Reason =
   | list_too_long(needed: Size, limit: Size)
   | left_out(List<List<Choice>>)
   | closed
+  | too_large
   | circular
 
 // What every entry is rewritten under.
@@ -74,6 +75,28 @@ pub fn rewrite(course: Course, originals: [Original], setting: Setting) -> Entry
 
   claim fits(result.lists, setting.limits) and is_lean(result.lists)
 
+  rewrite_in_full(course, originals, setting) catch lists.TooLarge(_) {
+    left_to_staff(course, originals, setting)
+  }
+}
+
+// The entry for a requirement that's too large to work out.
+fn left_to_staff(course: Course, originals: [Original], setting: Setting) -> Entry {
+  claim result.lists == lists.nobody() and not result.is_exact()
+  claim every comparison in result.comparisons {
+    is_truthful(comparison, result.lists, setting.transfers)
+  }
+
+  comparisons = originals.map(original => {
+    history = examples.one_way_in(original.rule) else panic("a count is never above its parts")
+    proof examples.first_parts_are_enough(history, original.rule, setting.transfers)
+    Comparison { original, now_refused: [history], now_admitted: [] }
+  })
+
+  Entry { course, lists: lists.nobody(), comparisons, reasons: [:too_large] }
+}
+
+inline fn rewrite_in_full(course: Course, originals: [Original], setting: Setting) -> Entry {
   converted = originals.map(original => requirements.to_lists(original.rule, setting.transfers))
   required = lists.all_of(converted)
   var reasons = obstacles(converted, required, setting.limits)
@@ -97,11 +120,13 @@ fn fitted(
 ) -> (List<List<Choice>>, Reason?) {
   proved require are_converted(originals, converted, setting) and is_lean(required)
   proved require every original in originals { admits_nobody_new(required, original.rule, setting) }
-  claim fits(result.0, setting.limits) and is_lean(result.0)
-  claim every original in originals {
-    (setting.may_loosen or admits_nobody_new(result.0, original.rule, setting))
-      and keeps_safety(result.0, original.rule, setting)
-      and keeps_timing(result.0, original.rule, setting)
+  claim if succeeds { fits(result.0, setting.limits) and is_lean(result.0) }
+  claim if succeeds {
+    every original in originals {
+      (setting.may_loosen or admits_nobody_new(result.0, original.rule, setting))
+        and keeps_safety(result.0, original.rule, setting)
+        and keeps_timing(result.0, original.rule, setting)
+    }
   }
 
   if fit.tightened(required, setting.limits, setting.current) is some(written) {
@@ -127,12 +152,15 @@ fn loosened(
   setting: Setting,
 ) -> List<List<Choice>>? {
   proved require are_converted(originals, converted, setting)
-  claim if result is some(written) { fits(written, setting.limits) and is_lean(written) }
-  claim if result is some(written) {
+  claim if succeeds and result is some(written) {
+    fits(written, setting.limits) and is_lean(written)
+  }
+
+  claim if succeeds and result is some(written) {
     every original in originals { keeps_safety(written, original.rule, setting) }
   }
 
-  claim if result is some(written) {
+  claim if succeeds and result is some(written) {
     every original in originals { keeps_timing(written, original.rule, setting) }
   }
 

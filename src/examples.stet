@@ -1,6 +1,7 @@
 // Finds course histories that two requirements treat differently.
 import ./choices { Attempt, Choice, counts_in, satisfies }
 import ./lists { admits, enforce }
+import ./requirements { Rule, Transfer, meets }
 
 const max_examples = 3
 
@@ -63,4 +64,63 @@ fn shortened(history: [Attempt], required: [List<Choice>]) -> List<Attempt> {
   }
 
   kept
+}
+
+// Returns a history that meets the rule by its first alternatives, without making its lists.
+pub fn one_way_in(rule: Rule) -> List<Attempt>? {
+  claim if result is some(history) { has_first_parts(history, rule) }
+
+  match rule {
+    :course(choice) => [choice.barely_passed()]
+    :at_least(needed, parts) => {
+      if needed > parts.size { return none }
+      var history = List<Attempt>()
+      for at in 0..needed {
+        invariant every done in 0..at { has_first_parts(history, parts[done]) }
+
+        more = try one_way_in(parts[at])
+        spec before = history
+        for attempt in more { history.push_unique(attempt) }
+        prove every done in 0..at { has_first_parts(history, parts[done]) } by {
+          more_is_no_worse(before, history, parts[done])
+        }
+
+        proof more_is_no_worse(more, history, parts[at])
+      }
+
+      history
+    }
+  }
+}
+
+pub spec fn has_first_parts(history: [Attempt], rule: Rule) -> Bool {
+  match rule {
+    :course(choice) => satisfies(history, [choice])
+    :at_least(needed, parts) => needed <= parts.size
+      and every at in 0..needed { has_first_parts(history, parts[at]) }
+  }
+}
+
+proof fn more_is_no_worse(history: [Attempt], longer: [Attempt], rule: Rule) {
+  require has_first_parts(history, rule), every attempt in history { longer.has(attempt) }
+  claim has_first_parts(longer, rule)
+
+  if rule is :at_least(needed, parts) {
+    prove every at in 0..needed { has_first_parts(longer, parts[at]) } by {
+      more_is_no_worse(history, longer, parts[at])
+    }
+  }
+}
+
+pub proof fn first_parts_are_enough(history: [Attempt], rule: Rule, transfers: [Transfer]) {
+  require has_first_parts(history, rule)
+  claim meets(history, rule, transfers)
+
+  if rule is :at_least(needed, parts) {
+    prove every at in 0..needed { meets(history, parts[at], transfers) } by {
+      first_parts_are_enough(history, parts[at], transfers)
+    }
+
+    prove parts[..needed].count(part => meets(history, part, transfers)) == needed
+  }
 }

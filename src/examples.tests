@@ -20,3 +20,9 @@ test "an example has no course that it doesn't need" {
 test "each list that refuses someone gets its own example" {
   expect admitted_only_by([[a, b]], [[a], [b]]) == [[b.barely_passed()], [a.barely_passed()]]
 }
+
+test "one way in takes the first alternatives" {
+  either: Rule = :at_least(1, [:course(b), :course(c)])
+  expect one_way_in(:at_least(2, [:course(a), either, :course(c)]))
+    == [a.barely_passed(), b.barely_passed()]
+}

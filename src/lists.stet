@@ -1,6 +1,12 @@
 // A requirement in the new system's form: one course is needed from each list.
 import ./choices { Attempt, Choice, counts_in, is_within, lies_within, satisfies }
 
+// Alternatives multiply: twenty pairs of courses joined by "or" make a million lists, which would
+// take days to compare. Giving up on such a requirement lets the rest of the catalog be written.
+pub const max_working_lists = 10_000
+
+pub data TooLarge {}
+
 pub spec fn admits(lists: [List<Choice>], history: [Attempt]) -> Bool {
   every list in lists { satisfies(history, list) }
 }
@@ -60,11 +66,13 @@ pub fn both(take first: List<List<Choice>>, second: [List<Choice>]) -> List<List
 
 // "(A and B) or C" is "(A or C) and (B or C)", so each pair of lists makes one.
 pub fn either(first: [List<Choice>], second: [List<Choice>]) -> List<List<Choice>> {
-  claim every history: List<Attempt> {
-    admits(result, history) == (admits(first, history) or admits(second, history))
+  claim if succeeds {
+    every history: List<Attempt> {
+      admits(result, history) == (admits(first, history) or admits(second, history))
+    }
   }
 
-  claim is_lean(result)
+  claim if succeeds { is_lean(result) }
 
   var lists = List<List<Choice>>()
   for at, list in first {
@@ -79,9 +87,11 @@ pub fn either(first: [List<Choice>], second: [List<Choice>]) -> List<List<Choice
 }
 
 fn add_unions(edit lists: List<List<Choice>>, list: [Choice], others: [List<Choice>]) {
-  claim every history: List<Attempt> {
-    admits(lists, history)
-      == (admits(old lists, history) and (satisfies(history, list) or admits(others, history)))
+  claim if succeeds {
+    every history: List<Attempt> {
+      admits(lists, history)
+        == (admits(old lists, history) and (satisfies(history, list) or admits(others, history)))
+    }
   }
 
   for at, other in others {
@@ -92,6 +102,7 @@ fn add_unions(edit lists: List<List<Choice>>, list: [Choice], others: [List<Choi
     }
 
     add(edit lists, choices.union(list, other))
+    if lists.size > max_working_lists { fail TooLarge {} }
   }
 }
 
@@ -119,11 +130,13 @@ pub spec fn count_met(parts: [List<List<Choice>>], history: [Attempt]) -> Int {
 
 // Admits whoever meets at least `needed` of the parts. "And" needs all of them, and "or" needs one.
 pub fn at_least(needed: Size, parts: [List<List<Choice>>]) -> List<List<Choice>> {
-  claim every history: List<Attempt> {
-    admits(result, history) == (count_met(parts, history) >= needed)
+  claim if succeeds {
+    every history: List<Attempt> {
+      admits(result, history) == (count_met(parts, history) >= needed)
+    }
   }
 
-  claim is_lean(result)
+  claim if succeeds { is_lean(result) }
 
   // `reached[n]` admits whoever meets n of the parts so far. It isn't kept for an n from which the
   // remaining parts can't reach `needed`, since those can take far more lists than the result.

@@ -2,13 +2,15 @@
 import ./entries { Entry, Reason }
 import ./catalog_file
 import ./choices { Attempt, Choice, any_pass, grade_names }
+import ./lists { max_working_lists }
 import ./names { Names }
 import ./source { Source }
 
 pub fn text(catalog: [Entry], source: Source) -> Text {
   exact = catalog.filter(entry => entry.is_exact()).map(entry => source.names.of(entry.course))
   total = catalog.size.with_noun("requirement", "requirements")
-  var report = "{total}: {exact.size} exact, {catalog.size - exact.size} needing manual approval.\n"
+  inexact = (catalog.size - exact.size).with_commas()
+  var report = "{total}: {exact.size.with_commas()} exact, {inexact} needing manual approval.\n"
   for entry in catalog {
     if not entry.is_exact() { report.add(approval_request(entry, source.names)) }
   }
@@ -54,6 +56,8 @@ fn explanation(reason: Reason, names: Names) -> Text {
     :left_out(omitted) => "These lists were left out, so staff have to check them:"
       + omitted.map(list => "\n    - {list_text(list, names)}").join("")
     :circular => "Its prerequisites lead back to it, so no new student can ever enter it."
+    :too_large => "Its alternatives multiply into more than {max_working_lists.with_commas()} lists"
+      + ", so staff have to admit each student."
     :closed => "It can't fit without being weakened, so staff have to admit each student."
   }
 }

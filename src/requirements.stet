@@ -37,8 +37,11 @@ pub spec fn has_credit(
 
 pub fn to_lists(rule: Rule, transfers: [Transfer]) -> List<List<Choice>> {
   // The lists admit the same students as the original, and none is redundant.
-  claim every history: List<Attempt> { admits(result, history) == meets(history, rule, transfers) }
-  claim is_lean(result)
+  claim if succeeds {
+    every history: List<Attempt> { admits(result, history) == meets(history, rule, transfers) }
+  }
+
+  claim if succeeds { is_lean(result) }
 
   match rule {
     :course(choice) => substitute(choice, transfers, [])
@@ -59,11 +62,13 @@ pub fn to_lists(rule: Rule, transfers: [Transfer]) -> List<List<Choice>> {
 }
 
 fn substitute(choice: Choice, transfers: [Transfer], chain: [Course]) -> List<List<Choice>> {
-  claim every history: List<Attempt> {
-    admits(result, history) == has_credit(history, choice, transfers, chain)
+  claim if succeeds {
+    every history: List<Attempt> {
+      admits(result, history) == has_credit(history, choice, transfers, chain)
+    }
   }
 
-  claim is_lean(result)
+  claim if succeeds { is_lean(result) }
 
   if chain.has(choice.course) { return lists.nobody() }
   longer = chain + [choice.course]

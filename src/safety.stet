@@ -42,12 +42,24 @@ pub spec fn meets_safety(
 // This starts from the wording and not from the finished lists. In "A and (A or SAFETY)" the second
 // list is redundant, but it's needed again if A is left out.
 pub fn to_lists(rule: Rule, transfers: [Transfer], safety: Set<Course>) -> List<List<Choice>> {
-  claim every history: List<Attempt> {
-    admits(result, history) == meets_safety(history, rule, transfers, safety)
+  claim if succeeds {
+    every history: List<Attempt> {
+      admits(result, history) == meets_safety(history, rule, transfers, safety)
+    }
   }
 
   if rule is :at_least(needed, parts) and needed == parts.size {
-    return lists.all_of(parts.map(part => to_lists(part, transfers, safety)))
+    var protected = lists.everyone()
+    for at, part in parts {
+      invariant every history: List<Attempt> {
+        admits(protected, history)
+          == every done in parts[..at] { meets_safety(history, done, transfers, safety) }
+      }
+
+      protected = lists.both(protected, to_lists(part, transfers, safety))
+    }
+
+    return protected
   }
 
   if has_safety(rule, safety) { requirements.to_lists(rule, transfers) } else { lists.everyone() }

@@ -1,0 +1,30 @@
+#!/bin/sh
+# Runs the built program, $PROGRAM, on a very large catalog and on a requirement that explodes.
+set -eu
+
+awk 'BEGIN {
+  for (n = 0; n < 1000; n++) print "OLD " n " becomes NEW " n "A and NEW " n "B"
+  for (n = 4; n < 1000; n++) {
+    print "OLD " n " requires OLD " (n - 4) " min C"
+    print "  and any two of (OLD " (n - 3) ", OLD " (n - 2) ", OLD " (n - 1) " concurrent)"
+  }
+}' > college
+"$PROGRAM" college --out college.csv > report
+grep -q '^1,992 requirements: 1,992 exact' report
+
+awk 'BEGIN {
+  print "SMALL 1 requires A 0"
+  print "HUGE 1 requires (A 0 and B 0)"
+  for (n = 1; n < 40; n++) print "  or (A " n " and B " n ")"
+}' > huge
+code=0
+"$PROGRAM" huge --out huge.csv --max-lists 5 > report || code=$?
+[ "$code" = 1 ]
+grep -qF 'multiply into more than 10,000 lists' report
+grep -qF 'Admitted before, refused now: A 0 (D-), B 0 (D-)' report
+cat > expected <<END
+course,status,list,choice,minimum_grade,concurrent
+HUGE 1,needs approval,1,MANUAL APPROVAL,D-,no
+SMALL 1,exact,1,A 0,D-,no
+END
+diff expected huge.csv
