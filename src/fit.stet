@@ -3,7 +3,7 @@ import ./choices { Attempt, Choice, Course, lies_within }
 import ./lists { admits, is_lean }
 import ./merge
 
-pub type Limit = Size where it >= 1
+pub type Limit = Int where it >= 1
 
 pub data Limits { max_lists: Limit? = none, max_choices: Limit? = none }
 
