@@ -11,6 +11,9 @@
   is weakened unless the user asks for that with `--loosen`.
 - **What does a minimum grade mean for a split course?** The student needs it in every part. Grades
   aren't averaged.
+- **Is it acceptable to give up on an enormous requirement?** The spec sets no such limit, but lists
+  multiply exponentially, and one requirement could hold up the catalog for days. Past 10,000 lists
+  (`max_working_lists`), that course is left to staff and the rest is written.
 
 ## Rules that must always hold
 1. A requirement marked exact admits the same students as the original, under the supplied
@@ -20,3 +23,17 @@
 4. Any requirement that treats someone differently is reported, and each example history really is
    treated as the report says.
 5. The catalog stays within the size limits, and has no redundant list.
+
+## Other rules
+- Entries are sorted by course code, as text. Lists and choices mostly keep the order of the wording.
+- A course with no requirement has no rows in the catalog.
+- A course with a requirement under both its old code and its new one has to meet both.
+- If one half of a combined course has no requirement, it counts as open to everyone, unless the
+  new course has a requirement of its own.
+- A student's best attempt at a course counts. There's no pass/fail grade, and no "same term only".
+- An example history shows the lowest grades that the admitting side takes, and no needless course.
+- A course that only comes after a circular one isn't itself flagged as circular.
+- The input is refused if it has no requirements, two for one code, a course listed twice in
+  "any N of", N above the number listed, a code that replaces itself, a safety course that's named
+  nowhere else, or parentheses over 200 deep.
+- The catalog is replaced whole or not at all, and never overwrites the input.

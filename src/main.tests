@@ -2,6 +2,7 @@
 import server/scenarios { CommandResult, check_all_or_nothing, read_file, run_command }
 
 const header = "course,status,list,choice,minimum_grade,concurrent\n"
+const automotive: Str = embed "../examples/automotive.txt"
 
 fn with_input(text: Str, scene: fn()) {
   scenarios.run(main, autostart: false, files: [("in", text), ("out.csv", "earlier")], scene)
@@ -89,6 +90,23 @@ test "--loosen doesn't let a course that had to be finished be taken alongside" 
     expect run_command("in --out out.csv --max-lists 1 --loosen").exit_code == 1
     expect read_file("out.csv")
       == "{header}N,needs approval,1,X,D-,no\nN,needs approval,1,Y,D-,yes\n"
+  })
+}
+
+test "the README's example" with scenarios {
+  with_input(automotive, () => {
+    outcome = run_command("in --out out.csv --max-lists 4 --max-choices 5")
+    expect outcome.exit_code == 1
+    expect outcome.stdout.starts_with("7 requirements: 5 exact, 2 needing manual approval.")
+    expect outcome.stdout.contains("refused now: AUTO 100 (C), AUTO 130 (D-), AUTO 140 (D-)\n")
+    expect read_file("out.csv") is some(catalog) and catalog.contains("""
+      AUT 215,exact,1,AUTO 110,C,no
+      AUT 215,exact,1,AUT 111,C,no
+      AUT 215,exact,2,AUTO 110,C,no
+      AUT 215,exact,2,AUT 112,C,no
+      AUT 215,exact,3,MATH 90,D-,no
+      AUT 215,exact,3,MATH 120,D-,yes
+      """)
   })
 }
 
