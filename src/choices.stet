@@ -70,9 +70,7 @@ pub fn attempt_outside(list: [Choice], other: [Choice]) -> Attempt? {
   claim (result is none) == lies_within(list, other)
   claim if result is some(attempt) { counts_in(attempt, list) and not counts_in(attempt, other) }
 
-  for at, choice in list {
-    invariant lies_within(list[..at], other)
-
+  for choice in list {
     if not accepts(other, choice.barely_passed()) { return choice.barely_passed() }
     if choice.is_concurrent and not accepts(other, choice.taken_alongside()) {
       return choice.taken_alongside()
@@ -108,13 +106,7 @@ pub fn union(first: [Choice], second: [Choice]) -> List<Choice> {
   }
 
   var list = copy first
-  for at, choice in second {
-    invariant every attempt: Attempt {
-      counts_in(attempt, list) == (counts_in(attempt, first) or counts_in(attempt, second[..at]))
-    }
-
-    widen(edit list, choice)
-  }
+  for choice in second { widen(edit list, choice) }
 
   list
 }

@@ -170,10 +170,10 @@ fn loosened(
 
   finished = loosen.finished_courses(converted)
   written = try loosen.leave_out(required, protected, finished, setting.limits, setting.current)
-  prove every at in 0..originals.size { keeps_timing(written, originals[at].rule, setting) } by {
-    finished_keeps_timing(written, originals[at].rule, converted[at], setting)
-  }
 
+  // If finishing a course would admit a student who's taking it, then a list that they don't
+  // satisfy has it as a course to be finished. So it's in `finished`, and can't be taken alongside.
+  prove every original in originals { keeps_timing(written, original.rule, setting) }
   written
 }
 

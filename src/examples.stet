@@ -19,15 +19,7 @@ pub fn admitted_only_by(
   }
 
   var found = List<List<Attempt>>()
-  for at, list in refusing {
-    invariant every history in found {
-      admits(admitting, history) and not admits(refusing, history)
-    }
-
-    invariant if found.is_empty() {
-      every done in refusing[..at] { enforce(admitting, done) }
-    }
-
+  for list in refusing {
     if lists.is_enforced(list, admitting) { continue }
     found.push_unique(shortened(history_avoiding(list, admitting), admitting))
     if found.size == max_examples { break }
@@ -42,9 +34,7 @@ fn history_avoiding(avoided: [Choice], required: [List<Choice>]) -> List<Attempt
   claim admits(required, result) and not satisfies(result, avoided)
 
   var history = List<Attempt>()
-  for at, list in required {
-    invariant admits(required[..at], history) and not satisfies(history, avoided)
-
+  for list in required {
     if choices.is_satisfied(list, history) { continue }
     history.push(choices.attempt_outside(list, avoided) else panic("the list isn't within it"))
   }
@@ -76,14 +66,9 @@ pub fn one_way_in(rule: Rule) -> List<Attempt>? {
       if needed > parts.size { return none }
       var history = List<Attempt>()
       for at in 0..needed {
-        invariant every done in 0..at { has_first_parts(history, parts[done]) }
-
         more = try one_way_in(parts[at])
-        spec before = history
         for attempt in more { history.push_unique(attempt) }
-        prove every done in 0..at { has_first_parts(history, parts[done]) } by {
-          more_is_no_worse(before, history, parts[done])
-        }
+        prove every done in 0..at { has_first_parts(history, parts[done]) }
 
         proof more_is_no_worse(more, history, parts[at])
       }

@@ -54,10 +54,6 @@ fn shortened(
   var written = lists.everyone()
   for at, list in required {
     invariant written.size <= at and is_lean(written)
-    invariant every kept in written { kept.size <= max_choices }
-    invariant every history: List<Attempt> {
-      if admits(written, history) { admits(required[..at], history) }
-    }
 
     if lists.is_enforced(list, written) { continue }
     lists.add(edit written, best_choices(list, max_choices, current))

@@ -53,13 +53,7 @@ pub fn both(take first: List<List<Choice>>, second: [List<Choice>]) -> List<List
 
   claim if is_lean(old first) { is_lean(result) }
 
-  for at, list in second {
-    invariant every history: List<Attempt> {
-      admits(first, history) == (admits(old first, history) and admits(second[..at], history))
-    }
-
-    add(edit first, list)
-  }
+  for list in second { add(edit first, list) }
 
   first
 }
@@ -75,13 +69,7 @@ pub fn either(first: [List<Choice>], second: [List<Choice>]) -> List<List<Choice
   claim if succeeds { is_lean(result) }
 
   var lists = List<List<Choice>>()
-  for at, list in first {
-    invariant every history: List<Attempt> {
-      admits(lists, history) == (admits(first[..at], history) or admits(second, history))
-    }
-
-    add_unions(edit lists, list, second)
-  }
+  for list in first { add_unions(edit lists, list, second) }
 
   lists
 }
@@ -94,13 +82,7 @@ fn add_unions(edit lists: List<List<Choice>>, list: [Choice], others: [List<Choi
     }
   }
 
-  for at, other in others {
-    invariant every history: List<Attempt> {
-      admits(lists, history)
-        == (admits(old lists, history)
-          and (satisfies(history, list) or admits(others[..at], history)))
-    }
-
+  for other in others {
     add(edit lists, choices.union(list, other))
     if lists.size > max_working_lists { fail TooLarge {} }
   }
@@ -143,7 +125,6 @@ pub fn at_least(needed: Size, parts: [List<List<Choice>>]) -> List<List<Choice>>
   var reached = List.filled(needed + 1, nobody())
   reached[0] = everyone()
   for at, part in parts {
-    invariant reached.size == needed + 1
     invariant every lists in reached { is_lean(lists) }
     invariant every n in 0..=needed {
       if n + parts.size - at >= needed {

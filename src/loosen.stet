@@ -25,11 +25,6 @@ pub fn leave_out(
 
   var kept = try fit.tightened(protected, Limits { max_lists: limits.max_lists }, current)
   for list in required {
-    invariant is_lean(kept)
-    invariant every history: List<Attempt> {
-      if admits(kept, history) { admits(protected, history) }
-    }
-
     longer = lists.both(kept, [list])
     if limits.max_lists is not some(most) or longer.size <= most { kept = longer }
   }
@@ -78,19 +73,7 @@ fn require_finished(finished: Set<Course>, written: [List<Choice>]) -> List<List
   }
 
   var stricter = lists.everyone()
-  for at, list in written {
-    invariant stricter.size <= at and is_lean(stricter)
-    invariant every kept in stricter {
-      any before in written { before.size == kept.size }
-    }
-
-    invariant every course in finished { not counts_alongside(course, stricter) }
-    invariant every history: List<Attempt> {
-      if admits(stricter, history) { admits(written[..at], history) }
-    }
-
-    lists.add(edit stricter, without_concurrent(finished, list))
-  }
+  for list in written { lists.add(edit stricter, without_concurrent(finished, list)) }
 
   stricter
 }

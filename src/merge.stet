@@ -37,18 +37,10 @@ fn merged_around(
   }
 
   var held = lists.everyone()
-  for at, list in required {
-    invariant held.size <= max_lists and is_lean(held)
-    invariant every history: List<Attempt> {
-      if admits(held, history) { admits(required[..at], history) }
-    }
-
+  for list in required {
     lists.add(edit held, list)
     while held.size > max_lists {
       invariant is_lean(held)
-      invariant every history: List<Attempt> {
-        if admits(held, history) { admits(required[..at + 1], history) }
-      }
 
       // This makes the two lists that it came from redundant, so they go.
       lists.add(edit held, try largest_overlap(held, anchors))

@@ -75,30 +75,4 @@ spec fn are_converted(
 proof fn stricter_is_safe(written: [List<Choice>], rule: Rule, setting: Setting) {
   require admits_nobody_new(written, rule, setting)
   claim keeps_safety(written, rule, setting)
-
-  prove every history: List<Attempt> {
-    if admits(written, history) {
-      safety.meets_safety(history, rule, setting.transfers, setting.safety)
-    }
-  } by {
-    safety.whole_meets_safety(history, rule, setting.transfers, setting.safety)
-  }
-}
-
-// If finishing a course would admit a student who's taking it, then some list that they don't
-// satisfy has it as a course to be finished.
-proof fn finished_keeps_timing(
-  written: [List<Choice>],
-  rule: Rule,
-  converted: [List<Choice>],
-  setting: Setting,
-) {
-  require is_converted(rule, converted, setting)
-  require every list in converted {
-    every choice in list {
-      choice.is_concurrent or not loosen.counts_alongside(choice.course, written)
-    }
-  }
-
-  claim keeps_timing(written, rule, setting)
 }

@@ -74,7 +74,6 @@ fn substitute(choice: Choice, transfers: [Transfer], chain: [Course]) -> List<Li
   longer = chain + [choice.course]
   var ways: List<List<Choice>> = [[choice]]
   for at, transfer in transfers {
-    invariant is_lean(ways)
     invariant every history: List<Attempt> {
       admits(ways, history)
         == (satisfies(history, [choice]) or any earlier in transfers[..at] {

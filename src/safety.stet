@@ -50,12 +50,7 @@ pub fn to_lists(rule: Rule, transfers: [Transfer], safety: Set<Course>) -> List<
 
   if rule is :at_least(needed, parts) and needed == parts.size {
     var protected = lists.everyone()
-    for at, part in parts {
-      invariant every history: List<Attempt> {
-        admits(protected, history)
-          == every done in parts[..at] { meets_safety(history, done, transfers, safety) }
-      }
-
+    for part in parts {
       protected = lists.both(protected, to_lists(part, transfers, safety))
     }
 
@@ -71,21 +66,5 @@ fn has_safety(rule: Rule, safety: Set<Course>) -> Bool {
   match rule {
     :course(choice) => safety.has(choice.course)
     :at_least(_, parts) => parts.any(part => has_safety(part, safety))
-  }
-}
-
-pub proof fn whole_meets_safety(
-  history: [Attempt],
-  rule: Rule,
-  transfers: [Transfer],
-  safety: Set<Course>,
-) {
-  require meets(history, rule, transfers)
-  claim meets_safety(history, rule, transfers, safety)
-
-  if rule is :at_least(needed, parts) and needed == parts.size {
-    prove every part in parts { meets_safety(history, part, transfers, safety) } by {
-      whole_meets_safety(history, part, transfers, safety)
-    }
   }
 }
