@@ -1,4 +1,6 @@
 // The old, nested requirements: what they mean, and how they become lists.
+part credit
+
 import ./choices { Attempt, Choice, Course, satisfies }
 import ./lists { admits, is_lean }
 
