@@ -3,9 +3,25 @@ import ./choices { Attempt, Choice, Course }
 import ./lists { admits }
 import ./requirements { Rule, Transfer, meets }
 
+// The declared courses are in the group, and no equivalence links it to a course outside.
+pub spec fn covers(group: Set<Course>, declared: [Course], transfers: [Transfer]) -> Bool {
+  (every course in declared { group.has(course) }) and every transfer in transfers {
+    every course in transfer.needs {
+      if group.has(course) { group.has(transfer.gives) }
+    }
+  }
+}
+
 // Adds every course that equivalences link to a declared one, so that either code will do.
 pub fn with_equivalents(declared: [Course], transfers: [Transfer]) -> Set<Course> {
-  claim every course in declared { result.has(course) }
+  claim covers(result, declared, transfers)
+
+  // It adds no other course, or --loosen would keep prerequisites that it's meant to leave out.
+  claim every group: Set<Course> {
+    if covers(group, declared, transfers) {
+      every course in result { group.has(course) }
+    }
+  }
 
   var courses = Set.of(declared)
   loop {
