@@ -73,6 +73,9 @@ pub fn rewrite(course: Course, originals: [Original], setting: Setting) -> Entry
     is_truthful(comparison, result.lists, setting.transfers)
   }
 
+  // If anyone is newly refused or newly admitted, the original in question has an example of it.
+  claim compares_each(result, originals, setting.transfers)
+
   claim fits(result.lists, setting.limits) and is_lean(result.lists)
 
   rewrite_in_full(course, originals, setting) catch lists.TooLarge(_) {
@@ -83,6 +86,7 @@ pub fn rewrite(course: Course, originals: [Original], setting: Setting) -> Entry
 // The entry for a requirement that's too large to work out.
 fn left_to_staff(course: Course, originals: [Original], setting: Setting) -> Entry {
   claim result.lists == lists.nobody() and not result.is_exact()
+  claim compares_each(result, originals, setting.transfers)
   claim every comparison in result.comparisons {
     is_truthful(comparison, result.lists, setting.transfers)
   }

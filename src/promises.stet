@@ -16,6 +16,28 @@ spec fn is_truthful(
     })
 }
 
+// The comparison has an example in each direction in which anyone is treated differently.
+spec fn is_complete(
+  comparison: Comparison,
+  written: [List<Choice>],
+  transfers: [Transfer],
+) -> Bool {
+  rule = comparison.original.rule
+  every history: List<Attempt> {
+    if meets(history, rule, transfers) {
+      admits(written, history) or not comparison.now_refused.is_empty()
+    } else {
+      not admits(written, history) or not comparison.now_admitted.is_empty()
+    }
+  }
+}
+
+spec fn compares_each(entry: Entry, originals: [Original], transfers: [Transfer]) -> Bool {
+  entry.comparisons.size == originals.size and every at, comparison in entry.comparisons {
+    comparison.original == originals[at] and is_complete(comparison, entry.lists, transfers)
+  }
+}
+
 // The student is taking the course now and is refused, but finishing it could get them admitted.
 spec fn has_to_finish(
   course: Course,
