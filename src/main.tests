@@ -93,6 +93,14 @@ test "--loosen doesn't let a course that had to be finished be taken alongside" 
   })
 }
 
+test "--loosen doesn't let two such courses be taken alongside at once" with scenarios {
+  with_input("N requires X concurrent and Y concurrent and Z and (X or W) and (Y or W)", () => {
+    expect run_command("in --out out.csv --max-lists 2 --loosen").exit_code == 1
+    expect read_file("out.csv")
+      == "{header}N,needs approval,1,X,D-,no\nN,needs approval,2,Y,D-,no\n"
+  })
+}
+
 test "the README's example" with scenarios {
   with_input(automotive, () => {
     outcome = run_command("in --out out.csv --max-lists 4 --max-choices 5")

@@ -68,11 +68,11 @@ spec fn keeps_safety(written: [List<Choice>], rule: Rule, setting: Setting) -> B
   }
 }
 
-// Taking a course alongside never helps to admit a student who had to finish it first.
+// If the lists admit anyone new, no course that any student had to finish can be taken alongside.
 spec fn keeps_timing(written: [List<Choice>], rule: Rule, setting: Setting) -> Bool {
-  every course: Course {
+  admits_nobody_new(written, rule, setting) or every course: Course {
     every history: List<Attempt> {
-      if has_to_finish(course, history, rule, setting.transfers) and admits(written, history) {
+      if has_to_finish(course, history, rule, setting.transfers) {
         not loosen.counts_alongside(course, written)
       }
     }
