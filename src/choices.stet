@@ -113,6 +113,10 @@ pub fn union(first: [Choice], second: [Choice]) -> List<Choice> {
 
 // The courses that both lists have, each on the harder terms.
 pub fn intersection(first: [Choice], second: [Choice]) -> List<Choice> {
+  claim every choice in first {
+    if second.any(it => it.course == choice.course) { result.any(it => it.course == choice.course) }
+  }
+
   first.filter_map(choice => {
     other = try second.first_where(it => it.course == choice.course)
     Choice {

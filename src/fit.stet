@@ -1,7 +1,7 @@
 // Fits a requirement's lists into the new system's size limits.
 import ./choices { Attempt, Choice, Course, lies_within }
 import ./lists { admits, is_lean }
-import ./merge
+import ./merge { each_offers, takes_more_than }
 
 pub type Limit = Int where it >= 1
 
@@ -28,6 +28,17 @@ pub fn tightened(
   // What already fits is left alone.
   claim if fits(required, limits) { result == required }
 
+  // It only gives up when it has to, and otherwise leaves a way in for a new student.
+  claim if result is none {
+    limits.max_lists is some(most)
+      and required.size > most
+      and takes_more_than(most, required, current)
+  }
+
+  claim if result is some(written) and each_offers(required, current) {
+    each_offers(written, current)
+  }
+
   var written = copy required
   if limits.max_lists is some(most) and written.size > most {
     written = try merge.down_to(most, required, current)
@@ -51,6 +62,8 @@ fn shortened(
     if admits(result, history) { admits(required, history) }
   }
 
+  claim if each_offers(required, current) { each_offers(result, current) }
+
   var written = lists.everyone()
   for at, list in required {
     invariant written.size <= at and is_lean(written)
@@ -65,6 +78,7 @@ fn shortened(
 // Retired courses are the first to go, since no new student can take them.
 fn best_choices(list: [Choice], max_choices: Limit, current: Set<Course>) -> List<Choice> {
   claim result.size <= max_choices and lies_within(result, list)
+  claim if list.any(it => current.has(it.course)) { result.any(it => current.has(it.course)) }
 
   if list.size <= max_choices { return copy list }
   copy list.sorted_by(choice => not current.has(choice.course))[..max_choices]

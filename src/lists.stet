@@ -52,6 +52,7 @@ pub fn both(take first: List<List<Choice>>, second: [List<Choice>]) -> List<List
   }
 
   claim if is_lean(old first) { is_lean(result) }
+  claim every list in result { (old first).has(list) or second.has(list) }
 
   for list in second { add(edit first, list) }
 

@@ -2,6 +2,7 @@
 import ./choices { Attempt, Choice, Course, lies_within }
 import ./fit { Limits, fits }
 import ./lists { admits, is_lean }
+import ./merge { each_offers, takes_more_than }
 
 // Keeps the `protected` lists, and as many of the `required` ones as there's room for, in order.
 // Returns none if the protected lists can't fit.
@@ -21,6 +22,16 @@ pub fn leave_out(
 
   claim if result is some(written) {
     every course in finished { not counts_alongside(course, written) }
+  }
+
+  claim if result is none {
+    limits.max_lists is some(most) and takes_more_than(most, protected, current)
+  }
+
+  claim if result is some(written)
+      and each_offers(required, current)
+      and each_offers(protected, current) {
+    each_offers(written, current)
   }
 
   var kept = try fit.tightened(protected, Limits { max_lists: limits.max_lists }, current)
@@ -72,6 +83,10 @@ fn require_finished(finished: Set<Course>, written: [List<Choice>]) -> List<List
     any before in written { before.size == list.size }
   }
 
+  claim every courses: Set<Course> {
+    if each_offers(written, courses) { each_offers(result, courses) }
+  }
+
   var stricter = lists.everyone()
   for list in written { lists.add(edit stricter, without_concurrent(finished, list)) }
 
@@ -81,6 +96,8 @@ fn require_finished(finished: Set<Course>, written: [List<Choice>]) -> List<List
 fn without_concurrent(finished: Set<Course>, list: [Choice]) -> List<Choice> {
   claim result.size == list.size and lies_within(result, list)
   claim every choice in result { not (choice.is_concurrent and finished.has(choice.course)) }
+
+  claim every at, choice in list { result[at].course == choice.course }
 
   list.map(choice => {
     Choice { ..choice, is_concurrent: choice.is_concurrent and not finished.has(choice.course) }

@@ -1,7 +1,28 @@
 // Reduces the number of lists without admitting anyone new. Two lists merge into the choices that
 // they share, since any of those satisfies both.
+part merge_lemmas
+
 import ./choices { Attempt, Choice, Course }
 import ./lists { admits, is_lean }
+
+// Each list offers one of the courses, on some terms.
+pub spec fn each_offers(required: [List<Choice>], courses: Set<Course>) -> Bool {
+  every list in required {
+    any choice in list { courses.has(choice.course) }
+  }
+}
+
+// No `count` current courses are enough to satisfy the lists.
+pub spec fn takes_more_than(count: Int, required: [List<Choice>], current: Set<Course>) -> Bool {
+  every taken: List<Course> {
+    if taken.all(course => current.has(course))
+        and (every list in required {
+          any choice in list { taken.has(choice.course) }
+        }) {
+      taken.size > count
+    }
+  }
+}
 
 // Returns none if a new student needs more than `max_lists` different courses, since no lists that
 // fit could then ask for enough. Each merged list keeps a current course.
@@ -14,6 +35,11 @@ pub fn down_to(
     merged.size <= max_lists and is_lean(merged) and every history: List<Attempt> {
       if admits(merged, history) { admits(required, history) }
     }
+  }
+
+  claim if result is none { takes_more_than(max_lists, required, current) }
+  claim if result is some(merged) and each_offers(required, current) {
+    each_offers(merged, current)
   }
 
   if merged_around(current, max_lists, required) is some(merged) { return merged }
@@ -36,6 +62,10 @@ fn merged_around(
     }
   }
 
+  claim if each_offers(required, anchors) {
+    if result is some(merged) { each_offers(merged, anchors) } else { anchors.size > max_lists }
+  }
+
   var held = lists.everyone()
   for list in required {
     lists.add(edit held, list)
@@ -51,9 +81,22 @@ fn merged_around(
 }
 
 fn largest_overlap(held: [List<Choice>], anchors: Set<Course>) -> List<Choice>? {
+  claim if result is some(overlap) {
+    any choice in overlap { anchors.has(choice.course) }
+  }
+
+  claim if result is none and each_offers(held, anchors) { held.size <= anchors.size }
+
   var largest = List<Choice>()
   for at, list in held {
-    for earlier in held[..at] {
+    invariant if largest.is_empty() { share_no_anchor(held[..at], anchors) }
+
+    for done, earlier in held[..at] {
+      invariant if largest.is_empty() {
+        share_no_anchor(held[..at], anchors)
+          and every i in 0..done { not share_anchor(held[i], list, anchors) }
+      }
+
       overlap = choices.intersection(earlier, list)
       if overlap.size > largest.size and overlap.any(choice => anchors.has(choice.course)) {
         largest = overlap
@@ -61,20 +104,60 @@ fn largest_overlap(held: [List<Choice>], anchors: Set<Course>) -> List<Choice>? 
     }
   }
 
+  proof an_anchor_for_each(held, anchors)
   if largest.is_empty() { none } else { largest }
 }
 
 // Returns at most `budget` courses that include one from each group, if there are any such.
 fn one_from_each(take groups: List<List<Course>>, budget: Int) -> List<Course>? {
+  proved require budget >= 0
+  claim if result is some(picked) {
+    picked.size <= budget
+      and hits_each(picked, old groups)
+      and every course in picked { is_in_any(course, old groups) }
+  }
+
+  claim if result is none {
+    every picked: List<Course> {
+      if hits_each(picked, old groups) { picked.size > budget }
+    }
+  }
+
   if groups.is_empty() { return [] }
   groups.sort_by(group => group.size)
   if disjoint_count(groups) > budget { return none }
-  for course in copy groups[0] {
+  first = copy groups[0]
+  for at, course in first {
+    invariant every picked: List<Course> {
+      if hits_each(picked, groups) { hits_each(picked, old groups) }
+    }
+
+    invariant every picked: List<Course> {
+      if picked.size <= budget and hits_each(picked, old groups) { hits_each(picked, groups) }
+    }
+
+    invariant every group in groups {
+      every it in group { is_in_any(it, old groups) }
+    }
+
+    invariant groups.size > 0 and every it in groups[0] { first[at..].has(it) }
+
     others = groups.filter(group => not group.has(course))
+    spec without_course = others
     if one_from_each(others, budget - 1) is some(rest) { return rest + [course] }
 
     // No answer has this course, so later tries can do without it.
+    prove every picked: List<Course> {
+      if picked.size <= budget and hits_each(picked, groups) { not picked.has(course) }
+    } by {
+      prove hits_each(picked.filter(it => it != course), without_course)
+    }
+
+    spec before = groups
     for edit group in groups { group.retain(it => it != course) }
+    prove every i, group in groups {
+      every it: Course { group.has(it) == (before[i].has(it) and it != course) }
+    }
   }
 
   none
@@ -82,8 +165,19 @@ fn one_from_each(take groups: List<List<Course>>, budget: Int) -> List<Course>? 
 
 // Groups that share nothing each need a course of their own.
 fn disjoint_count(groups: [List<Course>]) -> Int {
+  claim every picked: List<Course> {
+    if hits_each(picked, groups) { picked.size >= result }
+  }
+
+  claim groups.is_empty() or result >= 1
+
   var used = Set<Course>(), count = 0
-  for group in groups {
+  for at, group in groups {
+    invariant if at == 0 { used.is_empty() } else { count >= 1 }
+    invariant every picked: List<Course> {
+      if hits_each(picked, groups) { picked.count(course => used.has(course)) >= count }
+    }
+
     if group.any(course => used.has(course)) { continue }
     used.extend(group)
     count += 1

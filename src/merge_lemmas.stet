@@ -1,0 +1,38 @@
+// The terms and the lemma that show that merging only gives up when it has to.
+part of merge
+
+spec fn share_anchor(first: [Choice], second: [Choice], anchors: Set<Course>) -> Bool {
+  any choice in first {
+    anchors.has(choice.course) and any other in second { other.course == choice.course }
+  }
+}
+
+spec fn share_no_anchor(held: [List<Choice>], anchors: Set<Course>) -> Bool {
+  every j in 0..held.size {
+    every i in 0..j { not share_anchor(held[i], held[j], anchors) }
+  }
+}
+
+spec fn first_anchor(list: [Choice], anchors: Set<Course>) -> Course {
+  list.first_where(choice => anchors.has(choice.course))?.course else 0
+}
+
+proof fn an_anchor_for_each(held: [List<Choice>], anchors: Set<Course>) {
+  claim if each_offers(held, anchors) and share_no_anchor(held, anchors) {
+    held.size <= anchors.size
+  }
+
+  if each_offers(held, anchors) and share_no_anchor(held, anchors) {
+    pigeonhole(held, list => first_anchor(list, anchors), anchors.keys())
+  }
+}
+
+spec fn hits_each(picked: [Course], groups: [List<Course>]) -> Bool {
+  every group in groups {
+    any course in group { picked.has(course) }
+  }
+}
+
+spec fn is_in_any(course: Course, groups: [List<Course>]) -> Bool {
+  any group in groups { group.has(course) }
+}
