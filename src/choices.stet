@@ -42,6 +42,8 @@ pub spec fn lies_within(narrow: [Choice], wide: [Choice]) -> Bool {
   }
 }
 
+pub spec fn names_each_once(list: [Choice]) -> Bool { list.all_distinct(choice => choice.course) }
+
 pub fn Choice.barely_passed(self) -> Attempt {
   Attempt { course: @course, standing: :finished(@minimum) }
 }
@@ -92,6 +94,8 @@ fn widen(edit list: List<Choice>, choice: Choice) {
     counts_in(attempt, list) == (counts_in(attempt, old list) or counts_for(attempt, choice))
   }
 
+  claim if names_each_once(old list) { names_each_once(list) }
+
   at = list.find_where(it => it.course == choice.course) else return list.push(choice)
   list[at] = Choice {
     course: choice.course,
@@ -104,6 +108,8 @@ pub fn union(first: [Choice], second: [Choice]) -> List<Choice> {
   claim every attempt: Attempt {
     counts_in(attempt, result) == (counts_in(attempt, first) or counts_in(attempt, second))
   }
+
+  claim if names_each_once(first) { names_each_once(result) }
 
   var list = copy first
   for choice in second { widen(edit list, choice) }

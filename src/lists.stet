@@ -1,5 +1,7 @@
 // A requirement in the new system's form: one course is needed from each list.
-import ./choices { Attempt, Choice, counts_in, is_within, lies_within, satisfies }
+part smallest
+
+import ./choices { Attempt, Choice, counts_in, is_within, lies_within, names_each_once, satisfies }
 
 // Alternatives multiply: twenty pairs of courses joined by "or" make a million lists, which would
 // take days to compare. Giving up on such a requirement lets the rest of the catalog be written.
@@ -18,6 +20,10 @@ pub spec fn is_lean(lists: [List<Choice>]) -> Bool {
       not lies_within(lists[i], lists[j]) and not lies_within(lists[j], lists[i])
     }
   }
+}
+
+pub spec fn has_no_repeats(lists: [List<Choice>]) -> Bool {
+  every list in lists { names_each_once(list) }
 }
 
 // Whoever satisfies all of `lists` satisfies `wide`, because one of them lies within it.
@@ -68,6 +74,7 @@ pub fn either(first: [List<Choice>], second: [List<Choice>]) -> List<List<Choice
   }
 
   claim if succeeds { is_lean(result) }
+  claim if succeeds and has_no_repeats(first) { has_no_repeats(result) }
 
   var lists = List<List<Choice>>()
   for list in first { add_unions(edit lists, list, second) }
@@ -82,6 +89,8 @@ fn add_unions(edit lists: List<List<Choice>>, list: [Choice], others: [List<Choi
         == (admits(old lists, history) and (satisfies(history, list) or admits(others, history)))
     }
   }
+
+  claim if has_no_repeats(old lists) and names_each_once(list) { has_no_repeats(lists) }
 
   for other in others {
     add(edit lists, choices.union(list, other))
@@ -101,6 +110,7 @@ pub fn all_of(parts: [List<List<Choice>>]) -> List<List<Choice>> {
   }
 
   claim is_lean(result)
+  claim if parts.all(part => has_no_repeats(part)) { has_no_repeats(result) }
 
   var lists = everyone()
   for part in parts { lists = both(lists, part) }
@@ -119,14 +129,14 @@ pub fn at_least(needed: Size, parts: [List<List<Choice>>]) -> List<List<Choice>>
     }
   }
 
-  claim if succeeds { is_lean(result) }
+  claim if succeeds { is_lean(result) and has_no_repeats(result) }
 
   // `reached[n]` admits whoever meets n of the parts so far. It isn't kept for an n from which the
   // remaining parts can't reach `needed`, since those can take far more lists than the result.
   var reached = List.filled(needed + 1, nobody())
   reached[0] = everyone()
   for at, part in parts {
-    invariant every lists in reached { is_lean(lists) }
+    invariant every lists in reached { is_lean(lists) and has_no_repeats(lists) }
     invariant every n in 0..=needed {
       if n + parts.size - at >= needed {
         every history: List<Attempt> {

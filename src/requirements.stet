@@ -2,7 +2,7 @@
 part credit
 
 import ./choices { Attempt, Choice, Course, satisfies }
-import ./lists { admits, is_lean }
+import ./lists { admits, has_no_repeats, is_lean }
 
 pub type Rule = course(Choice) | at_least(needed: Size, parts: List<Rule>)
 
@@ -43,7 +43,7 @@ pub fn to_lists(rule: Rule, transfers: [Transfer]) -> List<List<Choice>> {
     every history: List<Attempt> { admits(result, history) == meets(history, rule, transfers) }
   }
 
-  claim if succeeds { is_lean(result) }
+  claim if succeeds { is_lean(result) and has_no_repeats(result) }
 
   match rule {
     :course(choice) => substitute(choice, transfers, [])
@@ -70,7 +70,7 @@ fn substitute(choice: Choice, transfers: [Transfer], chain: [Course]) -> List<Li
     }
   }
 
-  claim if succeeds { is_lean(result) }
+  claim if succeeds { is_lean(result) and has_no_repeats(result) }
 
   if chain.has(choice.course) { return lists.nobody() }
   longer = chain + [choice.course]
