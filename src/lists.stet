@@ -2,6 +2,7 @@
 part smallest
 
 import ./choices { Attempt, Choice, counts_in, is_within, lies_within, names_each_once, satisfies }
+import ./growth { multiplied_out }
 
 // Alternatives multiply: twenty pairs of courses joined by "or" make a million lists, which would
 // take days to compare. Giving up on such a requirement lets the rest of the catalog be written.
@@ -59,6 +60,8 @@ pub fn both(take first: List<List<Choice>>, second: [List<Choice>]) -> List<List
 
   claim if is_lean(old first) { is_lean(result) }
   claim every list in result { (old first).has(list) or second.has(list) }
+  claim result.size <= old first.size + second.size
+  claim if old first == nobody() { result == nobody() }
 
   for list in second { add(edit first, list) }
 
@@ -75,6 +78,11 @@ pub fn either(first: [List<Choice>], second: [List<Choice>]) -> List<List<Choice
 
   claim if succeeds { is_lean(result) }
   claim if succeeds and has_no_repeats(first) { has_no_repeats(result) }
+  claim if succeeds {
+    result.size <= first.size * second.size
+  } else {
+    first.size * second.size > max_working_lists
+  }
 
   var lists = List<List<Choice>>()
   for list in first { add_unions(edit lists, list, second) }
@@ -91,6 +99,11 @@ fn add_unions(edit lists: List<List<Choice>>, list: [Choice], others: [List<Choi
   }
 
   claim if has_no_repeats(old lists) and names_each_once(list) { has_no_repeats(lists) }
+  claim if succeeds {
+    lists.size <= old lists.size + others.size
+  } else {
+    old lists.size + others.size > max_working_lists
+  }
 
   for other in others {
     add(edit lists, choices.union(list, other))
@@ -131,6 +144,11 @@ pub fn at_least(needed: Size, parts: [List<List<Choice>>]) -> List<List<Choice>>
 
   claim if succeeds { is_lean(result) and has_no_repeats(result) }
 
+  spec sizes = parts.map(part => Int(part.size))
+  spec is_small = multiplied_out(needed, sizes) <= max_working_lists
+    and every part in parts { part.size <= max_working_lists }
+  claim if is_small { succeeds and result.size <= multiplied_out(needed, sizes) }
+
   // `reached[n]` admits whoever meets n of the parts so far. It isn't kept for an n from which the
   // remaining parts can't reach `needed`, since those can take far more lists than the result.
   var reached = List.filled(needed + 1, nobody())
@@ -145,9 +163,20 @@ pub fn at_least(needed: Size, parts: [List<List<Choice>>]) -> List<List<Choice>>
       }
     }
 
+    invariant every n in 0..=needed {
+      if n + parts.size - at >= needed {
+        reached[n].size <= multiplied_out(n, sizes[..at]) and (n <= at or reached[n] == nobody())
+      }
+    }
+
     remaining = parts.size - at - 1
     reached = List.filled_by(needed + 1, n => {
       if n == 0 or n + remaining < needed { return everyone() }
+      proof growth.steps_are_no_larger(n, at + 1, needed, sizes)
+      prove if n <= at + 1 {
+        reached[n - 1].size + reached[n].size * part.size <= multiplied_out(n, sizes[..at + 1])
+      }
+
       both(reached[n - 1], either(reached[n], part))
     })
   }

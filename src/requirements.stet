@@ -1,8 +1,9 @@
 // The old, nested requirements: what they mean, and how they become lists.
-part credit
+part credit, manageable
 
 import ./choices { Attempt, Choice, Course, satisfies }
-import ./lists { admits, has_no_repeats, is_lean }
+import ./growth { multiplied_out }
+import ./lists { max_working_lists, admits, has_no_repeats, is_lean }
 
 pub type Rule = course(Choice) | at_least(needed: Size, parts: List<Rule>)
 
@@ -44,6 +45,9 @@ pub fn to_lists(rule: Rule, transfers: [Transfer]) -> List<List<Choice>> {
   }
 
   claim if succeeds { is_lean(result) and has_no_repeats(result) }
+  claim if is_manageable(rule, transfers) {
+    succeeds and result.size <= list_count(rule, transfers)
+  }
 
   match rule {
     :course(choice) => substitute(choice, transfers, [])
@@ -55,7 +59,22 @@ pub fn to_lists(rule: Rule, transfers: [Transfer]) -> List<List<Choice>> {
             == parts[..at].count(it => meets(history, it, transfers))
         }
 
+        invariant converted.size == at
+        invariant if is_manageable(rule, transfers) {
+          every i in 0..at { converted[i].size <= list_count(parts[i], transfers) }
+        }
+
         converted.push(to_lists(part, transfers))
+      }
+
+      prove if is_manageable(rule, transfers) {
+        multiplied_out(needed, converted.map(part => Int(part.size))) <= list_count(rule, transfers)
+      } by {
+        growth.smaller_parts_make_fewer(
+          needed,
+          converted.map(part => Int(part.size)),
+          parts.map(part => list_count(part, transfers)),
+        )
       }
 
       lists.at_least(needed, converted)
@@ -72,6 +91,9 @@ fn substitute(choice: Choice, transfers: [Transfer], chain: [Course]) -> List<Li
 
   claim if succeeds { is_lean(result) and has_no_repeats(result) }
 
+  spec most = lists_for_credit(choice.course, transfers, chain, transfers.size)
+  claim if succeeds { result.size <= most } else { most > max_working_lists }
+
   if chain.has(choice.course) { return lists.nobody() }
   longer = chain + [choice.course]
   var ways: List<List<Choice>> = [[choice]]
@@ -85,7 +107,15 @@ fn substitute(choice: Choice, transfers: [Transfer], chain: [Course]) -> List<Li
         })
     }
 
+    invariant ways.size <= lists_for_credit(choice.course, transfers, chain, at)
+
     if transfer.gives != choice.course { continue }
+    spec added = lists_for_all(transfer.needs, transfers, longer)
+    prove lists_for_credit(choice.course, transfers, chain, at + 1)
+      == lists_for_credit(choice.course, transfers, chain, at) * max(added, 1)
+    proof more_transfers_make_more(choice.course, transfers, chain, at + 1)
+    proof more_courses_make_more(transfer.needs, transfers, longer)
+    prove added <= most
     var equivalents = lists.everyone()
     for done, course in transfer.needs {
       invariant every history: List<Attempt> {
@@ -93,6 +123,8 @@ fn substitute(choice: Choice, transfers: [Transfer], chain: [Course]) -> List<Li
           has_credit(history, Choice { ..choice, course: other }, transfers, longer)
         }
       }
+
+      invariant equivalents.size <= lists_for_all(transfer.needs[..done], transfers, longer)
 
       equivalents =
         lists.both(equivalents, substitute(Choice { ..choice, course }, transfers, longer))

@@ -64,6 +64,8 @@ pub fn to_lists(rule: Rule, transfers: [Transfer], safety: Set<Course>) -> List<
     }
   }
 
+  claim if requirements.is_manageable(rule, transfers) { succeeds }
+
   if rule is :at_least(needed, parts) and needed == parts.size {
     var protected = lists.everyone()
     for part in parts {
