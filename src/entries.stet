@@ -1,11 +1,12 @@
 // Rewrites one course's requirements, and compares the result with each of them.
-part promises
+part promises, entry_lemmas
 
 import ./choices { Attempt, Choice, Course }
 import ./examples
 import ./fit { Limits, fits }
 import ./lists { admits, is_lean }
 import ./loosen
+import ./merge
 import ./requirements { Rule, Transfer, meets }
 import ./safety
 
@@ -78,6 +79,23 @@ pub fn rewrite(course: Course, originals: [Original], setting: Setting) -> Entry
 
   claim fits(result.lists, setting.limits) and is_lean(result.lists)
 
+  // An entry is exact whenever it can be, and otherwise gives reasons that are true.
+  claim if are_manageable(originals, setting) and can_be_exact(originals, setting) {
+    result.is_exact()
+  }
+
+  claim result.is_exact() == result.reasons.is_empty()
+  claim every reason in result.reasons { is_justified(reason, result.lists, originals, setting) }
+
+  // Only its size makes it ask for more or less than the originals do together.
+  claim if result.reasons.all(reason => reason is :originals_differ) {
+    asks_for_all(result.lists, originals, setting)
+  }
+
+  // Only these two reasons close a course to new students.
+  claim result.reasons.any(reason => reason is :closed | :too_large)
+    or stays_open(result.lists, originals, setting)
+
   rewrite_in_full(course, originals, setting) catch lists.TooLarge(_) {
     left_to_staff(course, originals, setting)
   }
@@ -85,7 +103,7 @@ pub fn rewrite(course: Course, originals: [Original], setting: Setting) -> Entry
 
 // The entry for a requirement that's too large to work out.
 fn left_to_staff(course: Course, originals: [Original], setting: Setting) -> Entry {
-  claim result.lists == lists.nobody() and not result.is_exact()
+  claim result.lists == lists.nobody() and result.reasons == [:too_large]
   claim compares_each(result, originals, setting.transfers)
   claim every comparison in result.comparisons {
     is_truthful(comparison, result.lists, setting.transfers)
@@ -103,8 +121,11 @@ fn left_to_staff(course: Course, originals: [Original], setting: Setting) -> Ent
 inline fn rewrite_in_full(course: Course, originals: [Original], setting: Setting) -> Entry {
   converted = originals.map(original => requirements.to_lists(original.rule, setting.transfers))
   required = lists.all_of(converted)
+  prove asks_for_all(required, originals, setting)
   var reasons = obstacles(converted, required, setting.limits)
+  proof required_is_best(originals, converted, required, setting)
   (written, last_resort) = fitted(originals, converted, required, setting)
+  prove every reason in reasons { is_justified(reason, written, originals, setting) }
   if last_resort is some(reason) { reasons.push(reason) }
   comparisons = List.filled_by(originals.size, at => Comparison {
     original: originals[at],
@@ -123,7 +144,7 @@ fn fitted(
   setting: Setting,
 ) -> (List<List<Choice>>, Reason?) {
   proved require are_converted(originals, converted, setting) and is_lean(required)
-  proved require every original in originals { admits_nobody_new(required, original.rule, setting) }
+  proved require asks_for_all(required, originals, setting)
   claim if succeeds { fits(result.0, setting.limits) and is_lean(result.0) }
   claim if succeeds {
     every original in originals {
@@ -131,6 +152,16 @@ fn fitted(
         and keeps_safety(result.0, original.rule, setting)
         and keeps_timing(result.0, original.rule, setting)
     }
+  }
+
+  claim if are_manageable(originals, setting) { succeeds }
+  claim if fits(required, setting.limits) { succeeds and result.0 == required and result.1 is none }
+  claim if succeeds and result.1 is some(reason) {
+    is_justified(reason, result.0, originals, setting)
+  }
+
+  claim if succeeds {
+    result.1 is some(:closed) or stays_open(result.0, originals, setting)
   }
 
   if fit.tightened(required, setting.limits, setting.current) is some(written) {
@@ -141,6 +172,7 @@ fn fitted(
     return (written, none)
   }
 
+  proof short_histories_are_refused(required, setting)
   if setting.may_loosen and loosened(originals, converted, required, setting) is some(written) {
     omitted = required.filter(list => not lists.is_enforced(list, written))
     return (written, :left_out(omitted))
@@ -156,6 +188,7 @@ fn loosened(
   setting: Setting,
 ) -> List<List<Choice>>? {
   proved require are_converted(originals, converted, setting)
+  proved require asks_for_all(required, originals, setting)
   claim if succeeds and result is some(written) {
     fits(written, setting.limits) and is_lean(written)
   }
@@ -168,10 +201,30 @@ fn loosened(
     every original in originals { keeps_timing(written, original.rule, setting) }
   }
 
+  claim if are_manageable(originals, setting) { succeeds }
+  claim if succeeds {
+    if result is some(written) {
+      stays_open(written, originals, setting)
+    } else {
+      cannot_loosen(originals, setting)
+    }
+  }
+
   protected = lists.all_of(originals.map(original => {
     safety.to_lists(original.rule, setting.transfers, setting.safety)
   }))
 
+  prove every history: List<Attempt> {
+    admits(protected, history) == every original in originals {
+      safety.meets_safety(history, original.rule, setting.transfers, setting.safety)
+    }
+  }
+
+  prove every original in originals { keeps_safety(required, original.rule, setting) } by {
+    stricter_is_safe(required, original.rule, setting)
+  }
+
+  proof short_histories_are_refused(protected, setting)
   finished = loosen.finished_courses(converted)
   written = try loosen.leave_out(required, protected, finished, setting.limits, setting.current)
 
@@ -187,6 +240,23 @@ fn obstacles(
   required: [List<Choice>],
   limits: Limits,
 ) -> List<Reason> {
+  claim result.is_empty() == (fits(required, limits) and all_agree(converted, required))
+  claim fits(required, limits) or result.any(reason => reason is not :originals_differ)
+  claim every reason in result {
+    match reason {
+      :originals_differ => not all_agree(converted, required)
+      :too_many_lists(needed, limit) => limits.max_lists is some(most)
+        and most == limit
+        and needed > limit
+        and needed == required.size
+      :list_too_long(needed, limit) => limits.max_choices is some(most)
+        and most == limit
+        and needed > limit
+        and required.any(list => list.size == needed)
+      else => false
+    }
+  }
+
   var reasons = List<Reason>()
   if converted.any(part => not required.all(list => lists.is_enforced(list, part))) {
     reasons.push(:originals_differ)

@@ -1,4 +1,4 @@
-// The terms that an entry's claims use, and the lemmas that prove them.
+// The terms that an entry's claims use.
 part of entries
 
 // Each example is treated as the comparison says.
@@ -85,16 +85,100 @@ spec fn is_converted(rule: Rule, converted: [List<Choice>], setting: Setting) ->
   }
 }
 
-spec fn are_converted(
-  originals: [Original],
-  converted: [List<List<Choice>>],
-  setting: Setting,
-) -> Bool {
-  converted.size == originals.size
-    and every at in 0..originals.size { is_converted(originals[at].rule, converted[at], setting) }
+spec fn meets_all(history: [Attempt], originals: [Original], setting: Setting) -> Bool {
+  every original in originals { meets(history, original.rule, setting.transfers) }
 }
 
-proof fn stricter_is_safe(written: [List<Choice>], rule: Rule, setting: Setting) {
-  require admits_nobody_new(written, rule, setting)
-  claim keeps_safety(written, rule, setting)
+// The lists admit just the students who meet all the originals.
+spec fn asks_for_all(written: [List<Choice>], originals: [Original], setting: Setting) -> Bool {
+  every history: List<Attempt> {
+    admits(written, history) == meets_all(history, originals, setting)
+  }
+}
+
+spec fn are_manageable(originals: [Original], setting: Setting) -> Bool {
+  every original in originals { requirements.is_manageable(original.rule, setting.transfers) }
+}
+
+// Some lists within the limits admit the same students as each original.
+spec fn can_be_exact(originals: [Original], setting: Setting) -> Bool {
+  any exact: List<List<Choice>> {
+    fits(exact, setting.limits)
+      and every original in originals { is_converted(original.rule, exact, setting) }
+  }
+}
+
+spec fn is_new_student(history: [Attempt], setting: Setting) -> Bool {
+  every attempt in history { setting.current.has(attempt.course) }
+}
+
+// A new student with no more courses than there may be lists, so a list for each would fit.
+spec fn is_short(history: [Attempt], setting: Setting) -> Bool {
+  is_new_student(history, setting)
+    and (setting.limits.max_lists is not some(most) or history.size <= most)
+}
+
+// What the report says of this reason is true.
+spec fn is_justified(
+  reason: Reason,
+  written: [List<Choice>],
+  originals: [Original],
+  setting: Setting,
+) -> Bool {
+  match reason {
+    :originals_differ => any history: List<Attempt> {
+      not meets_all(history, originals, setting)
+        and any original in originals { meets(history, original.rule, setting.transfers) }
+    }
+    :too_many_lists(needed, limit) => setting.limits.max_lists is some(most)
+      and most == limit
+      and needed > limit
+      and every full: List<List<Choice>> {
+        if asks_for_all(full, originals, setting) { full.size >= needed }
+      }
+    :list_too_long(needed, limit) => setting.limits.max_choices is some(most)
+      and most == limit
+      and needed > limit
+      and every full: List<List<Choice>> {
+        if asks_for_all(full, originals, setting) { full.any(list => list.size >= needed) }
+      }
+    :left_out(omitted) => setting.may_loosen
+      and cannot_tighten(originals, setting)
+      and every history: List<Attempt> {
+        if admits(written, history) {
+          admits(omitted, history) == meets_all(history, originals, setting)
+        }
+      }
+    :closed => cannot_tighten(originals, setting)
+      and (not setting.may_loosen or cannot_loosen(originals, setting))
+    :too_large => not are_manageable(originals, setting)
+    :circular => false  // Only the whole catalog can show that.
+  }
+}
+
+// A new student needs more courses than there may be lists.
+spec fn cannot_tighten(originals: [Original], setting: Setting) -> Bool {
+  setting.limits.max_lists is not none and every history: List<Attempt> {
+    if is_short(history, setting) { not meets_all(history, originals, setting) }
+  }
+}
+
+// They need that many for the safety prerequisites alone.
+spec fn cannot_loosen(originals: [Original], setting: Setting) -> Bool {
+  every history: List<Attempt> {
+    if is_short(history, setting) {
+      any original in originals {
+        not safety.meets_safety(history, original.rule, setting.transfers, setting.safety)
+      }
+    }
+  }
+}
+
+// If a new student could meet the originals, each list has a course that's still offered.
+spec fn stays_open(written: [List<Choice>], originals: [Original], setting: Setting) -> Bool {
+  every history: List<Attempt> {
+    if is_new_student(history, setting) and meets_all(history, originals, setting) {
+      merge.each_offers(written, setting.current)
+    }
+  }
 }

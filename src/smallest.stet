@@ -31,7 +31,7 @@ spec fn twin(list: [Choice], other: [List<Choice>]) -> List<Choice> {
   other.first_where(it => lies_within(it, list)) else []
 }
 
-proof fn implied_is_enforced(lists: [List<Choice>], wide: [Choice]) {
+pub proof fn implied_is_enforced(lists: [List<Choice>], wide: [Choice]) {
   require lists.size <= 1 << 48
   require every history: List<Attempt> {
     if admits(lists, history) { satisfies(history, wide) }
