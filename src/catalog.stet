@@ -1,4 +1,6 @@
 // The new catalog: an entry for each current course that has a requirement.
+part lineage
+
 import ./choices { Course }
 import ./deadlocks
 import ./entries { Entry, Original, Setting }
@@ -36,6 +38,17 @@ pub fn build(source: Source, limits: Limits = Limits {}, may_loosen: Bool = fals
 // A course takes on the requirements of every course that it replaced. One that never had any was
 // open to everyone, unless the file states its requirement under a later code instead.
 fn originals_of(course: Course, source: Source, is_stated_later: Bool) -> List<Original> {
+  claim every original: Original {
+    result.has(original)
+      == (is_stated_for(course, original, source)
+        or (not is_stated_later and is_open_half_of(course, original, source)))
+  }
+
+  proof one_change_back(course, source, false)
+  if not source.requirements.has(course) {
+    proof one_change_back(course, source, true)
+  }
+
   var originals = List<Original>()
   if source.requirements.get(course) is some(own) {
     originals.push(Original { course, rule: own.rule, wording: own.wording })
@@ -47,9 +60,27 @@ fn originals_of(course: Course, source: Source, is_stated_later: Bool) -> List<O
     return [Original { course, rule: :at_least(0, []), wording: "nothing" }]
   }
 
-  for predecessor in predecessors {
-    for original in originals_of(predecessor, source, is_stated) { originals.push_unique(original) }
+  prove predecessors.is_empty() or source.replaces(course, predecessors[0])
+  spec own = originals
+  for at, predecessor in predecessors {
+    invariant every original: Original {
+      originals.has(original)
+        == (own.has(original) or any earlier in predecessors[..at] {
+          is_stated_for(earlier, original, source)
+            or (not is_stated and is_open_half_of(earlier, original, source))
+        })
+    }
+
+    add_missing(edit originals, originals_of(predecessor, source, is_stated))
   }
 
   originals
+}
+
+fn add_missing(edit originals: List<Original>, more: [Original]) {
+  claim every it: Original {
+    originals.has(it) == ((old originals).has(it) or more.has(it))
+  }
+
+  for original in more { originals.push_unique(original) }
 }

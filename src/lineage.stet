@@ -1,0 +1,74 @@
+// The terms that the catalog's claims use: which old requirements belong to a course.
+part of catalog
+
+spec data Steps { count: Int }
+
+// The course is the earlier one, or replaced it through any number of changes.
+spec fn stands_for(course: Course, earlier: Course, source: Source) -> Bool {
+  any steps: Steps { leads_back(course, earlier, source, steps.count, false) }
+}
+
+// The earlier course replaced none, and no requirement is stated for it, for `course`, or for any
+// course on the way between them.
+spec fn was_open(course: Course, earlier: Course, source: Source) -> Bool {
+  (every other: Course { not source.replaces(earlier, other) })
+    and any steps: Steps { leads_back(course, earlier, source, steps.count, true) }
+}
+
+spec fn leads_back(
+  course: Course,
+  earlier: Course,
+  source: Source,
+  steps: Int,
+  avoids_requirements: Bool,
+) -> Bool {
+  if avoids_requirements and source.requirements.has(course) { return false }
+  if steps <= 0 { return course == earlier }
+  any between: Course {
+    source.replaces(course, between)
+      and leads_back(between, earlier, source, steps - 1, avoids_requirements)
+  }
+}
+
+spec fn is_stated_for(course: Course, original: Original, source: Source) -> Bool {
+  source.requirements.get(original.course) is some(stated)
+    and original.rule == stated.rule
+    and original.wording == stated.wording
+    and stands_for(course, original.course, source)
+}
+
+spec fn is_open_half_of(course: Course, original: Original, source: Source) -> Bool {
+  original.rule == :at_least(0, [])
+    and original.wording == "nothing"
+    and was_open(course, original.course, source)
+}
+
+proof fn one_change_back(course: Course, source: Source, avoids_requirements: Bool) {
+  require not (avoids_requirements and source.requirements.has(course))
+  claim every earlier: Course {
+    (any steps: Steps {
+      leads_back(course, earlier, source, steps.count, avoids_requirements)
+    })
+      == (course == earlier or any between: Course {
+        source.replaces(course, between) and any steps: Steps {
+          leads_back(between, earlier, source, steps.count, avoids_requirements)
+        }
+      })
+  }
+
+  prove every earlier: Course {
+    every between: Course {
+      every steps: Steps {
+        if source.replaces(course, between)
+            and leads_back(between, earlier, source, steps.count, avoids_requirements) {
+          any more: Steps {
+            leads_back(course, earlier, source, more.count, avoids_requirements)
+          }
+        }
+      }
+    }
+  } by {
+    one_more = Steps { count: max(steps.count, 0) + 1 }
+    prove leads_back(course, earlier, source, one_more.count, avoids_requirements)
+  }
+}
