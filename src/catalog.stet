@@ -9,6 +9,30 @@ import ./safety
 import ./source { Source }
 
 pub fn build(source: Source, limits: Limits = Limits {}, may_loosen: Bool = false) -> List<Entry> {
+  spec given = Setting {
+    transfers: source.transfers(),
+    current: source.current_courses(),
+    safety: safety.with_equivalents(source.safety.keys(), source.transfers()),
+    limits,
+    may_loosen,
+  }
+
+  // A current course has one entry if it or a course that it replaced has a requirement.
+  claim every course: Course {
+    result.count(entry => entry.course == course) == if needs_entry(course, source) { 1 } else { 0 }
+  }
+
+  // The spec's three rules hold for each of those requirements.
+  claim every entry in result { keeps_the_rules(entry, source, given) }
+
+  // So do the other claims on `rewrite`, though an entry may also be flagged as circular.
+  claim every entry in result {
+    is_same_or_flagged(
+      entry,
+      entries.rewrite(entry.course, originals_of(entry.course, source, false), given),
+    )
+  }
+
   transfers = source.transfers()
   setting = Setting {
     transfers,
@@ -20,19 +44,49 @@ pub fn build(source: Source, limits: Limits = Limits {}, may_loosen: Bool = fals
 
   var catalog = List<Entry>()
   for course in setting.current {
-    originals = originals_of(course, source, is_stated_later: false)
-    if originals.any(original => source.requirements.has(original.course)) {
-      catalog.push(entries.rewrite(course, originals, setting))
+    invariant every it: Course {
+      catalog.count(entry => entry.course == it)
+        == if needs_entry(it, source) and not _rest.has(it) { 1 } else { 0 }
+    }
+
+    if entry_for(course, source, setting) is some(entry) { catalog.push(entry) }
+  }
+
+  flag_circular(edit catalog, setting.current)
+  catalog.sort_by(entry => source.names.of(entry.course))
+  catalog
+}
+
+fn entry_for(course: Course, source: Source, setting: Setting) -> Entry? {
+  claim (result is not none) == has_requirement(course, source)
+  claim if result is some(entry) {
+    entry.course == course
+      and keeps_the_rules(entry, source, setting)
+      and entry == entries.rewrite(course, originals_of(course, source, false), setting)
+  }
+
+  originals = originals_of(course, source, is_stated_later: false)
+  prove every earlier, stated in source.requirements {
+    if stands_for(course, earlier, source) {
+      originals.has(Original { course: earlier, rule: stated.rule, wording: stated.wording })
     }
   }
 
-  circular = deadlocks.circular_courses(catalog, setting.current)
+  if not originals.any(original => source.requirements.has(original.course)) { return none }
+  entries.rewrite(course, originals, setting)
+}
+
+fn flag_circular(edit catalog: List<Entry>, current: Set<Course>) {
+  claim catalog.size == old catalog.size
+  claim every at, entry in catalog { is_same_or_flagged(entry, (old catalog)[at]) }
+  claim every it: Course {
+    catalog.count(entry => entry.course == it) == (old catalog).count(entry => entry.course == it)
+  }
+
+  circular = deadlocks.circular_courses(catalog, current)
   for edit entry in catalog {
     if circular.has(entry.course) { entry.reasons.push(:circular) }
   }
-
-  catalog.sort_by(entry => source.names.of(entry.course))
-  catalog
 }
 
 // A course takes on the requirements of every course that it replaced. One that never had any was

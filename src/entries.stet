@@ -53,6 +53,8 @@ pub fn Entry.is_exact(self) -> Bool {
 }
 
 pub fn rewrite(course: Course, originals: [Original], setting: Setting) -> Entry {
+  claim result.course == course
+
   // An entry that's marked exact admits the same students as each original.
   claim if result.is_exact() {
     every original in originals {

@@ -22,6 +22,8 @@ spec fn leads_back(
   steps: Int,
   avoids_requirements: Bool,
 ) -> Bool {
+  claim if result and avoids_requirements { not source.requirements.has(earlier) }
+
   if avoids_requirements and source.requirements.has(course) { return false }
   if steps <= 0 { return course == earlier }
   any between: Course {
@@ -41,6 +43,32 @@ spec fn is_open_half_of(course: Course, original: Original, source: Source) -> B
   original.rule == :at_least(0, [])
     and original.wording == "nothing"
     and was_open(course, original.course, source)
+}
+
+spec fn has_requirement(course: Course, source: Source) -> Bool {
+  any earlier, _ in source.requirements { stands_for(course, earlier, source) }
+}
+
+spec fn needs_entry(course: Course, source: Source) -> Bool {
+  source.is_current(course) and has_requirement(course, source)
+}
+
+spec fn keeps_the_rules(entry: Entry, source: Source, setting: Setting) -> Bool {
+  every earlier, stated in source.requirements {
+    if stands_for(entry.course, earlier, source) {
+      (not entry.is_exact() or entries.is_converted(stated.rule, entry.lists, setting))
+        and (setting.may_loosen or entries.admits_nobody_new(entry.lists, stated.rule, setting))
+        and entries.keeps_safety(entry.lists, stated.rule, setting)
+        and entries.keeps_timing(entry.lists, stated.rule, setting)
+    }
+  }
+}
+
+spec fn is_same_or_flagged(entry: Entry, rewritten: Entry) -> Bool {
+  entry.course == rewritten.course
+    and entry.lists == rewritten.lists
+    and entry.comparisons == rewritten.comparisons
+    and (entry.reasons == rewritten.reasons or entry.reasons == rewritten.reasons + [:circular])
 }
 
 proof fn one_change_back(course: Course, source: Source, avoids_requirements: Bool) {

@@ -53,14 +53,14 @@ spec fn has_to_finish(
     }
 }
 
-spec fn admits_nobody_new(written: [List<Choice>], rule: Rule, setting: Setting) -> Bool {
+pub spec fn admits_nobody_new(written: [List<Choice>], rule: Rule, setting: Setting) -> Bool {
   every history: List<Attempt> {
     if admits(written, history) { meets(history, rule, setting.transfers) }
   }
 }
 
 // Whoever is admitted meets every safety prerequisite.
-spec fn keeps_safety(written: [List<Choice>], rule: Rule, setting: Setting) -> Bool {
+pub spec fn keeps_safety(written: [List<Choice>], rule: Rule, setting: Setting) -> Bool {
   every history: List<Attempt> {
     if admits(written, history) {
       safety.meets_safety(history, rule, setting.transfers, setting.safety)
@@ -69,7 +69,7 @@ spec fn keeps_safety(written: [List<Choice>], rule: Rule, setting: Setting) -> B
 }
 
 // If the lists admit anyone new, no course that any student had to finish can be taken alongside.
-spec fn keeps_timing(written: [List<Choice>], rule: Rule, setting: Setting) -> Bool {
+pub spec fn keeps_timing(written: [List<Choice>], rule: Rule, setting: Setting) -> Bool {
   admits_nobody_new(written, rule, setting) or every course: Course {
     every history: List<Attempt> {
       if has_to_finish(course, history, rule, setting.transfers) {
@@ -79,7 +79,7 @@ spec fn keeps_timing(written: [List<Choice>], rule: Rule, setting: Setting) -> B
   }
 }
 
-spec fn is_converted(rule: Rule, converted: [List<Choice>], setting: Setting) -> Bool {
+pub spec fn is_converted(rule: Rule, converted: [List<Choice>], setting: Setting) -> Bool {
   every history: List<Attempt> {
     admits(converted, history) == meets(history, rule, setting.transfers)
   }
