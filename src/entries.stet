@@ -94,9 +94,16 @@ pub fn rewrite(course: Course, originals: [Original], setting: Setting) -> Entry
     asks_for_all(result.lists, originals, setting)
   }
 
-  // Only these two reasons close a course to new students.
-  claim result.reasons.any(reason => reason is :closed | :too_large)
-    or stays_open(result.lists, originals, setting)
+  // It only admits someone new if it says what it left out.
+  claim result.reasons.any(reason => reason is :left_out(_))
+    or every original in originals { admits_nobody_new(result.lists, original.rule, setting) }
+
+  // These two reasons close a course to new students, and nothing else does.
+  claim if result.reasons.any(reason => reason is :closed | :too_large) {
+    result.lists == lists.nobody()
+  } else {
+    stays_open(result.lists, originals, setting)
+  }
 
   rewrite_in_full(course, originals, setting) catch lists.TooLarge(_) {
     left_to_staff(course, originals, setting)
