@@ -1,0 +1,143 @@
+// A plain model of the input text and the registration system, for tests to compare the output
+// with. It shares no code with the program.
+import random
+
+pub const course_count = 7
+pub const grades: List<Text> = ["D-", "D", "D+", "C-", "C", "C+", "B-", "B", "B+", "A-", "A", "A+"]
+pub const best_grade = 11
+
+// `grade` is a position in `grades`, or -1 for a course that hasn't been passed.
+pub data Record { grade: Int = -1, is_taking: Bool = false }
+pub data Standard { grade: Int = 0, is_concurrent: Bool = false }
+
+pub type Wording =
+  | course(Int, Standard)
+  | every_one(List<Wording>)
+  | one(List<Wording>)
+  | some_of(Int, List<Wording>)
+  | throughout(Wording, Standard)  // `min` or `concurrent` after parentheses
+
+pub data Equivalence { before: List<Int>, after: List<Int> }
+
+// One choice in a list of the output.
+pub data Offer { course: Int, standard: Standard }
+
+fn draw_standard(edit rng: random.Rng) -> Standard {
+  Standard {
+    grade: if rng.below(3) == 0 { 0 } else { rng.below(grades.size) },
+    is_concurrent: rng.below(3) == 0,
+  }
+}
+
+// It names only the first `courses` courses.
+pub fn draw_wording(edit rng: random.Rng, depth: Int, courses: Int) -> Wording {
+  if depth == 0 or rng.below(4) == 0 { return :course(rng.below(courses), draw_standard(edit rng)) }
+
+  var parts = List<Wording>()
+  for _ in 0..2 + rng.below(3) { parts.push(draw_wording(edit rng, depth - 1, courses)) }
+  group: Wording = match rng.below(3) {
+    0 => :every_one(parts)
+    1 => :one(parts)
+    else => :some_of(1 + rng.below(parts.size), parts)
+  }
+
+  if rng.below(3) == 0 { :throughout(group, draw_standard(edit rng)) } else { group }
+}
+
+// Courses only become later ones, since the program refuses a code that comes back.
+pub fn draw_equivalence(edit rng: random.Rng) -> Equivalence {
+  middle = 2 + rng.below(course_count - 3)
+  before = Set.of([rng.below(middle), rng.below(middle)]).keys()
+  after = Set.of([middle + rng.below(2), middle + rng.below(2)]).keys()
+  Equivalence { before, after }
+}
+
+pub fn draw_student(edit rng: random.Rng, courses: Size = course_count) -> List<Record> {
+  var student = List<Record>()
+  for _ in 0..courses {
+    grade = if rng.below(4) == 0 { -1 } else { min(rng.below(16), best_grade) }
+    student.push(Record { grade, is_taking: rng.below(4) == 0 })
+  }
+
+  student
+}
+
+pub fn codes(courses: [Int]) -> Text { courses.map(course => "C {course}").join(" and ") }
+
+pub fn Standard.written(self) -> Text {
+  minimum = if @grade == 0 { "" } else { " min {grades[@grade]}" }
+  "{minimum}{if @is_concurrent { " concurrent" } else { "" }}"
+}
+
+pub fn written(wording: Wording) -> Text {
+  match wording {
+    :course(course, standard) => "C {course}{standard.written()}"
+    :every_one(parts) => "({parts.map(part => written(part)).join(" and ")})"
+    :one(parts) => "({parts.map(part => written(part)).join(" or ")})"
+
+    // A bare course may not be listed twice, so each item is wrapped.
+    :some_of(count, parts) =>
+      "any {count} of ({parts.map(part => "any 1 of ({written(part)}) min D-").join(", ")})"
+    :throughout(group, standard) => written(group) + standard.written()
+  }
+}
+
+fn Record.reaches(self, standard: Standard) -> Bool {
+  @grade >= standard.grade or (standard.is_concurrent and @is_taking)
+}
+
+fn Standard.inside(self, outer: Standard) -> Standard {
+  Standard { grade: max(@grade, outer.grade), is_concurrent: @is_concurrent or outer.is_concurrent }
+}
+
+pub fn is_met(
+  wording: Wording,
+  student: [Record],
+  equivalences: [Equivalence],
+  outer: Standard = Standard {},
+) -> Bool {
+  match wording {
+    :course(course, standard) => credits(student, standard.inside(outer), equivalences)[course]
+    :every_one(parts) => parts.all(part => is_met(part, student, equivalences, outer))
+    :one(parts) => parts.any(part => is_met(part, student, equivalences, outer))
+    :some_of(count, parts) =>
+      parts.count(part => is_met(part, student, equivalences, outer)) >= count
+    :throughout(group, standard) => is_met(group, student, equivalences, standard.inside(outer))
+  }
+}
+
+fn credits(student: [Record], standard: Standard, equivalences: [Equivalence]) -> List<Bool> {
+  var credited = student.map(record => record.reaches(standard))
+  for _ in equivalences {
+    for it in equivalences {
+      if it.before.all(course => credited[course]) or it.after.all(course => credited[course]) {
+        for course in it.before + it.after { credited[course] = true }
+      }
+    }
+  }
+
+  credited
+}
+
+pub fn course_named(name: Str) -> Int {
+  name.trim_prefix("C ").to_int() else panic("the course came from the input")
+}
+
+pub fn grade_named(name: Str) -> Int {
+  grades.find_where(it => it == name) else panic("the grade came from the input")
+}
+
+// One course's lists, from its rows of the CSV. The list that only staff can satisfy is empty.
+pub fn lists_in(rows: [List<Text>]) -> List<List<Offer>> {
+  rows
+    .chunks_by(row => row[2])
+    .map(list => list.filter(row => row[3] != "MANUAL APPROVAL").map(row => Offer {
+      course: course_named(row[3]),
+      standard: Standard { grade: grade_named(row[4]), is_concurrent: row[5] == "yes" },
+    }))
+}
+
+// What the registration system would decide.
+pub fn registers(lists: [List<Offer>], student: [Record]) -> Bool {
+  lists.all(list => list.any(offer => student[offer.course].reaches(offer.standard)))
+}
