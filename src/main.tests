@@ -1,5 +1,8 @@
 // These tests run the real main on a simulated machine.
+import random
 import server/scenarios { CommandResult, check_all_or_nothing, read_file, run_command }
+import ./catalog_checks
+import ./colleges
 
 const header = "course,status,list,choice,minimum_grade,concurrent\n"
 const automotive: Str = embed "../examples/automotive.txt"
@@ -147,4 +150,29 @@ test "a catalog that can't be written exits with 3" with scenarios {
 
 test "whatever fails, the catalog is the old one or the new one" with scenarios {
   with_input("A requires B", () => check_all_or_nothing("in --out out.csv"))
+}
+
+test "a random college's catalog agrees with the model" (seed: u64) with scenarios {
+  var rng = random.new(seed)
+  college = colleges.draw(edit rng)
+  flags = catalog_checks.draw_flags(edit rng)
+  input = college.file(edit rng)
+  with_input(input, () => {
+    expect run_command("in --out full.csv").stderr == ""
+    outcome = run_command("in --out out.csv{flags.written()}")
+    unlimited = catalog_checks.read(read_file("full.csv") else "")
+    entries = catalog_checks.read(read_file("out.csv") else "")
+    expect outcome.exit_code == if entries.all(entry => entry.is_exact) { 0 } else { 1 }
+    expect entries.map(entry => entry.course) == college.current().filter(course => {
+      college.originals(course).any(original => college.requirements.has(original))
+    })
+
+    var students_rng = copy rng
+    for at, entry in entries {
+      full = unlimited[at].lists
+      students = catalog_checks.students_for(full, edit students_rng)
+        + catalog_checks.students_for(entry.lists, edit students_rng)
+      catalog_checks.check_entry(entry, full, students, college, flags)
+    }
+  })
 }

@@ -1,0 +1,129 @@
+// Checks a written catalog against the model of the college that it came from.
+import csv
+import random
+import ./colleges { College, course_count }
+import ./model { Offer, Record, best_grade, registers }
+
+pub data Flags { max_lists: Int? = none, max_choices: Int? = none, may_loosen: Bool = false }
+
+// One course's rows of the CSV.
+pub data Written { course: Int, is_exact: Bool, lists: List<List<Offer>> }
+
+pub fn draw_flags(edit rng: random.Rng) -> Flags {
+  var flags = Flags { may_loosen: rng.below(2) == 0 }
+  if rng.below(4) != 0 { flags.max_lists = 1 + rng.below(3) }
+  if rng.below(2) != 0 { flags.max_choices = 1 + rng.below(4) }
+  flags
+}
+
+pub fn Flags.written(self) -> Text {
+  var text = if @may_loosen { " --loosen" } else { "" }
+  if @max_lists is some(most) { text.add(" --max-lists {most}") }
+  if @max_choices is some(most) { text.add(" --max-choices {most}") }
+  text
+}
+
+pub fn Flags.allow(self, lists: [List<Offer>]) -> Bool {
+  (@max_lists is not some(most) or lists.size <= most)
+    and (@max_choices is not some(longest) or lists.all(list => list.size <= longest))
+}
+
+pub fn read(text: Str) -> List<Written> {
+  table = csv.rows(text, ',')
+  table[1..].chunks_by(row => row[0]).map(rows => {
+    expect rows[0][1] is "exact" | "needs approval" and rows.all(row => row[1] == rows[0][1])
+    Written {
+      course: model.course_named(rows[0][0]),
+      is_exact: rows[0][1] == "exact",
+      lists: model.lists_in(rows),
+    }
+  })
+}
+
+// Random students are seldom close to the line, so this adds some on each side of it.
+pub fn students_for(lists: [List<Offer>], edit rng: random.Rng) -> List<List<Record>> {
+  var students = lists.map(list => best_who_fails(list))
+  for _ in 0..8 {
+    var barely_in = List.filled(course_count, Record {})
+    for list in lists {
+      offer = rng.choice(list) else continue
+      edit record = barely_in[offer.course]
+      if offer.standard.is_concurrent and rng.below(2) == 0 {
+        record.is_taking = true
+      } else {
+        record.grade = max(record.grade, offer.standard.grade)
+      }
+    }
+
+    students.append([barely_in, model.draw_student(edit rng, course_count)])
+  }
+
+  students
+}
+
+fn best_who_fails(list: [Offer]) -> List<Record> {
+  var student = List.filled(course_count, Record { grade: best_grade, is_taking: true })
+  for offer in list {
+    student[offer.course] = Record {
+      grade: offer.standard.grade - 1,
+      is_taking: not offer.standard.is_concurrent,
+    }
+  }
+
+  student
+}
+
+// `full` has the entry's lists from a run with no limits.
+pub fn check_entry(
+  entry: Written,
+  full: [List<Offer>],
+  students: [List<Record>],
+  college: College,
+  flags: Flags,
+) {
+  check_shape(entry.lists, college, flags)
+  if flags.allow(full) { expect entry.lists == full }
+
+  originals = college.originals(entry.course)
+  short = college.new_students(flags.max_lists else course_count)
+  can_tighten = short.any(student => originals.all(it => college.admitted(it, student)))
+  is_loosened = flags.may_loosen
+    and not can_tighten
+    and short.any(student => originals.all(it => college.meets_safety(it, student)))
+  expect (entry.lists == [[]]) == (not can_tighten and not is_loosened)
+
+  for student in students {
+    is_admitted = registers(entry.lists, student)
+    expect registers(full, student) == originals.all(it => college.admitted(it, student))
+    for original in originals {
+      was_admitted = college.admitted(original, student)
+      if entry.is_exact { expect is_admitted == was_admitted }
+      if is_admitted and not was_admitted {
+        expect is_loosened and college.meets_safety(original, student)
+      }
+
+      if is_loosened and not was_admitted { check_timing(entry.lists, original, student, college) }
+    }
+  }
+}
+
+fn check_shape(lists: [List<Offer>], college: College, flags: Flags) {
+  expect flags.allow(lists)
+  for at, list in lists {
+    expect lists == [[]] or list.any(offer => college.current().has(offer.course))
+    expect Set.of(list.map(offer => offer.course)).size == list.size
+
+    // No list is redundant, since someone is refused by it alone.
+    expect registers(lists[..at] + lists[at + 1..], best_who_fails(list))
+  }
+}
+
+// The original refused this student. A course that they had to finish can't be taken alongside.
+fn check_timing(lists: [List<Offer>], original: Int, student: [Record], college: College) {
+  for offer in lists.flat_map(list => list) {
+    if not offer.standard.is_concurrent or not student[offer.course].is_taking { continue }
+    var later = copy student
+    later[offer.course].grade = best_grade
+    expect not college.admitted(original, later)
+  }
+}
