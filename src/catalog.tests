@@ -55,6 +55,13 @@ test "a loop with a way in isn't flagged" {
   expect circular_in("Lab requires Lecture concurrent\nLecture requires Lab") == ["Lab", "Lecture"]
 }
 
+test "a loop whose way in only comes after a circular course isn't flagged" {
+  pair = "Lab requires Lecture concurrent\nLecture requires Lab concurrent and N"
+  expect circular_in("N requires N\n{pair}") == ["N"]
+  expect circular_in("N requires N\nA requires B or N\nB requires A") == ["N"]
+  expect circular_in("N requires N\nA requires B and N\nB requires A") == ["A", "B", "N"]
+}
+
 test "many alternatives are exact if most of their lists are redundant" {
   pairs = List.filled_by(30, n => "(S and X{n})").join(" or ")
   entry = build(source.read("N requires {pairs}"))[0]

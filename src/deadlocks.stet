@@ -6,6 +6,20 @@ import ./entries { Entry }
 
 // Leaves out the courses that merely come after such a loop, since mending the loop frees them.
 pub fn circular_courses(catalog: [Entry], current: Set<Course>) -> Set<Course> {
+  var circular = Set<Course>()
+  for members in blocked_loops(catalog, current) {
+    if members.size == catalog.size { return Set.of(members.map(entry => entry.course)) }
+
+    // A harmless loop, such as a lecture and its lab, may only be waiting for another one. So look
+    // at it alone, where every other course counts as open.
+    circular.add_all(circular_courses(members, current))
+  }
+
+  circular
+}
+
+// Groups of entries that a new student can't reach, and that all wait for each other.
+fn blocked_loops(catalog: [Entry], current: Set<Course>) -> List<List<Entry>> {
   reachable = reachable_courses(catalog, current)
   positions = Map.of_pairs(List.filled_by(catalog.size, at => (catalog[at].course, at)))
   waits_for = graph.Graph.of(catalog, (edit edges, entry) => {
@@ -15,12 +29,12 @@ pub fn circular_courses(catalog: [Entry], current: Set<Course>) -> Set<Course> {
     }
   })
 
-  var circular = Set<Course>()
+  var loops = Map<Int, List<Entry>>()
   for at, cycle in waits_for.cycles() {
-    if cycle is not none { circular.add(catalog[at].course) }
+    if cycle is some(number) { loops.get_or_insert(number, []).push(catalog[at]) }
   }
 
-  circular
+  loops.values()
 }
 
 // Follows a new student who takes all that they can, term after term.

@@ -16,6 +16,20 @@ test "an exact catalog has a short report" {
     """
 }
 
+test "a circular course is reported, though it treats nobody differently" {
+  expect report_of("A becomes N\nN requires A") == """
+    1 requirement: 0 exact, 1 needing manual approval.
+
+    N needs manual approval.
+      Its prerequisites lead back to it, so no new student can ever enter it.
+      The catalog asks for one course from each list:
+        1. A or N
+      Original: N requires A
+        The catalog admits the same students.
+
+    """
+}
+
 test "a combined course shows whom each original would have admitted" {
   input = "A and B and C become N\nA requires X min B\nB requires X min C concurrent"
   expect report_of(input) == """
