@@ -61,7 +61,7 @@ pub fn students_for(lists: [List<Offer>], edit rng: random.Rng) -> List<List<Rec
   students
 }
 
-fn best_who_fails(list: [Offer]) -> List<Record> {
+pub fn best_who_fails(list: [Offer]) -> List<Record> {
   var student = List.filled(course_count, Record { grade: best_grade, is_taking: true })
   for offer in list {
     student[offer.course] = Record {

@@ -3,6 +3,7 @@ import random
 import server/scenarios { CommandResult, check_all_or_nothing, read_file, run_command }
 import ./catalog_checks
 import ./colleges
+import ./report_checks
 
 const header = "course,status,list,choice,minimum_grade,concurrent\n"
 const automotive: Str = embed "../examples/automotive.txt"
@@ -152,7 +153,7 @@ test "whatever fails, the catalog is the old one or the new one" with scenarios 
   with_input("A requires B", () => check_all_or_nothing("in --out out.csv"))
 }
 
-test "a random college's catalog agrees with the model" (seed: u64) with scenarios {
+test "a random college's catalog and report agree with the model" (seed: u64) with scenarios {
   var rng = random.new(seed)
   college = colleges.draw(edit rng)
   flags = catalog_checks.draw_flags(edit rng)
@@ -167,12 +168,16 @@ test "a random college's catalog agrees with the model" (seed: u64) with scenari
       college.originals(course).any(original => college.requirements.has(original))
     })
 
+    requests = report_checks.requests(outcome.stdout, entries, college)
     var students_rng = copy rng
     for at, entry in entries {
       full = unlimited[at].lists
       students = catalog_checks.students_for(full, edit students_rng)
         + catalog_checks.students_for(entry.lists, edit students_rng)
       catalog_checks.check_entry(entry, full, students, college, flags)
+      if not entry.is_exact {
+        report_checks.check_request(requests[entry.course], entry, full, students, college, flags)
+      }
     }
   })
 }

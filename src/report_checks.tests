@@ -1,0 +1,133 @@
+// Reads a printed report back, and checks it against the written catalog and the model.
+import ./catalog_checks { Flags, Written }
+import ./colleges { College, course_count }
+import ./model { Offer, Record, registers }
+
+// Returns the report's paragraph for each course that needs approval.
+pub fn requests(report: Str, entries: [Written], college: College) -> Map<Int, Text> {
+  exact = entries.filter(entry => entry.is_exact).map(entry => "C {entry.course}")
+  inexact = entries.filter(entry => not entry.is_exact)
+  unchanged = college.current().filter(it => not college.is_changed(it)).map(it => "C {it}")
+  var ending = List<Text>()
+  if not exact.is_empty() { ending.push("Exact: {exact.join(", ")}") }
+  if not unchanged.is_empty() {
+    ending.push("In no equivalence, so taken as unchanged: {unchanged.join(", ")}")
+  }
+
+  paragraphs = report.trim_suffix("\n").split_text("\n\n").map(it => Text(it))
+  expect paragraphs[0].ends_with(": {exact.size} exact, {inexact.size} needing manual approval.")
+  expect paragraphs[1 + inexact.size..] == ending
+  Map.of_pairs(List.filled_by(inexact.size, at => (inexact[at].course, paragraphs[1 + at])))
+}
+
+// `full` has the entry's lists from a run with no limits.
+pub fn check_request(
+  request: Str,
+  entry: Written,
+  full: [List<Offer>],
+  students: [List<Record>],
+  college: College,
+  flags: Flags,
+) {
+  parts = "{request}\n".split_text("  Original: ").map(it => Text(it))
+  check_heading(parts[0], entry, full, flags)
+
+  originals = parts[1..].map(part => model.course_named(part.cut_text(" requires ").0))
+  expect originals.sorted() == college.originals(entry.course).sorted()
+  for at, original in originals {
+    check_comparison(parts[1 + at], original, entry.lists, students, college)
+  }
+
+  expect request.contains(" before, ") or request.contains("Its prerequisites lead back to it")
+}
+
+fn check_heading(heading: Str, entry: Written, full: [List<Offer>], flags: Flags) {
+  expect heading.starts_with("C {entry.course} needs manual approval.\n")
+  shown = List.filled_by(entry.lists.size, at => "    {at + 1}. {list_text(entry.lists[at])}\n")
+  expect heading.ends_with("from each list:\n{shown.join("")}")
+  expect heading.contains("staff have to admit each student") == (entry.lists == [[]])
+
+  var sizes = List<Text>()
+  if flags.max_lists is some(limit) and full.size > limit {
+    sizes.push("it takes {full.size} lists, and the limit is {limit}.")
+  }
+
+  if flags.max_choices is some(limit)
+      and full.map(list => list.size).max() is some(longest)
+      and longest > limit {
+    sizes.push("a list has {longest} choices, and the limit is {limit}.")
+  }
+
+  expect lines_after("  In full ", heading) == sizes
+  unchecked = full.filter(list => registers(entry.lists, catalog_checks.best_who_fails(list)))
+  expect lines_after("    - ", heading) == unchecked.map(list => list_text(list))
+}
+
+fn check_comparison(
+  text: Str,
+  original: Int,
+  lists: [List<Offer>],
+  students: [List<Record>],
+  college: College,
+) {
+  wording = college.requirements.get(original).map(it => model.written(it)) else "nothing"
+  expect text.starts_with("C {original} requires {wording}\n")
+
+  refused = lines_after("    Admitted before, refused now: ", text).map(it => attempts_in(it))
+  for attempts in refused {
+    expect not registers(lists, student_with(attempts))
+    check_just_enough(attempts, student => college.admitted(original, student))
+  }
+
+  admitted = lines_after("    Refused before, admitted now: ", text).map(it => attempts_in(it))
+  for attempts in admitted {
+    expect not college.admitted(original, student_with(attempts))
+    check_just_enough(attempts, student => registers(lists, student))
+  }
+
+  expect text.contains("admits the same students") == (refused.is_empty() and admitted.is_empty())
+  expect text.count("\n") == 1 + max(refused.size + admitted.size, 1)
+  for student in students {
+    was_admitted = college.admitted(original, student)
+    if was_admitted == registers(lists, student) { continue }
+    expect if was_admitted { not refused.is_empty() } else { not admitted.is_empty() }
+  }
+}
+
+// The example is admitted, and wouldn't be with any of its courses left out.
+fn check_just_enough(attempts: [Text], is_admitted: fn([Record]) -> Bool) {
+  expect is_admitted(student_with(attempts))
+  for at in 0..attempts.size {
+    expect not is_admitted(student_with(attempts[..at] + attempts[at + 1..]))
+  }
+}
+
+fn lines_after(prefix: Str, text: Str) -> List<Text> {
+  text.lines().filter_map(line => Text(try line.strip_prefix(prefix)))
+}
+
+fn list_text(list: [Offer]) -> Text {
+  if list.is_empty() { return "MANUAL APPROVAL" }
+  list.map(offer => "C {offer.course}{offer.standard.written()}").join(" or ")
+}
+
+fn attempts_in(history: Str) -> List<Text> {
+  if history == "no courses" { [] } else { history.split_text(", ").map(it => Text(it)) }
+}
+
+// Each attempt is like "C 3 (B+)" or "C 3 (taking it now)".
+fn student_with(attempts: [Text]) -> List<Record> {
+  var student = List.filled(course_count, Record {})
+  for attempt in attempts {
+    (name, some(standing)) =
+      attempt.trim_suffix(")").cut_text(" (") else panic("an attempt has a standing")
+    edit record = student[model.course_named(name)]
+    if standing == "taking it now" {
+      record.is_taking = true
+    } else {
+      record.grade = max(record.grade, model.grade_named(standing))
+    }
+  }
+
+  student
+}
