@@ -5,10 +5,14 @@
   equivalents, because a student who passed only half of a combined course has no new course to
   show for it. If the new system refuses old codes, this has to change.
 - **Does one combined course count twice in "any two of these"?** It does if it replaced two of
-  them, since it gives credit for both.
+  them, since it gives credit for both. So does a course that's listed under both its old code and
+  its new one.
 - **May a prerequisite that isn't about safety be weakened to fit?** The spec only forbids it for
   safety. But once a prerequisite is left out, students can take it alongside, or never. So nothing
   is weakened unless the user asks for that with `--loosen`.
+- **Does the new system record `MANUAL APPROVAL` for one course at a time?** Every closed course has
+  that same choice. If staff add it to a student's history for one course, it opens all the others,
+  safety prerequisites or not. In that case each course needs a name of its own for it.
 - **What does a minimum grade mean for a split course?** The student needs it in every part. Grades
   aren't averaged.
 - **Is it acceptable to give up on an enormous requirement?** The spec sets no such limit, but lists
@@ -35,5 +39,5 @@
 - A course that only comes after a circular one isn't itself flagged as circular.
 - The input is refused if it has no requirements, two for one code, a course listed twice in
   "any N of", N above the number listed, a code that replaces itself, a safety course that's named
-  nowhere else, or parentheses over 200 deep.
+  nowhere else, a course named `MANUAL APPROVAL`, or parentheses over 200 deep.
 - The catalog is replaced whole or not at all, and never overwrites the input.

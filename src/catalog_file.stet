@@ -2,11 +2,7 @@
 import csv
 import ./entries { Entry }
 import ./choices { any_pass, grade_names }
-import ./names { Names }
-
-// An empty list admits nobody, but it would have no rows, and so would seem to admit everybody. It
-// gets this as its only choice, which is on no student's history until staff put it there.
-pub const manual_approval = "MANUAL APPROVAL"
+import ./names { Names, manual_approval }
 
 pub fn text(catalog: [Entry], names: Names) -> Text {
   var writer = csv.Writer.for_programs(',', :lf)

@@ -4,6 +4,10 @@ import unicode
 import ./choices { Course }
 import ./tokens { Statement }
 
+// An empty list admits nobody, but it would have no rows, and so would seem to admit everybody. It
+// gets this as its only choice, which is on no student's history until staff put it there.
+pub const manual_approval = "MANUAL APPROVAL"
+
 pub type Names { spellings: List<Text> = [], by_key: Map<Text, Course> = Map() }
 
 pub fn Names.new() -> Names { Names {} }
@@ -19,12 +23,20 @@ const keywords: List<Text> = [
 // Reads a code such as AUTO 101, or any name in quotes.
 pub fn Names.read_course(edit self, edit input: Statement) -> Course {
   spelling = read_spelling(edit input)
-  key = unicode.name_key(spelling).replace(" ", "").replace("-", "")
+  key = key_of(spelling)
   if @by_key.get(key) is some(course) { return course }
+
+  // Whoever had such a course would get into every closed one, without its safety prerequisites.
+  if key == key_of(manual_approval) {
+    fail input.mistake("the catalog uses {manual_approval} itself, so give this another name")
+  }
+
   @by_key[key] = @spellings.size
   @spellings.push(spelling)
   @spellings.size - 1
 }
+
+fn key_of(spelling: Str) -> Text { unicode.name_key(spelling).replace(" ", "").replace("-", "") }
 
 fn read_spelling(edit input: Statement) -> Text {
   first = input.peek() else fail input.expected("a course")

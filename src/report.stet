@@ -1,9 +1,8 @@
 // The report for the people who approve the catalog.
 import ./entries { Entry, Reason }
-import ./catalog_file
 import ./choices { Attempt, Choice, any_pass, grade_names }
 import ./lists { max_working_lists }
-import ./names { Names }
+import ./names { Names, manual_approval }
 import ./source { Source }
 
 pub fn text(catalog: [Entry], source: Source) -> Text {
@@ -63,7 +62,7 @@ fn explanation(reason: Reason, names: Names) -> Text {
 }
 
 fn list_text(list: [Choice], names: Names) -> Text {
-  if list.is_empty() { return catalog_file.manual_approval }
+  if list.is_empty() { return manual_approval }
   list
     .map(choice => {
       minimum = if choice.minimum == any_pass { "" } else { " min {grade_names[choice.minimum]}" }

@@ -45,6 +45,14 @@ test "a misspelled safety course is refused" {
     == ["1: AUTO 150 isn't in any requirement or equivalence"]
 }
 
+test "a course can't have the name that closes a course" {
+  expect mistakes_in("safety S\nN requires S and \"MANUAL APPROVAL\"\nA becomes manual-approval")
+    == [
+      "2: the catalog uses MANUAL APPROVAL itself, so give this another name",
+      "3: the catalog uses MANUAL APPROVAL itself, so give this another name",
+    ]
+}
+
 test "damaged input is read or refused, and never crashes" (
   position: u16,
   replacement: Text,
