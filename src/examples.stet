@@ -1,5 +1,5 @@
 // Finds course histories that two requirements treat differently.
-import ./choices { Attempt, Choice, counts_in, satisfies }
+import ./choices { Attempt, Choice, any_pass, counts_for, counts_in, satisfies }
 import ./lists { admits, enforce }
 import ./requirements { Rule, Transfer, meets }
 
@@ -21,7 +21,10 @@ pub fn admitted_only_by(
   var found = List<List<Attempt>>()
   for list in refusing {
     if lists.is_enforced(list, admitting) { continue }
-    found.push_unique(shortened(history_avoiding(list, admitting), admitting))
+    found.push_unique(just_enough(history_avoiding(list, admitting), history => {
+      admitting.all(it => choices.is_satisfied(it, history))
+    }))
+
     if found.size == max_examples { break }
   }
 
@@ -42,18 +45,37 @@ fn history_avoiding(avoided: [Choice], required: [List<Choice>]) -> List<Attempt
   history
 }
 
-// Leaves out each attempt that the requirement doesn't need.
-fn shortened(history: [Attempt], required: [List<Choice>]) -> List<Attempt> {
-  claim if admits(required, history) { admits(required, result) }
-  claim every attempt in result { history.has(attempt) }
+// Leaves out each attempt that isn't needed, and lowers each grade as far as it can go.
+fn just_enough(history: [Attempt], is_admitted: fn([Attempt]) -> Bool) -> List<Attempt> {
+  claim if is_admitted(history) { is_admitted(result) }
+  claim is_no_better(result, history)
 
   var kept = copy history
   for attempt in history {
     others = kept.filter(it => it != attempt)
-    if required.all(list => choices.is_satisfied(list, others)) { kept = others }
+    if is_admitted(others) { kept = others }
+  }
+
+  for at in 0..kept.size {
+    while kept[at].standing is :finished(grade) and grade > any_pass {
+      var lower = copy kept
+      lower[at].standing = :finished(grade - 1)
+      if not is_admitted(lower) { break }
+      kept = lower
+    }
   }
 
   kept
+}
+
+spec fn is_no_better(history: [Attempt], other: [Attempt]) -> Bool {
+  every attempt in history {
+    any better in other {
+      every choice: Choice {
+        if counts_for(attempt, choice) { counts_for(better, choice) }
+      }
+    }
+  }
 }
 
 // Returns a history that meets the rule by its first alternatives, without making its lists.

@@ -17,6 +17,12 @@ test "an example has no course that it doesn't need" {
   expect admitted_only_by([[a, b], [b]], [[c]]) == [[b.barely_passed()]]
 }
 
+test "an example has no higher grade than it needs" {
+  (a_with_b, d, e) = (Choice { ..a, minimum: 7 }, Choice { course: 3 }, Choice { course: 4 })
+  expect admitted_only_by([[a_with_b, b], [a, c], [b, d]], [[e]])
+    == [[a.barely_passed(), b.barely_passed()]]
+}
+
 test "each list that refuses someone gets its own example" {
   expect admitted_only_by([[a, b]], [[a], [b]]) == [[b.barely_passed()], [a.barely_passed()]]
 }

@@ -94,11 +94,18 @@ fn check_comparison(
   }
 }
 
-// The example is admitted, and wouldn't be with any of its courses left out.
+// The example is admitted, and wouldn't be with any of its courses left out or any grade lower.
 fn check_just_enough(attempts: [Text], is_admitted: fn([Record]) -> Bool) {
   expect is_admitted(student_with(attempts))
   for at in 0..attempts.size {
     expect not is_admitted(student_with(attempts[..at] + attempts[at + 1..]))
+  }
+
+  for course, record in student_with(attempts) {
+    if record.grade <= 0 { continue }
+    var weaker = student_with(attempts)
+    weaker[course].grade -= 1
+    expect not is_admitted(weaker)
   }
 }
 
