@@ -121,7 +121,9 @@ fn left_to_staff(course: Course, originals: [Original], setting: Setting) -> Ent
   comparisons = originals.map(original => {
     history = examples.one_way_in(original.rule) else panic("a count is never above its parts")
     proof examples.first_parts_are_enough(history, original.rule, setting.transfers)
-    Comparison { original, now_refused: [history], now_admitted: [] }
+    example =
+      examples.just_enough(history, it => requirements.is_met(original.rule, it, setting.transfers))
+    Comparison { original, now_refused: [example], now_admitted: [] }
   })
 
   Entry { course, lists: lists.nobody(), comparisons, reasons: [:too_large] }

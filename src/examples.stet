@@ -46,7 +46,7 @@ fn history_avoiding(avoided: [Choice], required: [List<Choice>]) -> List<Attempt
 }
 
 // Leaves out each attempt that isn't needed, and lowers each grade as far as it can go.
-fn just_enough(history: [Attempt], is_admitted: fn([Attempt]) -> Bool) -> List<Attempt> {
+pub fn just_enough(history: [Attempt], is_admitted: fn([Attempt]) -> Bool) -> List<Attempt> {
   claim if is_admitted(history) { is_admitted(result) }
   claim is_no_better(result, history)
 

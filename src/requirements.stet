@@ -38,6 +38,50 @@ pub spec fn has_credit(
   }
 }
 
+// Decides for one student without making the lists, so it works on a requirement of any size.
+pub fn is_met(rule: Rule, history: [Attempt], transfers: [Transfer]) -> Bool {
+  claim result == meets(history, rule, transfers)
+
+  match rule {
+    :course(choice) => is_credited(choice, history, transfers)
+    :at_least(needed, parts) => parts.count(part => is_met(part, history, transfers)) >= needed
+  }
+}
+
+fn is_credited(choice: Choice, history: [Attempt], transfers: [Transfer]) -> Bool {
+  claim result == has_credit(history, choice, transfers, [])
+
+  var earned = Set<Course>()
+  for attempt in history {
+    if choices.accepts([Choice { ..choice, course: attempt.course }], attempt) {
+      earned.add(attempt.course)
+    }
+  }
+
+  while transfers.first_where(
+    it => not earned.has(it.gives) and it.needs.all(course => earned.has(course))
+  ) is some(transfer) {
+    invariant every course in earned {
+      has_credit(history, Choice { ..choice, course }, transfers, [])
+    }
+
+    invariant every course: Course {
+      if satisfies(history, [Choice { ..choice, course }]) { earned.has(course) }
+    }
+
+    proof credit_transfers(
+      history,
+      Choice { ..choice, course: transfer.gives },
+      transfers,
+      transfer,
+    )
+    earned.add(transfer.gives)
+  }
+
+  proof credit_is_earned(history, choice, transfers, [], earned.keys())
+  earned.has(choice.course)
+}
+
 pub fn to_lists(rule: Rule, transfers: [Transfer]) -> List<List<Choice>> {
   // The lists admit the same students as the original, and none is redundant.
   claim if succeeds {
