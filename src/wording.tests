@@ -21,6 +21,14 @@ test "and, or and any N of nest" {
   expect read("any 2 of (A, B, C)") == read("any two of (A, B, C)")
 }
 
+test "each number word is its number" {
+  courses = "(A, B, C, D, E, F, G, H, I, J)"
+  for index, word in "one two three four five six seven eight nine ten".words().list() {
+    expect read("any {word} of {courses}")
+      == :at_least(index + 1, List.filled_by(10, at => plain(at)))
+  }
+}
+
 test "a grade or 'concurrent' belongs to the course just before it" {
   expect read("A or B min c+ concurrent")
     == :at_least(1, [plain(0), :course(Choice { course: 1, minimum: 5, is_concurrent: true })])
