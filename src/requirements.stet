@@ -58,9 +58,7 @@ fn is_credited(choice: Choice, history: [Attempt], transfers: [Transfer]) -> Boo
     }
   }
 
-  while transfers.first_where(
-    it => not earned.has(it.gives) and it.needs.all(course => earned.has(course))
-  ) is some(transfer) {
+  loop {
     invariant every course in earned {
       has_credit(history, Choice { ..choice, course }, transfers, [])
     }
@@ -69,13 +67,17 @@ fn is_credited(choice: Choice, history: [Attempt], transfers: [Transfer]) -> Boo
       if satisfies(history, [Choice { ..choice, course }]) { earned.has(course) }
     }
 
-    proof credit_transfers(
-      history,
-      Choice { ..choice, course: transfer.gives },
-      transfers,
-      transfer,
+    due = transfers.filter(
+      it => not earned.has(it.gives) and it.needs.all(course => earned.has(course))
     )
-    earned.add(transfer.gives)
+    if due.is_empty() { break }
+    prove every transfer in due {
+      has_credit(history, Choice { ..choice, course: transfer.gives }, transfers, [])
+    } by {
+      credit_transfers(history, Choice { ..choice, course: transfer.gives }, transfers, transfer)
+    }
+
+    for transfer in due { earned.add(transfer.gives) }
   }
 
   proof credit_is_earned(history, choice, transfers, [], earned.keys())
