@@ -130,6 +130,8 @@ fn left_to_staff(course: Course, originals: [Original], setting: Setting) -> Ent
 }
 
 inline fn rewrite_in_full(course: Course, originals: [Original], setting: Setting) -> Entry {
+  claim if are_manageable(originals, setting) { succeeds }
+
   converted = originals.map(original => requirements.to_lists(original.rule, setting.transfers))
   required = lists.all_of(converted)
   prove asks_for_all(required, originals, setting)

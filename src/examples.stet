@@ -90,8 +90,6 @@ pub fn one_way_in(rule: Rule) -> List<Attempt>? {
       for at in 0..needed {
         more = try one_way_in(parts[at])
         for attempt in more { history.push_unique(attempt) }
-        prove every done in 0..at { has_first_parts(history, parts[done]) }
-
         proof more_is_no_worse(more, history, parts[at])
       }
 

@@ -15,6 +15,7 @@ spec fn was_open(course: Course, earlier: Course, source: Source) -> Bool {
     and any steps: Steps { leads_back(course, earlier, source, steps.count, true) }
 }
 
+// The changes lead from `earlier` to `course` in that many steps.
 spec fn leads_back(
   course: Course,
   earlier: Course,
@@ -53,6 +54,8 @@ spec fn needs_entry(course: Course, source: Source) -> Bool {
   source.is_current(course) and has_requirement(course, source)
 }
 
+// For each requirement that the entry takes on, it admits the same students if it's exact, nobody
+// new without --loosen, and always keeps the safety prerequisites and the timing.
 spec fn keeps_the_rules(entry: Entry, source: Source, setting: Setting) -> Bool {
   every earlier, stated in source.requirements {
     if stands_for(entry.course, earlier, source) {
@@ -71,6 +74,7 @@ spec fn is_same_or_flagged(entry: Entry, rewritten: Entry) -> Bool {
     and (entry.reasons == rewritten.reasons or entry.reasons == rewritten.reasons + [:circular])
 }
 
+// A course leads back to itself, and to whatever the courses that it replaced lead back to.
 proof fn one_change_back(course: Course, source: Source, avoids_requirements: Bool) {
   require not (avoids_requirements and source.requirements.has(course))
   claim every earlier: Course {

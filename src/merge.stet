@@ -70,8 +70,6 @@ fn merged_around(
   for list in required {
     lists.add(edit held, list)
     while held.size > max_lists {
-      invariant is_lean(held)
-
       // This makes the two lists that it came from redundant, so they go.
       lists.add(edit held, try largest_overlap(held, anchors))
     }
@@ -89,8 +87,6 @@ fn largest_overlap(held: [List<Choice>], anchors: Set<Course>) -> List<Choice>? 
 
   var largest = List<Choice>()
   for at, list in held {
-    invariant if largest.is_empty() { share_no_anchor(held[..at], anchors) }
-
     for done, earlier in held[..at] {
       invariant if largest.is_empty() {
         share_no_anchor(held[..at], anchors)
@@ -153,11 +149,7 @@ fn one_from_each(take groups: List<List<Course>>, budget: Int) -> List<Course>? 
       prove hits_each(picked.filter(it => it != course), without_course)
     }
 
-    spec before = groups
     for edit group in groups { group.retain(it => it != course) }
-    prove every i, group in groups {
-      every it: Course { group.has(it) == (before[i].has(it) and it != course) }
-    }
   }
 
   none

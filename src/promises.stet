@@ -79,6 +79,7 @@ pub spec fn keeps_timing(written: [List<Choice>], rule: Rule, setting: Setting) 
   }
 }
 
+// The lists admit the same students as the rule.
 pub spec fn is_converted(rule: Rule, converted: [List<Choice>], setting: Setting) -> Bool {
   every history: List<Attempt> {
     admits(converted, history) == meets(history, rule, setting.transfers)

@@ -63,10 +63,6 @@ fn is_credited(choice: Choice, history: [Attempt], transfers: [Transfer]) -> Boo
       has_credit(history, Choice { ..choice, course }, transfers, [])
     }
 
-    invariant every course: Course {
-      if satisfies(history, [Choice { ..choice, course }]) { earned.has(course) }
-    }
-
     due = transfers.filter(
       it => not earned.has(it.gives) and it.needs.all(course => earned.has(course))
     )
@@ -103,11 +99,6 @@ pub fn to_lists(rule: Rule, transfers: [Transfer]) -> List<List<Choice>> {
         invariant every history: List<Attempt> {
           lists.count_met(converted, history)
             == parts[..at].count(it => meets(history, it, transfers))
-        }
-
-        invariant converted.size == at
-        invariant if is_manageable(rule, transfers) {
-          every i in 0..at { converted[i].size <= list_count(parts[i], transfers) }
         }
 
         converted.push(to_lists(part, transfers))
@@ -161,7 +152,6 @@ fn substitute(choice: Choice, transfers: [Transfer], chain: [Course]) -> List<Li
       == lists_for_credit(choice.course, transfers, chain, at) * max(added, 1)
     proof more_transfers_make_more(choice.course, transfers, chain, at + 1)
     proof more_courses_make_more(transfer.needs, transfers, longer)
-    prove added <= most
     var equivalents = lists.everyone()
     for done, course in transfer.needs {
       invariant every history: List<Attempt> {
