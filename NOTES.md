@@ -24,9 +24,11 @@
    equivalences.
 2. A safety prerequisite is never weakened to fit a size limit.
 3. A course that had to be finished beforehand never becomes one that can be taken alongside.
-4. Any requirement that treats someone differently is reported, and each example history really is
-   treated as the report says.
+4. Any requirement that treats someone differently is reported with an example history, and each
+   example really is treated as the report says.
 5. The catalog stays within the size limits, and has no redundant list.
+6. No old requirement is lost: every current course that replaced its course takes it on.
+7. A requirement only needs approval for a reason that's true of it.
 
 ## Other rules
 - Entries are sorted by course code, as text. Lists and choices mostly keep the order of the wording.

@@ -58,18 +58,40 @@ mixed transcripts all work. The status is `exact`, or `needs approval` if:
 
 ## What's proved
 
-For each entry, given its parsed requirements, equivalences and safety courses, and for every
-course history (`rewrite` in src/entries.stet):
+The proofs start at the parsed input and stop at the finished entries, before they're written out
+(`build` in src/catalog.stet, and `rewrite` in src/entries.stet). They cover every course history.
 
-- An exact entry admits the same students as each of its originals, under the equivalences.
-- Without `--loosen`, no entry admits anyone whom an original refused.
-- With or without it, whoever is admitted meets every safety prerequisite, and taking a course
-  alongside never helps to admit a student who had to finish it first. A prerequisite that
-  `--loosen` leaves out isn't checked at all.
-- Each example history is admitted and refused as stated.
+- An equivalence gives credit in both directions, equivalences chain, and nothing else gives credit
+  for a course that wasn't taken. The safety courses are the declared ones and all that equivalences
+  link to them.
+- A current course has one entry if it or any course that it replaced has a requirement, and there
+  are no other entries. Those requirements are its originals, with any half that was open to all.
+- An exact entry admits the same students as each of its originals.
+- No entry admits anyone whom an original refused, unless `--loosen` left something out. The entry
+  then names the lists that were left out, and checking those by hand makes up the difference.
+- Whoever is admitted meets every safety prerequisite. If an entry admits anyone whom an original
+  refused, no course that had to be finished for that original can be taken alongside to satisfy a
+  list. A prerequisite that `--loosen` leaves out isn't checked at all.
+- If anyone is newly refused or newly admitted, the entry needs approval, and has an example of that
+  for the original in question. Each example is admitted and refused as stated.
 - The lists are within the limits, and none is implied by another.
+- An entry is exact whenever any lists within the limits could be, unless it's flagged as circular
+  or too large. It's only too large if an original, or a part of one, multiplies out to over 10,000
+  lists, counting the redundant ones.
+- Otherwise it only gets `MANUAL APPROVAL` if a new student needs more courses than `--max-lists`,
+  and with `--loosen`, only if they need that many for safety alone. In every other entry, each list
+  has a current course, provided that a new student could meet the originals.
 
-These are only tested: reading the input, finding which requirements, equivalents and safety courses
-belong to a course, writing the CSV and the report, spotting circular prerequisites, and that an
-entry is exact or stays open when it can. One test compares the written CSV with a plain model, on
-random requirements and students.
+## What's only tested
+
+- Reading the input and the options, writing the CSV and the report, the exit codes, and replacing
+  the catalog whole.
+- Refusing a code that ends up replacing itself. That's what makes every old requirement reach a
+  current course, and lets a new student meet it.
+- Which courses are flagged as circular.
+- That an example has no needless course or grade, and which choices and lists fitting keeps.
+- That the program finishes, and doesn't crash. The proofs are about runs that do finish.
+
+One test runs the command on random files, with split and combined courses, safety courses under any
+of their codes, and random options. It checks the CSV and the report, including each example history,
+against a plain model that shares no code with the program (src/colleges.tests).
