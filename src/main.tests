@@ -1,4 +1,5 @@
 // These tests run the real main on a simulated machine.
+import csv
 import random
 import server/scenarios { CommandResult, check_all_or_nothing, read_file, run_command }
 import ./catalog_checks
@@ -62,6 +63,15 @@ test "an entry that can't fit admits nobody, and not everybody" with scenarios {
     expect run_command("in --out out.csv --max-lists 1").exit_code == 1
     expect read_file("out.csv") == "{header}N,needs approval,1,MANUAL APPROVAL,D-,no\n"
     expect run_command("in --out out.csv --max-lists 0").exit_code == 2
+  })
+}
+
+test "approval for one closed course doesn't open another" with scenarios {
+  with_input("safety S, T\nHybrids requires S and T\nEssay requires A and B", () => {
+    expect run_command("in --out out.csv --max-lists 1").exit_code == 1
+    rows = csv.rows(read_file("out.csv") else "", ',')
+    expect rows[1..].map(row => row[0]) == ["Essay", "Hybrids"]
+    expect rows[1][3] != rows[2][3]
   })
 }
 
