@@ -30,6 +30,7 @@ pub fn Flags.allow(self, lists: [List<Offer>]) -> Bool {
 
 pub fn read(text: Str) -> List<Written> {
   table = csv.rows(text, ',')
+  check_approvals(table[1..])
   table[1..].chunks_by(row => row[0]).map(rows => {
     expect rows[0][1] is "exact" | "needs approval" and rows.all(row => row[1] == rows[0][1])
     Written {
@@ -38,6 +39,14 @@ pub fn read(text: Str) -> List<Written> {
       lists: model.lists_in(rows),
     }
   })
+}
+
+// A choice that isn't one of the college's courses is for staff to grant. It's the only way into
+// its course, and no way into any other.
+fn check_approvals(rows: [List<Text>]) {
+  for approval in rows.filter(row => not row[3].starts_with("C ")) {
+    expect rows.filter(row => row[0] == approval[0] or row[3] == approval[3]) == [approval]
+  }
 }
 
 // Random students are seldom close to the line, so this adds some on each side of it.
