@@ -10,9 +10,9 @@
 - **May a prerequisite that isn't about safety be weakened to fit?** The spec only forbids it for
   safety. But once a prerequisite is left out, students can take it alongside, or never. So nothing
   is weakened unless the user asks for that with `--loosen`.
-- **Does the new system record `MANUAL APPROVAL` for one course at a time?** Every closed course has
-  that same choice. If staff add it to a student's history for one course, it opens all the others,
-  safety prerequisites or not. In that case each course needs a name of its own for it.
+- **How do staff admit a student to a closed course?** The spec's system only knows courses, so each
+  closed course asks for a made-up one of its own, such as `MANUAL APPROVAL FOR AUT 290`. If the new
+  system has an override, or only takes short codes, that name has to change.
 - **What does a minimum grade mean for a split course?** The student needs it in every part. Grades
   aren't averaged.
 - **Is it acceptable to give up on an enormous requirement?** The spec sets no such limit, but lists
@@ -29,6 +29,7 @@
 5. The catalog stays within the size limits, and has no redundant list.
 6. No old requirement is lost: every current course that replaced its course takes it on.
 7. A requirement only needs approval for a reason that's true of it.
+8. Staff approval for one closed course opens no other.
 
 ## Other rules
 - Entries are sorted by course code, as text. Lists and choices mostly keep the order of the wording.
@@ -41,5 +42,5 @@
 - A course that only comes after a circular one isn't itself flagged as circular.
 - The input is refused if it has no requirements, two for one code, a course listed twice in
   "any N of", N above the number listed, a code that replaces itself, a safety course that's named
-  nowhere else, a course named `MANUAL APPROVAL`, or parentheses over 200 deep.
+  nowhere else, a name that begins with `MANUAL APPROVAL`, or parentheses over 200 deep.
 - The catalog is replaced whole or not at all, and never overwrites the input.

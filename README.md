@@ -47,7 +47,8 @@ mixed transcripts all work. The status is `exact`, or `needs approval` if:
 - **It's over `--max-lists` or `--max-choices`,** which are unlimited by default. It's made stricter,
   by merging lists into the choices they share and by dropping choices, retired courses first. That
   may refuse more students than the best fit would. If no new student could satisfy lists that fit,
-  its only choice is `MANUAL APPROVAL`, and staff admit each student.
+  its only choice is one of its own, such as `MANUAL APPROVAL FOR AUT 290`, which staff grant to each
+  student whom they admit.
 - **`--loosen` left something out,** in place of that last step. The report says what. Of the parts
   that `and` joins, any that names a `safety` course or its equivalent is never left out.
 - **It combines courses whose requirements differ.** It asks for all of them.

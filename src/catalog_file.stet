@@ -2,7 +2,7 @@
 import csv
 import ./entries { Entry }
 import ./choices { any_pass, grade_names }
-import ./names { Names, manual_approval }
+import ./names { Names }
 
 pub fn text(catalog: [Entry], names: Names) -> Text {
   var writer = csv.Writer.for_programs(',', :lf)
@@ -16,7 +16,7 @@ pub fn text(catalog: [Entry], names: Names) -> Text {
           course,
           status,
           "{index + 1}",
-          manual_approval,
+          names.approval_for(entry.course),
           grade_names[any_pass],
           "no",
         ])

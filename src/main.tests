@@ -61,7 +61,7 @@ test "an entry that's over a limit is made stricter, and shows who loses" with s
 test "an entry that can't fit admits nobody, and not everybody" with scenarios {
   with_input("N requires A and B", () => {
     expect run_command("in --out out.csv --max-lists 1").exit_code == 1
-    expect read_file("out.csv") == "{header}N,needs approval,1,MANUAL APPROVAL,D-,no\n"
+    expect read_file("out.csv") == "{header}N,needs approval,1,MANUAL APPROVAL FOR N,D-,no\n"
     expect run_command("in --out out.csv --max-lists 0").exit_code == 2
   })
 }
@@ -95,7 +95,7 @@ test "--loosen leaves out an ordinary prerequisite, and says which" with scenari
 test "--loosen closes a course rather than leave out a safety prerequisite" with scenarios {
   with_input("safety S, T\nN requires S and T", () => {
     expect run_command("in --out out.csv --max-lists 1 --loosen").exit_code == 1
-    expect read_file("out.csv") == "{header}N,needs approval,1,MANUAL APPROVAL,D-,no\n"
+    expect read_file("out.csv") == "{header}N,needs approval,1,MANUAL APPROVAL FOR N,D-,no\n"
   })
 }
 

@@ -131,7 +131,7 @@ pub fn grade_named(name: Str) -> Int {
 pub fn lists_in(rows: [List<Text>]) -> List<List<Offer>> {
   rows
     .chunks_by(row => row[2])
-    .map(list => list.filter(row => row[3] != "MANUAL APPROVAL").map(row => Offer {
+    .map(list => list.filter(row => row[3] != "MANUAL APPROVAL FOR {row[0]}").map(row => Offer {
       course: course_named(row[3]),
       standard: Standard { grade: grade_named(row[4]), is_concurrent: row[5] == "yes" },
     }))

@@ -4,9 +4,7 @@ import unicode
 import ./choices { Course }
 import ./tokens { Statement }
 
-// An empty list admits nobody, but it would have no rows, and so would seem to admit everybody. It
-// gets this as its only choice, which is on no student's history until staff put it there.
-pub const manual_approval = "MANUAL APPROVAL"
+const manual_approval = "MANUAL APPROVAL"
 
 pub type Names { spellings: List<Text> = [], by_key: Map<Text, Course> = Map() }
 
@@ -15,6 +13,11 @@ pub fn Names.new() -> Names { Names {} }
 pub fn Names.count(self) -> Size { @spellings.size }
 
 pub fn Names.of(self, course: Course) -> Str { @spellings[course] }
+
+// An empty list admits nobody, but it would have no rows, and so would seem to admit everybody. It
+// gets this as its only choice, which is on no student's history until staff put it there. Each
+// course has its own, so that approval for one doesn't open another.
+pub fn Names.approval_for(self, course: Course) -> Text { "{manual_approval} FOR {@of(course)}" }
 
 const keywords: List<Text> = [
   "and", "any", "become", "becomes", "concurrent", "of", "or", "requires", "safety",
@@ -26,8 +29,8 @@ pub fn Names.read_course(edit self, edit input: Statement) -> Course {
   key = key_of(spelling)
   if @by_key.get(key) is some(course) { return course }
 
-  // Whoever had such a course would get into every closed one, without its safety prerequisites.
-  if key == key_of(manual_approval) {
+  // Whoever had such a course would get into a closed one, without its safety prerequisites.
+  if key.starts_with(key_of(manual_approval)) {
     fail input.mistake("the catalog uses {manual_approval} itself, so give this another name")
   }
 

@@ -2,7 +2,7 @@
 import ./entries { Entry, Reason }
 import ./choices { Attempt, Choice, any_pass, grade_names }
 import ./lists { max_working_lists }
-import ./names { Names, manual_approval }
+import ./names { Names }
 import ./source { Source }
 
 pub fn text(catalog: [Entry], source: Source) -> Text {
@@ -29,7 +29,11 @@ fn approval_request(entry: Entry, names: Names) -> Text {
   var text = "\n{names.of(entry.course)} needs manual approval.\n"
   for reason in entry.reasons { text.add("  {explanation(reason, names)}\n") }
   text.add("  The catalog asks for one course from each list:\n")
-  for index, list in entry.lists { text.add("    {index + 1}. {list_text(list, names)}\n") }
+  for index, list in entry.lists {
+    shown = if list.is_empty() { names.approval_for(entry.course) } else { list_text(list, names) }
+    text.add("    {index + 1}. {shown}\n")
+  }
+
   for comparison in entry.comparisons {
     original = comparison.original
     text.add("  Original: {names.of(original.course)} requires {original.wording}\n")
@@ -62,7 +66,6 @@ fn explanation(reason: Reason, names: Names) -> Text {
 }
 
 fn list_text(list: [Choice], names: Names) -> Text {
-  if list.is_empty() { return manual_approval }
   list
     .map(choice => {
       minimum = if choice.minimum == any_pass { "" } else { " min {grade_names[choice.minimum]}" }

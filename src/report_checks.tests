@@ -43,7 +43,12 @@ pub fn check_request(
 
 fn check_heading(heading: Str, entry: Written, full: [List<Offer>], flags: Flags) {
   expect heading.starts_with("C {entry.course} needs manual approval.\n")
-  shown = List.filled_by(entry.lists.size, at => "    {at + 1}. {list_text(entry.lists[at])}\n")
+  shown: List<Text> = if entry.lists == [[]] {
+    ["    1. MANUAL APPROVAL FOR C {entry.course}\n"]
+  } else {
+    List.filled_by(entry.lists.size, at => "    {at + 1}. {list_text(entry.lists[at])}\n")
+  }
+
   expect heading.ends_with("from each list:\n{shown.join("")}")
   expect heading.contains("staff have to admit each student") == (entry.lists == [[]])
 
@@ -114,7 +119,6 @@ fn lines_after(prefix: Str, text: Str) -> List<Text> {
 }
 
 fn list_text(list: [Offer]) -> Text {
-  if list.is_empty() { return "MANUAL APPROVAL" }
   list.map(offer => "C {offer.course}{offer.standard.written()}").join(" or ")
 }
 

@@ -51,6 +51,8 @@ test "a course can't have the name that closes a course" {
       "2: the catalog uses MANUAL APPROVAL itself, so give this another name",
       "3: the catalog uses MANUAL APPROVAL itself, so give this another name",
     ]
+  expect mistakes_in("N requires S\nM requires \"Manual approval for N\"")
+    == ["2: the catalog uses MANUAL APPROVAL itself, so give this another name"]
 }
 
 test "damaged input is read or refused, and never crashes" (

@@ -24,7 +24,7 @@ grep -qF 'multiply into more than 10,000 lists' report
 grep -qF 'Admitted before, refused now: A 0 (D-), B 0 (D-)' report
 cat > expected <<END
 course,status,list,choice,minimum_grade,concurrent
-HUGE 1,needs approval,1,MANUAL APPROVAL,D-,no
+HUGE 1,needs approval,1,MANUAL APPROVAL FOR HUGE 1,D-,no
 SMALL 1,exact,1,A 0,D-,no
 END
 diff expected huge.csv
