@@ -67,3 +67,10 @@ test "many alternatives are exact if most of their lists are redundant" {
   entry = build(source.read("N requires {pairs}"))[0]
   expect entry.is_exact() and entry.lists.size == 2
 }
+
+test "a block of courses that becomes another block is worked out at once" {
+  before = List.filled_by(10, n => "Old{n}").join(" and ")
+  after = List.filled_by(10, n => "New{n}").join(" and ")
+  lists = List.filled_by(10, n => "Old0 or New{n}").join("; ")
+  expect summary("{before} become {after}\nN requires Old0") == ["N: {lists}"]
+}
