@@ -1,3 +1,5 @@
+import random
+
 // Each entry on one line, such as "C: A or B; D", with "?" for one that needs approval.
 fn summary(text: Str) -> List<Text> {
   input = source.read(text)
@@ -73,4 +75,37 @@ test "a block of courses that becomes another block is worked out at once" {
   after = List.filled_by(10, n => "New{n}").join(" and ")
   lists = List.filled_by(10, n => "Old0 or New{n}").join("; ")
   expect summary("{before} become {after}\nN requires Old0") == ["N: {lists}"]
+}
+
+// Gives a subject many codes, each renumbered to the next and to some later ones. They're all as
+// good as each other, by a great many routes.
+fn draw_codes(subject: Str, edit lines: List<Text>, edit rng: random.Rng) -> List<Text> {
+  codes = List.filled_by(1 + rng.below(12), n => "{subject}x{n}")
+  for later in 1..codes.size {
+    for earlier in 0..later {
+      if earlier + 1 == later or rng.below(3) == 0 {
+        lines.push("{codes[earlier]} becomes {codes[later]}")
+      }
+    }
+  }
+
+  codes
+}
+
+fn one_of(codes: [Text], edit rng: random.Rng) -> Text { codes[rng.below(codes.size)] }
+
+test "a short answer is found, however many routes the equivalences make" (seed: u64) {
+  var rng = random.new(seed), lines = List<Text>()
+  before = List.filled_by(1 + rng.below(10), n => draw_codes("Old{n}", edit lines, edit rng))
+  after = List.filled_by(1 + rng.below(10), n => draw_codes("New{n}", edit lines, edit rng))
+  retired = before.map(codes => one_of(codes, edit rng)).join(" and ")
+  lines.push("{retired} become {after.map(codes => one_of(codes, edit rng)).join(" and ")}")
+  lines.push("N requires {one_of(before[0], edit rng)}")
+  rng.shuffle(edit lines)
+
+  input = source.read(lines.join("\n"))
+  entry = build(input)[0]
+  lists = entry.lists.map(list => list.map(it => Text(input.names.of(it.course))).sorted())
+  expect entry.is_exact()
+  expect lists.sorted() == after.map(codes => (before[0] + codes).sorted()).sorted()
 }
