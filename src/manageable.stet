@@ -11,7 +11,7 @@ pub spec fn is_manageable(rule: Rule, transfers: [Transfer]) -> Bool {
 
 pub spec fn list_count(rule: Rule, transfers: [Transfer]) -> Int {
   match rule {
-    :course(choice) => lists_for_credit(choice.course, transfers, [], transfers.size)
+    :course(choice) => lists_for_credit([choice.course], transfers)
     :at_least(needed, parts) =>
       multiplied_out(needed, parts.map(part => list_count(part, transfers)))
   }
@@ -24,55 +24,44 @@ pub proof fn a_typical_count() {
     Transfer { needs: [0], gives: 1 },
     Transfer { needs: [0], gives: 2 },
   ]
-  claim lists_for_credit(0, split, [], 3) == 2 and lists_for_credit(3, split, [], 3) == 1
+  claim lists_for_credit([0], split) == 2 and lists_for_credit([3], split) == 1
   claim multiplied_out(2, [2, 1, 1]) == 5
 }
 
-// Of the first `used` transfers, each that gives the course is one more alternative.
-spec fn lists_for_credit(course: Course, transfers: [Transfer], chain: [Course], used: Int) -> Int {
-  decreases (transfers.count(transfer => not chain.has(transfer.gives)), used)
+// The lists that ask for credit for one of the group. A transfer that leads into it makes a wider
+// group for each course that it needs.
+spec fn lists_for_credit(group: [Course], transfers: [Transfer]) -> Int {
+  decreases (unused_count(group, transfers), 1, 0)
   claim result >= 1
 
-  if chain.has(course) or not (0 < used <= transfers.size) { return 1 }
-  earlier = lists_for_credit(course, transfers, chain, used - 1)
-  last = transfers[used - 1]
-  if last.gives != course { return earlier }
-  earlier * max(lists_for_all(last.needs, transfers, chain + [course]), 1)
+  transfer = way_in(group, transfers) else return 1
+  max(lists_for_needs(group, transfers, transfer.needs.size), 1)
 }
 
-// This is a sum, but the prover can't see that a recursion through `sum` ends.
-spec fn lists_for_all(courses: [Course], transfers: [Transfer], chain: [Course]) -> Int {
-  decreases (
-    transfers.count(transfer => not chain.has(transfer.gives)),
-    transfers.size + courses.size,
-  )
+// This is a sum over the first `done` of those, but the prover can't see that a recursion through
+// `sum` ends.
+spec fn lists_for_needs(group: [Course], transfers: [Transfer], done: Int) -> Int {
+  decreases (unused_count(group, transfers), 0, done)
   claim result >= 0
 
-  last = courses.last() else return 0
-  lists_for_all(courses[..courses.size - 1], transfers, chain)
-    + lists_for_credit(last, transfers, chain, transfers.size)
+  transfer = way_in(group, transfers) else return 0
+  if not (0 < done <= transfer.needs.size) { return 0 }
+  lists_for_needs(group, transfers, done - 1)
+    + lists_for_credit(group + [transfer.needs[done - 1]], transfers)
 }
 
-proof fn more_courses_make_more(courses: [Course], transfers: [Transfer], chain: [Course]) {
-  claim every done in 0..=courses.size {
-    lists_for_all(courses[..done], transfers, chain) <= lists_for_all(courses, transfers, chain)
-  }
-
-  if not courses.is_empty() {
-    more_courses_make_more(courses[..courses.size - 1], transfers, chain)
-  }
+spec fn unused_count(group: [Course], transfers: [Transfer]) -> Int {
+  transfers.count(transfer => not transfer.needs.any(course => group.has(course)))
 }
 
-proof fn more_transfers_make_more(
-  course: Course,
-  transfers: [Transfer],
-  chain: [Course],
-  used: Int,
-) {
-  require 0 <= used <= transfers.size
-  claim lists_for_credit(course, transfers, chain, used)
-    <= lists_for_credit(course, transfers, chain, transfers.size)
-  decreases transfers.size - used
+proof fn more_needs_make_more(group: [Course], transfers: [Transfer], done: Int) {
+  spec all = way_in(group, transfers)?.needs.size else 0
 
-  if used < transfers.size { more_transfers_make_more(course, transfers, chain, used + 1) }
+  require 0 <= done <= all
+
+  claim lists_for_needs(group, transfers, done) <= lists_for_needs(group, transfers, all)
+
+  decreases all - done
+
+  if done < all { more_needs_make_more(group, transfers, done + 1) }
 }

@@ -1,5 +1,5 @@
 // The old, nested requirements: what they mean, and how they become lists.
-part credit, manageable
+part credit, manageable, substitute
 
 import ./choices { Attempt, Choice, Course, satisfies }
 import ./growth { multiplied_out }
@@ -92,7 +92,7 @@ pub fn to_lists(rule: Rule, transfers: [Transfer]) -> List<List<Choice>> {
   }
 
   match rule {
-    :course(choice) => substitute(choice, transfers, [])
+    :course(choice) => substitute(choice, transfers)
     :at_least(needed, parts) => {
       var converted = List<List<List<Choice>>>()
       for at, part in parts {
@@ -117,57 +117,4 @@ pub fn to_lists(rule: Rule, transfers: [Transfer]) -> List<List<Choice>> {
       lists.at_least(needed, converted)
     }
   }
-}
-
-fn substitute(choice: Choice, transfers: [Transfer], chain: [Course]) -> List<List<Choice>> {
-  claim if succeeds {
-    every history: List<Attempt> {
-      admits(result, history) == has_credit(history, choice, transfers, chain)
-    }
-  }
-
-  claim if succeeds { is_lean(result) and has_no_repeats(result) }
-
-  spec most = lists_for_credit(choice.course, transfers, chain, transfers.size)
-  claim if succeeds { result.size <= most } else { most > max_working_lists }
-
-  if chain.has(choice.course) { return lists.nobody() }
-  longer = chain + [choice.course]
-  var ways: List<List<Choice>> = [[choice]]
-  for at, transfer in transfers {
-    invariant every history: List<Attempt> {
-      admits(ways, history)
-        == (satisfies(history, [choice]) or any earlier in transfers[..at] {
-          earlier.gives == choice.course and every course in earlier.needs {
-            has_credit(history, Choice { ..choice, course }, transfers, longer)
-          }
-        })
-    }
-
-    invariant ways.size <= lists_for_credit(choice.course, transfers, chain, at)
-
-    if transfer.gives != choice.course { continue }
-    spec added = lists_for_all(transfer.needs, transfers, longer)
-    prove lists_for_credit(choice.course, transfers, chain, at + 1)
-      == lists_for_credit(choice.course, transfers, chain, at) * max(added, 1)
-    proof more_transfers_make_more(choice.course, transfers, chain, at + 1)
-    proof more_courses_make_more(transfer.needs, transfers, longer)
-    var equivalents = lists.everyone()
-    for done, course in transfer.needs {
-      invariant every history: List<Attempt> {
-        admits(equivalents, history) == every other in transfer.needs[..done] {
-          has_credit(history, Choice { ..choice, course: other }, transfers, longer)
-        }
-      }
-
-      invariant equivalents.size <= lists_for_all(transfer.needs[..done], transfers, longer)
-
-      equivalents =
-        lists.both(equivalents, substitute(Choice { ..choice, course }, transfers, longer))
-    }
-
-    ways = lists.either(ways, equivalents)
-  }
-
-  ways
 }
