@@ -109,3 +109,8 @@ test "a short answer is found, however many routes the equivalences make" (seed:
   expect entry.is_exact()
   expect lists.sorted() == after.map(codes => (before[0] + codes).sorted()).sorted()
 }
+
+test "a requirement follows a course that's split and recombined many times" {
+  rounds = List.filled_by(40, n => "A{n} becomes P{n} and Q{n}\nP{n} and Q{n} become A{n + 1}\n")
+  expect summary("{rounds.join("")}A0 requires X") == ["A40: X"]
+}
