@@ -114,3 +114,36 @@ test "a requirement follows a course that's split and recombined many times" {
   rounds = List.filled_by(40, n => "A{n} becomes P{n} and Q{n}\nP{n} and Q{n} become A{n + 1}\n")
   expect summary("{rounds.join("")}A0 requires X") == ["A40: X"]
 }
+
+test "every earlier requirement is found, however many routes lead back to it" (seed: u64) {
+  var rng = random.new(seed)
+  years = List.filled_by(2 + rng.below(40), year => {
+    List.filled_by(1 + rng.below(3), n => "Y{year}x{n}")
+  })
+
+  last = years[years.size - 1]
+  earlier = years[..years.size - 1]
+  stated = Set.of(List.filled_by(1 + rng.below(4), _ => {
+    one_of(earlier[rng.below(earlier.size)], edit rng)
+  }))
+
+  var lines = stated.map(code => "{code} requires X")
+  for at, codes in earlier {
+    lines.push("{codes.join(" and ")} become {years[at + 1].join(" and ")}")
+  }
+
+  // A first-year course was open to all if some route from it meets no requirement.
+  var expected = stated.keys()
+  if earlier.all(codes => not stated.has_all(Set.of(codes))) {
+    expected.append(years[0].filter(code => not stated.has(code)))
+  }
+
+  rng.shuffle(edit lines)
+  input = source.read(lines.join("\n"))
+  built = build(input)
+  expect built.map(entry => Text(input.names.of(entry.course))) == last
+  for entry in built {
+    originals = entry.comparisons.map(it => Text(input.names.of(it.original.course)))
+    expect originals.sorted() == expected.sorted()
+  }
+}
