@@ -29,7 +29,7 @@ pub fn build(source: Source, limits: Limits = Limits {}, may_loosen: Bool = fals
   claim every entry in result {
     is_same_or_flagged(
       entry,
-      entries.rewrite(entry.course, originals_of(entry.course, source, false), given),
+      entries.rewrite(entry.course, originals_of(entry.course, source), given),
     )
   }
 
@@ -62,10 +62,10 @@ fn entry_for(course: Course, source: Source, setting: Setting) -> Entry? {
   claim if result is some(entry) {
     entry.course == course
       and keeps_the_rules(entry, source, setting)
-      and entry == entries.rewrite(course, originals_of(course, source, false), setting)
+      and entry == entries.rewrite(course, originals_of(course, source), setting)
   }
 
-  originals = originals_of(course, source, is_stated_later: false)
+  originals = originals_of(course, source)
   prove every earlier, stated in source.requirements {
     if stands_for(course, earlier, source) {
       originals.has(Original { course: earlier, rule: stated.rule, wording: stated.wording })
@@ -91,50 +91,82 @@ fn flag_circular(edit catalog: List<Entry>, current: Set<Course>) {
 
 // A course takes on the requirements of every course that it replaced. One that never had any was
 // open to everyone, unless the file states its requirement under a later code instead.
-fn originals_of(course: Course, source: Source, is_stated_later: Bool) -> List<Original> {
+fn originals_of(course: Course, source: Source) -> List<Original> {
   claim every original: Original {
     result.has(original)
-      == (is_stated_for(course, original, source)
-        or (not is_stated_later and is_open_half_of(course, original, source)))
+      == (is_stated_for(course, original, source) or is_open_half_of(course, original, source))
   }
 
-  proof one_change_back(course, source, false)
-  if not source.requirements.has(course) {
-    proof one_change_back(course, source, true)
+  replaced = ancestry([course], source, avoids_requirements: false).keys()
+  prove every earlier: Course { replaced.has(earlier) == stands_for(course, earlier, source) }
+  with_requirements = replaced.filter_map(earlier => {
+    stated = try source.requirements.get(earlier)
+    Original { course: earlier, rule: stated.rule, wording: stated.wording }
+  })
+
+  prove every it: Original {
+    with_requirements.has(it) == is_stated_for(course, it, source)
   }
 
-  var originals = List<Original>()
-  if source.requirements.get(course) is some(own) {
-    originals.push(Original { course, rule: own.rule, wording: own.wording })
-  }
-
-  is_stated = is_stated_later or not originals.is_empty()
-  predecessors = source.predecessors(course)
-  if predecessors.is_empty() and not is_stated {
-    return [Original { course, rule: :at_least(0, []), wording: "nothing" }]
-  }
-
-  prove predecessors.is_empty() or source.replaces(course, predecessors[0])
-  spec own = originals
-  for at, predecessor in predecessors {
-    invariant every original: Original {
-      originals.has(original)
-        == (own.has(original) or any earlier in predecessors[..at] {
-          is_stated_for(earlier, original, source)
-            or (not is_stated and is_open_half_of(earlier, original, source))
-        })
-    }
-
-    add_missing(edit originals, originals_of(predecessor, source, is_stated))
-  }
-
-  originals
+  open = ancestry([course], source, avoids_requirements: true)
+    .keys()
+    .filter(earlier => is_first(earlier, source))
+  prove every earlier: Course { open.has(earlier) == was_open(course, earlier, source) }
+  halves =
+    open.map(earlier => Original { course: earlier, rule: :at_least(0, []), wording: "nothing" })
+  prove every it: Original { halves.has(it) == is_open_half_of(course, it, source) }
+  with_requirements + halves
 }
 
-fn add_missing(edit originals: List<Original>, more: [Original]) {
-  claim every it: Original {
-    originals.has(it) == ((old originals).has(it) or more.has(it))
+fn is_first(course: Course, source: Source) -> Bool {
+  claim result == every other: Course { not source.replaces(course, other) }
+
+  predecessors = source.predecessors(course)
+  prove predecessors.is_empty() or source.replaces(course, predecessors[0])
+  predecessors.is_empty()
+}
+
+// The courses and all that they replaced. It goes back a whole generation at a time, because the
+// routes to one course double whenever it's split and recombined.
+fn ancestry(courses: [Course], source: Source, avoids_requirements: Bool) -> Set<Course> {
+  claim every earlier: Course {
+    result.has(earlier)
+      == any course in courses { descends(course, earlier, source, avoids_requirements) }
   }
 
-  for original in more { originals.push_unique(original) }
+  generation = courses.filter(it => not (avoids_requirements and source.requirements.has(it)))
+  prove every earlier: Course {
+    every course in courses {
+      if descends(course, earlier, source, avoids_requirements) { generation.has(course) }
+    }
+  }
+
+  if generation.is_empty() { return Set() }
+  previous = predecessors_of(generation, source)
+  prove every earlier: Course {
+    (any course in generation { descends(course, earlier, source, avoids_requirements) })
+      == (generation.has(earlier)
+        or any between in previous { descends(between, earlier, source, avoids_requirements) })
+  } by {
+    one_generation_back(generation, previous, earlier, source, avoids_requirements)
+  }
+
+  Set.of(generation).union(ancestry(previous, source, avoids_requirements))
+}
+
+fn predecessors_of(courses: [Course], source: Source) -> List<Course> {
+  claim every earlier: Course {
+    result.has(earlier) == any course in courses { source.replaces(course, earlier) }
+  }
+
+  var found = Set<Course>()
+  for at, course in courses {
+    invariant every earlier: Course {
+      found.has(earlier) == any later in courses[..at] { source.replaces(later, earlier) }
+    }
+
+    found.extend(source.predecessors(course))
+  }
+
+  found.keys()
 }

@@ -5,14 +5,25 @@ spec data Steps { count: Int }
 
 // The course is the earlier one, or replaced it through any number of changes.
 spec fn stands_for(course: Course, earlier: Course, source: Source) -> Bool {
-  any steps: Steps { leads_back(course, earlier, source, steps.count, false) }
+  descends(course, earlier, source, false)
 }
 
 // The earlier course replaced none, and no requirement is stated for it, for `course`, or for any
 // course on the way between them.
 spec fn was_open(course: Course, earlier: Course, source: Source) -> Bool {
   (every other: Course { not source.replaces(earlier, other) })
-    and any steps: Steps { leads_back(course, earlier, source, steps.count, true) }
+    and descends(course, earlier, source, true)
+}
+
+spec fn descends(
+  course: Course,
+  earlier: Course,
+  source: Source,
+  avoids_requirements: Bool,
+) -> Bool {
+  any steps: Steps {
+    leads_back(course, earlier, source, steps.count, avoids_requirements)
+  }
 }
 
 // The changes lead from `earlier` to `course` in that many steps.
@@ -74,29 +85,57 @@ spec fn is_same_or_flagged(entry: Entry, rewritten: Entry) -> Bool {
     and (entry.reasons == rewritten.reasons or entry.reasons == rewritten.reasons + [:circular])
 }
 
-// A course leads back to itself, and to whatever the courses that it replaced lead back to.
-proof fn one_change_back(course: Course, source: Source, avoids_requirements: Bool) {
-  require not (avoids_requirements and source.requirements.has(course))
-  claim every earlier: Course {
-    (any steps: Steps {
-      leads_back(course, earlier, source, steps.count, avoids_requirements)
-    })
-      == (course == earlier or any between: Course {
-        source.replaces(course, between) and any steps: Steps {
-          leads_back(between, earlier, source, steps.count, avoids_requirements)
-        }
-      })
+proof fn one_generation_back(
+  generation: [Course],
+  previous: [Course],
+  earlier: Course,
+  source: Source,
+  avoids_requirements: Bool,
+) {
+  require every course in generation {
+    not (avoids_requirements and source.requirements.has(course))
   }
 
-  prove every earlier: Course {
-    every between: Course {
-      every steps: Steps {
-        if source.replaces(course, between)
-            and leads_back(between, earlier, source, steps.count, avoids_requirements) {
-          any more: Steps {
-            leads_back(course, earlier, source, more.count, avoids_requirements)
-          }
-        }
+  require every between: Course {
+    previous.has(between) == any course in generation { source.replaces(course, between) }
+  }
+
+  claim (any course in generation { descends(course, earlier, source, avoids_requirements) })
+    == (generation.has(earlier)
+      or any between in previous { descends(between, earlier, source, avoids_requirements) })
+
+  prove every course in generation {
+    descends(course, earlier, source, avoids_requirements)
+      == (course == earlier or any between in previous {
+        source.replaces(course, between) and descends(between, earlier, source, avoids_requirements)
+      })
+  } by {
+    one_change_back(course, earlier, source, avoids_requirements)
+  }
+}
+
+// A course leads back to itself, and to whatever the courses that it replaced lead back to.
+proof fn one_change_back(
+  course: Course,
+  earlier: Course,
+  source: Source,
+  avoids_requirements: Bool,
+) {
+  require not (avoids_requirements and source.requirements.has(course))
+  claim descends(course, earlier, source, avoids_requirements)
+    == (course == earlier or any between: Course {
+      source.replaces(course, between) and descends(between, earlier, source, avoids_requirements)
+    })
+
+  prove if course == earlier {
+    leads_back(course, earlier, source, Steps { count: 0 }.count, avoids_requirements)
+  }
+
+  prove every between: Course {
+    every steps: Steps {
+      if source.replaces(course, between)
+          and leads_back(between, earlier, source, steps.count, avoids_requirements) {
+        descends(course, earlier, source, avoids_requirements)
       }
     }
   } by {
