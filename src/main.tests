@@ -99,6 +99,15 @@ test "--loosen closes a course rather than leave out a safety prerequisite" with
   })
 }
 
+test "--loosen keeps a safety course that was pasted with a no-break space" with scenarios {
+  input = "safety AUTO 100\nAUTO 100 becomes AUT 101\nN requires X and \"AUTO\u{a0}100\""
+  with_input(input, () => {
+    expect run_command("in --out out.csv --max-lists 1 --loosen").exit_code == 1
+    expect read_file("out.csv")
+      == "{header}N,needs approval,1,AUTO 100,D-,no\nN,needs approval,1,AUT 101,D-,no\n"
+  })
+}
+
 test "--loosen doesn't let a course that had to be finished be taken alongside" with scenarios {
   with_input("N requires (X concurrent or Y concurrent) and Z and (X or W)", () => {
     expect run_command("in --out out.csv --max-lists 1 --loosen").exit_code == 1
