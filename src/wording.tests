@@ -44,6 +44,23 @@ test "a code is the same course however it's spaced or capitalized" {
     == :at_least(1, [plain(0), plain(0), plain(0), plain(0), plain(1), plain(2)])
 }
 
+const spaces = " \u{a0}\u{2002}\u{2003}\u{2007}\u{2009}\u{200a}\u{202f}\u{3000}"
+const hyphens = "-\u{2010}\u{2011}\u{2012}\u{2013}\u{2014}\u{2212}\u{ff0d}"
+const invisible = "\u{ad}\u{200b}\u{200c}\u{200d}\u{2060}\u{feff}"
+
+test "no kind of space, hyphen or invisible mark makes a code another course" {
+  mark = each((spaces + hyphens + invisible).char_list())
+  at = each(0..=7)
+  code = "AUTO101"
+  expect read("AUTO 101 or \"{code[..at]}{mark}{code[at..]}\"")
+    == :at_least(1, [plain(0), plain(0)])
+}
+
+test "other marks and letters still tell courses apart" {
+  expect read("C 11 or \"C 1.1\" or \"C 1/1\" or \"C+ 11\" or \"Ç 11\"")
+    == :at_least(1, List.filled_by(5, at => plain(at)))
+}
+
 test "unclear wording is refused" {
   mixed = "'and' and 'or' are mixed, so add parentheses to say which comes first"
   expect mistake_in("A and B or C") == mixed and mistake_in("A or B and C") == mixed
