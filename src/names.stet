@@ -5,6 +5,7 @@ import ./choices { Course }
 import ./tokens { Statement }
 
 const manual_approval = "MANUAL APPROVAL"
+const minus_sign: Char = '\u{2212}'
 
 pub type Names { spellings: List<Text> = [], by_key: Map<Text, Course> = Map() }
 
@@ -39,7 +40,20 @@ pub fn Names.read_course(edit self, edit input: Statement) -> Course {
   @spellings.size - 1
 }
 
-fn key_of(spelling: Str) -> Text { unicode.name_key(spelling).replace(" ", "").replace("-", "") }
+fn key_of(spelling: Str) -> Text {
+  var key = ""
+  for c in unicode.name_key(spelling).chars {
+    if not is_spacing(c) { key.push_char(c) }
+  }
+
+  key
+}
+
+// A pasted name may have any of Unicode's spaces and hyphens, or marks that can't be seen.
+fn is_spacing(c: Char) -> Bool {
+  is_hyphen = unicode.category(c) == :dash_punctuation or c == minus_sign
+  c.is_space() or is_hyphen or unicode.is_default_ignorable(c)
+}
 
 fn read_spelling(edit input: Statement) -> Text {
   first = input.peek() else fail input.expected("a course")
