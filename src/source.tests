@@ -23,6 +23,10 @@ test "every statement's mistake is reported" {
   ]
 }
 
+test "a comment doesn't swallow the requirements after an old Mac line ending" {
+  expect read("safety S\nN requires A # note\rM requires S\r\nS becomes T").requirements.size == 2
+}
+
 test "a second requirement doesn't silently replace the first" {
   expect mistakes_in("A requires B\na requires C") == ["2: A already has a requirement, on line 1"]
 }
