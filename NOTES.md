@@ -34,6 +34,7 @@
 ## Other rules
 - Entries are sorted by course code, as text. Lists and choices mostly keep the order of the wording.
 - In a quoted name, Unicode's other spaces and hyphens and its invisible marks don't matter either.
+- Any of Unicode's line breaks ends a line, including a lone CR and a form feed.
 - A course with no requirement has no rows in the catalog.
 - A course with a requirement under both its old code and its new one has to meet both.
 - If one half of a combined course has no requirement, it counts as open to everyone, unless the

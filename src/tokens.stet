@@ -18,7 +18,7 @@ const word_bytes = ascii_set_where(c => c is 'a'..='z' | 'A'..='Z' | '0'..='9' |
 // A statement starts in the first column. An indented line or a closing parenthesis continues it.
 pub fn statements(text: Str) -> List<Statement> {
   var found = List<Statement>()
-  for index, line in text.trim_prefix("\u{feff}").lines() {
+  for index, line in with_plain_breaks(text.trim_prefix("\u{feff}")).lines() {
     tokens = line_tokens(line, index + 1)
     if tokens.is_empty() { continue }
     if not found.is_empty() and line[0] is ' ' | '\t' | ')' {
@@ -29,6 +29,17 @@ pub fn statements(text: Str) -> List<Statement> {
   }
 
   found
+}
+
+// Any break that an editor shows has to end a comment, or the comment would hide what follows.
+fn with_plain_breaks(text: Str) -> Text {
+  var plain = ""
+  for c in text.replace("\r\n", "\n").chars {
+    is_break = c is '\r' | '\u{b}' | '\u{c}' | '\u{85}' | '\u{2028}' | '\u{2029}'
+    plain.push_char(if is_break { '\n' } else { c })
+  }
+
+  plain
 }
 
 fn line_tokens(text: Str, line: Int) -> List<Token> {
