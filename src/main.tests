@@ -154,6 +154,13 @@ test "bad input leaves the earlier catalog alone" with scenarios {
   })
 }
 
+test "'or higher' isn't written to the catalog as a course" with scenarios {
+  with_input("N requires MATH 90 or higher", () => {
+    expect run_command("in --out out.csv").exit_code == 2
+    expect read_file("out.csv") == "earlier"
+  })
+}
+
 test "the catalog never overwrites the input" with scenarios {
   with_input("A requires B", () => {
     expect run_command("in --out ./in")
