@@ -61,6 +61,15 @@ test "other marks and letters still tell courses apart" {
     == :at_least(1, List.filled_by(5, at => plain(at)))
 }
 
+test "a catalog's stock word is only a course in quotes, or with a number" {
+  plain_word = each("none nothing better higher above greater equivalent".words().list())
+  word = each(Text(plain_word), plain_word.upper_ascii())
+  place = each("_", "A 1 or _", "A min C or _ and B", "any one of (A, _) concurrent", "(_)")
+  expect mistake_in(place.replace("_", word))
+    == "'{word}' isn't a course, so name the courses that are meant, or leave it out"
+  expect read("\"{word}\" or {word} 101") == :at_least(1, [plain(0), plain(1)])
+}
+
 test "unclear wording is refused" {
   mixed = "'and' and 'or' are mixed, so add parentheses to say which comes first"
   expect mistake_in("A and B or C") == mixed and mistake_in("A or B and C") == mixed
