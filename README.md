@@ -31,6 +31,8 @@ input and 3 if it couldn't write. The report includes:
 - Mixing `and` with `or` takes parentheses.
 - Case, spaces and hyphens in a code don't matter. Any other name goes in quotes. If a code was
   reused for a different course, give the old one another name, such as `"AUTO 110 (2019)"`.
+- `or higher`, `or equivalent` and the like are refused, so list the courses that are meant. `min C`
+  already means C or better. For a course that requires nothing, write no requirement.
 - An equivalence gives credit in both directions, and equivalences chain. So write a combined course
   on one line: `A becomes N` and `B becomes N` would make A alone as good as B.
 - A new course takes on the requirements of all the courses that it replaced.

@@ -2,7 +2,7 @@
 // was first written.
 import unicode
 import ./choices { Course }
-import ./tokens { Statement }
+import ./tokens { Mistake, Statement }
 
 const manual_approval = "MANUAL APPROVAL"
 const minus_sign: Char = '\u{2212}'
@@ -22,6 +22,11 @@ pub fn Names.approval_for(self, course: Course) -> Text { "{manual_approval} FOR
 
 const keywords: List<Text> = [
   "and", "any", "become", "becomes", "concurrent", "of", "or", "requires", "safety",
+]
+
+// As in "requires none" or "MATH 90 or higher". Nobody would have a course by such a name.
+const stock_words: List<Text> = [
+  "above", "better", "equivalent", "greater", "higher", "none", "nothing",
 ]
 
 // Reads a code such as AUTO 101, or any name in quotes.
@@ -71,6 +76,13 @@ fn read_spelling(edit input: Statement) -> Text {
       and number.text[0].is_digit() {
     input.skip()
     return "{first.text} {number.text}"
+  }
+
+  if first.kind == :word and stock_words.has(first.text.lower_ascii()) {
+    fail Mistake {
+      line: first.line,
+      message: "'{first.text}' isn't a course, so name the courses that are meant, or leave it out",
+    }
   }
 
   first.text.trim()
