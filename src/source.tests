@@ -38,6 +38,11 @@ test "a reused code is refused" {
     == ["1: A ends up replacing itself, but each course needs its own code"]
 }
 
+test "a course can't count twice by being listed under its old and new codes" {
+  expect mistakes_in("N requires any two of (Old, New, X)\nOld becomes New")
+    == ["1: Old and New are the same course, and would count twice"]
+}
+
 test "an empty file and absurd nesting are refused" {
   expect mistakes_in("# nothing\n") == ["1: the file has no requirements"]
   expect mistakes_in("A requires {"(".repeat(1000)}")
