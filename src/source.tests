@@ -1,3 +1,6 @@
+import random
+import ./model { Record, Standard }
+
 fn mistakes_in(text: Str) -> List<Text> {
   _ = read(text) catch invalid { return invalid.mistakes.map(it => "{it.line}: {it.message}") }
   []
@@ -41,6 +44,30 @@ test "a reused code is refused" {
 test "a course can't count twice by being listed under its old and new codes" {
   expect mistakes_in("N requires any two of (Old, New, X)\nOld becomes New")
     == ["1: Old and New are the same course, and would count twice"]
+}
+
+test "two listed codes are refused just when each alone is as good as the other" (seed: u64) {
+  var rng = random.new(seed)
+  equivalences = List.filled_by(rng.below(7), _ => model.draw_equivalence(edit rng))
+  var codes = List.filled_by(model.course_count, course => Int(course))
+  rng.shuffle(edit codes)
+  listed = codes[..3]
+  gives = listed.map(taken => {
+    var student = List.filled(model.course_count, Record {})
+    student[taken].grade = 0
+    listed.map(course => model.is_met(:course(course, Standard {}), student, equivalences))
+  })
+
+  has_twins = [(0, 1), (0, 2), (1, 2)].any(((a, b)) => gives[a][b] and gives[b][a])
+  changes = equivalences.map(it => "\n{model.codes(it.before)} becomes {model.codes(it.after)}")
+  items = "(C {listed[0]} min B, C {listed[1]}, C {listed[2]} concurrent)"
+  for place in ["_", "X and (Y or _)", "any two of (X, Y, _) min C"] {
+    input = "N requires {place}{changes.join("")}"
+    expect mistakes_in(input.replace("_", "any two of {items}")).size
+      == if has_twins { 1 } else { 0 }
+    expect mistakes_in(input.replace("_", "any one of {items}")).is_empty()
+    expect mistakes_in(input.replace("_", "({model.codes(listed)})")).is_empty()
+  }
 }
 
 test "an empty file and absurd nesting are refused" {
