@@ -5,8 +5,8 @@
   equivalents, because a student who passed only half of a combined course has no new course to
   show for it. If the new system refuses old codes, this has to change.
 - **Does one combined course count twice in "any two of these"?** It does if it replaced two of
-  them, since it gives credit for both. So does a course that's listed under both its old code and
-  its new one.
+  them, since it gives credit for both. So does a course that meets two of the items, as A does in
+  "any two of (A or B, A or C, D)". The alternative is to ask for two different courses.
 - **May a prerequisite that isn't about safety be weakened to fit?** The spec only forbids it for
   safety. But once a prerequisite is left out, students can take it alongside, or never. So nothing
   is weakened unless the user asks for that with `--loosen`.
@@ -45,6 +45,7 @@
 - The input is refused if it has no requirements, two for one code, a course listed twice in
   "any N of", N above the number listed, a code that replaces itself, a safety course that's named
   nowhere else, a name that begins with `MANUAL APPROVAL`, or parentheses over 200 deep.
-- So is a course named `none`, `nothing`, `better`, `higher`, `above`, `greater` or `equivalent`,
+- Two codes that are each as good as the other are one course listed twice, unless N is 1 or all.
+- A course can't be named `none`, `nothing`, `better`, `higher`, `above`, `greater` or `equivalent`,
   unless it's in quotes or has a number. Any other single word is taken as a course.
 - The catalog is replaced whole or not at all, and never overwrites the input.

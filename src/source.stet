@@ -1,6 +1,6 @@
 // The input file: the old requirements, and how the courses were reorganized.
 import graph
-import ./choices { Course }
+import ./choices { Choice, Course }
 import ./names { Names }
 import ./requirements { Rule, Transfer }
 import ./tokens { Mistake, Statement }
@@ -34,7 +34,10 @@ pub fn read(text: Str) -> Source {
   }
 
   if source.circular_change() is some(mistake) { mistakes.push(mistake) }
-  if mistakes.is_empty() { mistakes = source.unused_safety_courses() }
+  if mistakes.is_empty() {
+    mistakes = source.unused_safety_courses() + source.repeated_courses()
+  }
+
   if mistakes.is_empty() and source.requirements.is_empty() {
     mistakes.push(Mistake { line: 1, message: "the file has no requirements" })
   }
@@ -108,6 +111,43 @@ fn courses_in(rule: Rule) -> List<Course> {
     :course(choice) => [choice.course]
     :at_least(_, parts) => parts.flat_map(part => courses_in(part))
   }
+}
+
+// The wording can't repeat a code in "any N of", but only the whole file shows that two codes are
+// one course.
+fn Source.repeated_courses(self) -> List<Mistake> {
+  transfers = @transfers()
+  @requirements.filter_map((_, requirement) => {
+    (first, second) = try counted_twice(requirement.rule, transfers)
+    codes = "{@names.of(first)} and {@names.of(second)}"
+    Mistake {
+      line: requirement.line,
+      message: "{codes} are the same course, and would count twice",
+    }
+  })
+}
+
+fn counted_twice(rule: Rule, transfers: [Transfer]) -> (Course, Course)? {
+  :at_least(needed, parts) = rule else return none
+
+  // "Or" and "and" don't count their parts, so a repeat does no harm there.
+  if 1 < needed < parts.size {
+    listed = parts.filter_map(part => if part is :course(choice) { choice.course } else { none })
+    for at, course in listed {
+      for earlier in listed[..at] {
+        if is_enough_for(earlier, course, transfers) and is_enough_for(course, earlier, transfers) {
+          return (earlier, course)
+        }
+      }
+    }
+  }
+
+  parts.filter_map(part => counted_twice(part, transfers)).first()
+}
+
+fn is_enough_for(taken: Course, course: Course, transfers: [Transfer]) -> Bool {
+  history = [Choice { course: taken }.barely_passed()]
+  requirements.is_met(:course(Choice { course }), history, transfers)
 }
 
 // A course that comes back was a code that got reused, and would merge unrelated courses.
