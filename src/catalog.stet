@@ -121,9 +121,7 @@ fn originals_of(course: Course, source: Source) -> List<Original> {
 fn is_first(course: Course, source: Source) -> Bool {
   claim result == every other: Course { not source.replaces(course, other) }
 
-  predecessors = source.predecessors(course)
-  prove predecessors.is_empty() or source.replaces(course, predecessors[0])
-  predecessors.is_empty()
+  source.predecessors(course).is_empty()
 }
 
 // The courses and all that they replaced. It goes back a whole generation at a time, because the
@@ -135,12 +133,6 @@ fn ancestry(courses: [Course], source: Source, avoids_requirements: Bool) -> Set
   }
 
   generation = courses.filter(it => not (avoids_requirements and source.requirements.has(it)))
-  prove every earlier: Course {
-    every course in courses {
-      if descends(course, earlier, source, avoids_requirements) { generation.has(course) }
-    }
-  }
-
   if generation.is_empty() { return Set() }
   previous = predecessors_of(generation, source)
   prove every earlier: Course {

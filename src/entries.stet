@@ -134,10 +134,14 @@ inline fn rewrite_in_full(course: Course, originals: [Original], setting: Settin
 
   converted = originals.map(original => requirements.to_lists(original.rule, setting.transfers))
   required = lists.all_of(converted)
+
+  // These lists are the entry in full, before any limit.
   prove asks_for_all(required, originals, setting)
   var reasons = obstacles(converted, required, setting.limits)
   proof required_is_best(originals, converted, required, setting)
   (written, last_resort) = fitted(originals, converted, required, setting)
+
+  // The obstacles are facts about the originals, so they're true whatever lists are written.
   prove every reason in reasons { is_justified(reason, written, originals, setting) }
   if last_resort is some(reason) { reasons.push(reason) }
   comparisons = List.filled_by(originals.size, at => Comparison {
