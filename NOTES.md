@@ -1,6 +1,10 @@
 # Notes
 
 ## Open questions
+- **Is a course that only requires a safety course itself a safety prerequisite?** It isn't now. If
+  Engines requires Math and Electrical, and Electrical requires Shop Safety, `--loosen` may leave out
+  Electrical. The report has staff check it, but doesn't mention safety. The alternative is to
+  protect every such course, which leaves `--loosen` little to leave out.
 - **May a list name a retired course?** The spec doesn't say. Lists name the old course beside its
   equivalents, because a student who passed only half of a combined course has no new course to
   show for it. If the new system refuses old codes, this has to change.
@@ -13,6 +17,9 @@
 - **How do staff admit a student to a closed course?** The spec's system only knows courses, so each
   closed course asks for a made-up one of its own, such as `MANUAL APPROVAL FOR AUT 290`. If the new
   system has an override, or only takes short codes, that name has to change.
+- **Should fitting avoid a choice that leads back to the course?** It doesn't look. If N was combined
+  with its prerequisite A, `--max-choices 1` can turn "A or X" into N itself, though X would do. That
+  is flagged as circular. The alternative is to drop such choices first.
 - **What does a minimum grade mean for a split course?** The student needs it in every part. Grades
   aren't averaged.
 - **Is it acceptable to give up on an enormous requirement?** The spec sets no such limit, but lists
@@ -41,6 +48,8 @@
   new course has a requirement of its own.
 - A student's best attempt at a course counts. There's no pass/fail grade, and no "same term only".
 - An example history shows the lowest grades that the admitting side takes, and no needless course.
+- A course that's combined with its own concurrent prerequisite lists itself as concurrent, and
+  isn't circular.
 - A course that only comes after a circular one isn't itself flagged as circular.
 - The input is refused if it has no requirements, two for one code, a course listed twice in
   "any N of", N above the number listed, a code that replaces itself, a safety course that's named
