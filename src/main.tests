@@ -92,6 +92,43 @@ test "--loosen leaves out an ordinary prerequisite, and says which" with scenari
   })
 }
 
+test "--loosen holds a course for approval if it leaves lists out" with scenarios {
+  input = """
+    safety SHOP 100
+    ELEC 110 requires SHOP 100
+    ENG 200 requires MATH 90 and WELD 100 and ELEC 110
+    """
+  with_input(input, () => {
+    outcome = run_command("in --out out.csv --max-lists 2 --loosen")
+    expect outcome.exit_code == 1
+    expect outcome.stdout == """
+      2 requirements: 1 exact, 1 needing manual approval.
+
+      ENG 200 needs manual approval.
+        In full it takes 3 lists, and the limit is 2.
+        These lists were left out, so staff have to check them:
+          - WELD 100
+          - ELEC 110
+        The catalog asks for one course from each list:
+          1. MATH 90
+          2. MANUAL APPROVAL FOR ENG 200
+        Original: ENG 200 requires MATH 90 and WELD 100 and ELEC 110
+          Refused before, admitted if approved: MATH 90 (D-)
+
+      Exact: ELEC 110
+
+      In no equivalence, so taken as unchanged: ELEC 110, ENG 200, MATH 90, SHOP 100, WELD 100
+
+      """
+    expect read_file("out.csv") == header + """
+      ELEC 110,exact,1,SHOP 100,D-,no
+      ENG 200,needs approval,1,MATH 90,D-,no
+      ENG 200,needs approval,2,MANUAL APPROVAL FOR ENG 200,D-,no
+
+      """
+  })
+}
+
 test "--loosen closes a course rather than leave out a safety prerequisite" with scenarios {
   with_input("safety S, T\nN requires S and T", () => {
     expect run_command("in --out out.csv --max-lists 1 --loosen").exit_code == 1
