@@ -106,6 +106,7 @@ pub fn check_entry(
     expect registers(full, student) == originals.all(it => college.admitted(it, student))
     for original in originals {
       was_admitted = college.admitted(original, student)
+      if registers(entry.lists, student) { expect was_admitted }
       if entry.is_exact { expect is_admitted == was_admitted }
       if is_admitted and not was_admitted {
         expect is_loosened and college.meets_safety(original, student)

@@ -64,9 +64,8 @@ pub fn rewrite(course: Course, originals: [Original], setting: Setting) -> Entry
     }
   }
 
-  claim every original in originals {
-    setting.may_loosen or admits_nobody_new(result.lists, original.rule, setting)
-  }
+  // Without staff approval, it admits nobody whom an original refused, whatever the options.
+  claim every original in originals { admits_nobody_new(result.lists, original.rule, setting) }
 
   claim every original in originals { keeps_safety(result.lists, original.rule, setting) }
   claim every original in originals { keeps_timing(result.lists, original.rule, setting) }

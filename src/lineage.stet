@@ -66,12 +66,12 @@ spec fn needs_entry(course: Course, source: Source) -> Bool {
 }
 
 // For each requirement that the entry takes on, it admits the same students if it's exact, nobody
-// new without --loosen, and always keeps the safety prerequisites and the timing.
+// new without approval, and always keeps the safety prerequisites and the timing.
 spec fn keeps_the_rules(entry: Entry, source: Source, setting: Setting) -> Bool {
   every earlier, stated in source.requirements {
     if stands_for(entry.course, earlier, source) {
       (not entry.is_exact() or entries.is_converted(stated.rule, entry.lists, setting))
-        and (setting.may_loosen or entries.admits_nobody_new(entry.lists, stated.rule, setting))
+        and entries.admits_nobody_new(entry.lists, stated.rule, setting)
         and entries.keeps_safety(entry.lists, stated.rule, setting)
         and entries.keeps_timing(entry.lists, stated.rule, setting)
     }
