@@ -1,19 +1,12 @@
 # Notes
 
 ## Open questions
-- **Is a course that only requires a safety course itself a safety prerequisite?** It isn't now. If
-  Engines requires Math and Electrical, and Electrical requires Shop Safety, `--loosen` may leave out
-  Electrical. The report has staff check it, but doesn't mention safety. The alternative is to
-  protect every such course, which leaves `--loosen` little to leave out.
 - **May a list name a retired course?** The spec doesn't say. Lists name the old course beside its
   equivalents, because a student who passed only half of a combined course has no new course to
   show for it. If the new system refuses old codes, this has to change.
 - **Does one combined course count twice in "any two of these"?** It does if it replaced two of
   them, since it gives credit for both. So does a course that meets two of the items, as A does in
   "any two of (A or B, A or C, D)". The alternative is to ask for two different courses.
-- **May a prerequisite that isn't about safety be weakened to fit?** The spec only forbids it for
-  safety. But once a prerequisite is left out, students can take it alongside, or never. So nothing
-  is weakened unless the user asks for that with `--loosen`.
 - **How do staff admit a student to a closed course?** The spec's system only knows courses, so each
   closed course asks for a made-up one of its own, such as `MANUAL APPROVAL FOR AUT 290`. If the new
   system has an override, or only takes short codes, that name has to change.
@@ -36,7 +29,9 @@
 5. The catalog stays within the size limits, and has no redundant list.
 6. No old requirement is lost: every current course that replaced its course takes it on.
 7. A requirement only needs approval for a reason that's true of it.
-8. Staff approval for one closed course opens no other.
+8. Staff approval for one course opens no other.
+9. Without staff approval for that course, no entry admits a student whom an original refused,
+   whatever the options. Rules 2 and 3 still hold of the lists that a loosened entry keeps.
 
 ## Other rules
 - Entries are sorted by course code, as text. Lists and choices mostly keep the order of the wording.

@@ -51,9 +51,12 @@ mixed transcripts all work. The status is `exact`, or `needs approval` if:
   may refuse more students than the best fit would. If no new student could satisfy lists that fit,
   its only choice is an approval of its own, such as `MANUAL APPROVAL FOR AUT 290`, which staff grant
   to each student whom they admit.
-- **`--loosen` left something out,** in place of that last step. The report says what. Of the parts
-  that `and` joins, any that names a `safety` course or its equivalent is never left out. A course
-  that only requires a safety course may be, so declare it as `safety` too if it mustn't.
+- **`--loosen` left something out,** in place of that last step. The report says what, and the entry
+  ends with a list that has only its approval, so that students wait until staff have checked. Its
+  examples are of students who have that approval. Of the parts that `and` joins, any that names a
+  `safety` course or its equivalent is never left out. A course that only requires a safety course
+  may be, so declare it as `safety` too if it mustn't. The approval counts toward `--max-lists`, and
+  the course is still closed if that leaves no room, or too little for safety.
 - **It combines courses whose requirements differ.** It asks for all of them.
 - **Its prerequisites lead back to it,** as when it was combined with its own prerequisite. Decide
   what it should require, and edit the input. Fitting can cause this too, by dropping the way in.
@@ -71,22 +74,24 @@ The proofs start at the parsed input and stop at the finished entries, before th
 - A current course has one entry if it or any course that it replaced has a requirement, and there
   are no other entries. Those requirements are its originals, with any half that was open to all.
 - An exact entry admits the same students as each of its originals.
-- No entry admits anyone whom an original refused, unless `--loosen` left something out. The entry
-  then names the lists that were left out, and checking those by hand makes up the difference.
-- Whoever is admitted meets each part of the originals that names a safety course. With `--loosen`,
-  that doesn't extend to a safety course that's only reached through another prerequisite.
-- If an entry admits anyone whom an original refused, no course that had to be finished for that
-  original can be taken alongside to satisfy a list. A prerequisite that `--loosen` leaves out isn't
-  checked at all.
+- Without approval, no entry admits anyone whom an original refused, whatever the options. If
+  `--loosen` left lists out, the entry ends with its approval. It names those lists, and checking
+  them by hand makes up the difference.
+- Whoever is admitted meets each part of the originals that names a safety course, even if they have
+  a loosened entry's approval. With `--loosen`, that doesn't extend to a safety course that's only
+  reached through another prerequisite.
+- If a loosened entry's kept lists admit anyone whom an original refused, no course that had to be
+  finished for that original can be taken alongside to satisfy one. The rest is for staff to check.
 - If anyone is newly refused or newly admitted, the entry needs approval, and has an example of that
   for the original in question. Each example is admitted and refused as stated.
 - The lists are within the limits, and none is implied by another.
 - An entry is exact whenever any lists within the limits could be, unless it's flagged as circular
   or too large. It's only too large if an original, or a part of one, multiplies out to over 10,000
   lists, counting the redundant ones. A course's equivalents are counted as the program finds them.
-- Otherwise it only gets `MANUAL APPROVAL` if a new student needs more courses than `--max-lists`,
-  and with `--loosen`, only if they need that many for safety alone. In every other entry, each list
-  has a current course, provided that a new student could meet the originals.
+- Otherwise it's only closed if a new student needs more courses than `--max-lists`. With
+  `--loosen`, the limit also has to be 1, or safety alone has to leave no room for the approval. In
+  every other entry, each list of courses has a current one, provided that a new student could meet
+  the originals.
 
 ## What's only tested
 
@@ -94,7 +99,7 @@ The proofs start at the parsed input and stop at the finished entries, before th
   the catalog whole.
 - Refusing a code that ends up replacing itself. That's what makes every old requirement reach a
   current course, and lets a new student meet it.
-- That approval for one closed course opens no other. To the proofs, a closed course admits nobody.
+- That approval for one course opens no other. To the proofs, it's a list that nobody satisfies.
 - Which courses are flagged as circular.
 - That an example has no needless course or grade, and which choices and lists fitting keeps.
 - That the program finishes, and doesn't crash. The proofs are about runs that do finish. Tests

@@ -41,11 +41,13 @@ pub fn read(text: Str) -> List<Written> {
   })
 }
 
-// A choice that isn't one of the college's courses is for staff to grant. It's the only way into
-// its course, and no way into any other.
+// A choice that isn't one of the college's courses is for staff to grant. It's the only choice in
+// its course's last list, and no way into any other.
 fn check_approvals(rows: [List<Text>]) {
   for approval in rows.filter(row => not row[3].starts_with("C ")) {
-    expect rows.filter(row => row[0] == approval[0] or row[3] == approval[3]) == [approval]
+    own = rows.filter(row => row[0] == approval[0])
+    expect own.last() == approval and own.count(row => row[2] == approval[2]) == 1
+    expect rows.filter(row => row[3] == approval[3]) == [approval]
   }
 }
 
@@ -90,19 +92,25 @@ pub fn check_entry(
   college: College,
   flags: Flags,
 ) {
-  check_shape(entry.lists, college, flags)
+  kept = model.kept_lists(entry.lists)
+  check_shape(kept, college)
+  expect flags.allow(entry.lists)
   if flags.allow(full) { expect entry.lists == full }
 
   originals = college.originals(entry.course)
-  short = college.new_students(flags.max_lists else course_count)
-  can_tighten = short.any(student => originals.all(it => college.admitted(it, student)))
+  most = flags.max_lists else course_count
+  can_tighten =
+    college.new_students(most).any(student => originals.all(it => college.admitted(it, student)))
   is_loosened = flags.may_loosen
     and not can_tighten
-    and short.any(student => originals.all(it => college.meets_safety(it, student)))
+    and most > 1
+    and college.new_students(most - 1)
+      .any(student => originals.all(it => college.meets_safety(it, student)))
   expect (entry.lists == [[]]) == (not can_tighten and not is_loosened)
+  expect (entry.lists != kept) == is_loosened
 
   for student in students {
-    is_admitted = registers(entry.lists, student)
+    is_admitted = registers(kept, student)
     expect registers(full, student) == originals.all(it => college.admitted(it, student))
     for original in originals {
       was_admitted = college.admitted(original, student)
@@ -112,13 +120,12 @@ pub fn check_entry(
         expect is_loosened and college.meets_safety(original, student)
       }
 
-      if is_loosened and not was_admitted { check_timing(entry.lists, original, student, college) }
+      if is_loosened and not was_admitted { check_timing(kept, original, student, college) }
     }
   }
 }
 
-fn check_shape(lists: [List<Offer>], college: College, flags: Flags) {
-  expect flags.allow(lists)
+fn check_shape(lists: [List<Offer>], college: College) {
   for at, list in lists {
     expect lists == [[]] or list.any(offer => college.current().has(offer.course))
     expect Set.of(list.map(offer => offer.course)).size == list.size

@@ -26,6 +26,7 @@ test "the written catalog decides as the input says" (seed: u64, may_loosen: Boo
   rows = table[1..]
   is_exact = rows[0][1] == "exact"
   lists = model.lists_in(rows)
+  kept = model.kept_lists(lists)
   if limits == Limits {} { expect is_exact }
   if limits.max_lists is some(most) { expect lists.size <= most }
   if limits.max_choices is some(most) { expect lists.all(list => list.size <= most) }
@@ -34,7 +35,8 @@ test "the written catalog decides as the input says" (seed: u64, may_loosen: Boo
     was_admitted = is_met(whole, student, equivalences)
     is_admitted = registers(lists, student)
     if is_exact { expect is_admitted == was_admitted }
-    if not is_admitted or was_admitted { continue }
+    if is_admitted { expect was_admitted }
+    if not registers(kept, student) or was_admitted { continue }
     expect may_loosen and is_met(protected, student, equivalences)
 
     // If finishing a course that they're taking would have got them in, taking it doesn't help.
@@ -43,7 +45,7 @@ test "the written catalog decides as the input says" (seed: u64, may_loosen: Boo
       finished[course].grade = best_grade
       dropped[course].is_taking = false
       if record.is_taking and is_met(whole, finished, equivalences) {
-        expect registers(lists, dropped)
+        expect registers(kept, dropped)
       }
     }
   }

@@ -13,7 +13,8 @@ import ./safety
 // A requirement that an entry takes the place of.
 pub data Original { course: Course, rule: Rule, wording: Text }
 
-// Histories that the entry treats differently from one original.
+// Histories that the entry treats differently from one original. If it left lists out, they're of
+// students who have its approval.
 pub data Comparison {
   original: Original,
   now_refused: List<List<Attempt>>,
@@ -41,7 +42,7 @@ pub data Setting {
 
 pub data Entry {
   course: Course,
-  lists: List<List<Choice>>,
+  lists: List<List<Choice>>,  // An empty one is written as the course's approval.
   comparisons: List<Comparison>,
   reasons: List<Reason>,
 }
@@ -67,18 +68,20 @@ pub fn rewrite(course: Course, originals: [Original], setting: Setting) -> Entry
   // Without staff approval, it admits nobody whom an original refused, whatever the options.
   claim every original in originals { admits_nobody_new(result.lists, original.rule, setting) }
 
-  claim every original in originals { keeps_safety(result.lists, original.rule, setting) }
-  claim every original in originals { keeps_timing(result.lists, original.rule, setting) }
+  // If it leaves lists out, it ends with its approval, which doesn't stand in for the kept lists.
+  claim if result.is_loosened() { result.lists == result.kept_lists() + lists.nobody() }
+  claim every original in originals { keeps_safety(result.kept_lists(), original.rule, setting) }
+  claim every original in originals { keeps_timing(result.kept_lists(), original.rule, setting) }
 
   // Each example is treated as the entry says.
   claim every comparison in result.comparisons {
-    is_truthful(comparison, result.lists, setting.transfers)
+    is_truthful(comparison, result.kept_lists(), setting.transfers)
   }
 
   // If anyone is newly refused or newly admitted, the original in question has an example of it.
   claim compares_each(result, originals, setting.transfers)
 
-  claim fits(result.lists, setting.limits) and is_lean(result.lists)
+  claim fits(result.lists, setting.limits) and is_lean(result.kept_lists())
 
   // An entry is exact whenever it can be, and otherwise gives reasons that are true.
   claim if are_manageable(originals, setting) and can_be_exact(originals, setting) {
@@ -86,22 +89,20 @@ pub fn rewrite(course: Course, originals: [Original], setting: Setting) -> Entry
   }
 
   claim result.is_exact() == result.reasons.is_empty()
-  claim every reason in result.reasons { is_justified(reason, result.lists, originals, setting) }
+  claim every reason in result.reasons {
+    is_justified(reason, result.kept_lists(), originals, setting)
+  }
 
   // Only its size makes it ask for more or less than the originals do together.
   claim if result.reasons.all(reason => reason is :originals_differ) {
     asks_for_all(result.lists, originals, setting)
   }
 
-  // It only admits someone new if it says what it left out.
-  claim result.reasons.any(reason => reason is :left_out(_))
-    or every original in originals { admits_nobody_new(result.lists, original.rule, setting) }
-
   // These two reasons close a course to new students, and nothing else does.
   claim if result.reasons.any(reason => reason is :closed | :too_large) {
     result.lists == lists.nobody()
   } else {
-    stays_open(result.lists, originals, setting)
+    stays_open(result.kept_lists(), originals, setting)
   }
 
   rewrite_in_full(course, originals, setting) catch lists.TooLarge(_) {
@@ -138,17 +139,19 @@ inline fn rewrite_in_full(course: Course, originals: [Original], setting: Settin
   prove asks_for_all(required, originals, setting)
   var reasons = obstacles(converted, required, setting.limits)
   proof required_is_best(originals, converted, required, setting)
-  (written, last_resort) = fitted(originals, converted, required, setting)
+  (kept, last_resort) = fitted(originals, converted, required, setting)
 
   // The obstacles are facts about the originals, so they're true whatever lists are written.
-  prove every reason in reasons { is_justified(reason, written, originals, setting) }
+  prove every reason in reasons { is_justified(reason, kept, originals, setting) }
   if last_resort is some(reason) { reasons.push(reason) }
   comparisons = List.filled_by(originals.size, at => Comparison {
     original: originals[at],
-    now_refused: examples.admitted_only_by(converted[at], written),
-    now_admitted: examples.admitted_only_by(written, converted[at]),
+    now_refused: examples.admitted_only_by(converted[at], kept),
+    now_admitted: examples.admitted_only_by(kept, converted[at]),
   })
 
+  // Students have to wait until staff have checked what was left out.
+  written = if last_resort is some(:left_out(_)) { kept + lists.nobody() } else { kept }
   Entry { course, lists: written, comparisons, reasons }
 }
 
@@ -162,9 +165,10 @@ fn fitted(
   proved require are_converted(originals, converted, setting) and is_lean(required)
   proved require asks_for_all(required, originals, setting)
   claim if succeeds { fits(result.0, setting.limits) and is_lean(result.0) }
+  claim if succeeds and result.1 is some(:left_out(_)) { fit.has_room(result.0, setting.limits) }
   claim if succeeds {
     every original in originals {
-      (setting.may_loosen or admits_nobody_new(result.0, original.rule, setting))
+      (result.1 is some(:left_out(_)) or admits_nobody_new(result.0, original.rule, setting))
         and keeps_safety(result.0, original.rule, setting)
         and keeps_timing(result.0, original.rule, setting)
     }
@@ -188,7 +192,7 @@ fn fitted(
     return (written, none)
   }
 
-  proof short_histories_are_refused(required, setting)
+  proof short_histories_are_refused(required, setting.limits.max_lists else 0, setting)
   if setting.may_loosen and loosened(originals, converted, required, setting) is some(written) {
     omitted = required.filter(list => not lists.is_enforced(list, written))
     return (written, :left_out(omitted))
@@ -206,7 +210,7 @@ fn loosened(
   proved require are_converted(originals, converted, setting)
   proved require asks_for_all(required, originals, setting)
   claim if succeeds and result is some(written) {
-    fits(written, setting.limits) and is_lean(written)
+    fits(written, setting.limits) and fit.has_room(written, setting.limits) and is_lean(written)
   }
 
   claim if succeeds and result is some(written) {
@@ -240,7 +244,7 @@ fn loosened(
     stricter_is_safe(required, original.rule, setting)
   }
 
-  proof short_histories_are_refused(protected, setting)
+  proof short_histories_are_refused(protected, (setting.limits.max_lists else 0) - 1, setting)
   finished = loosen.finished_courses(converted)
   written = try loosen.leave_out(required, protected, finished, setting.limits, setting.current)
 

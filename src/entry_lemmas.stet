@@ -61,11 +61,10 @@ proof fn required_is_best(
   prove if originals.is_empty() { admits(required, []) }
 }
 
-proof fn short_histories_are_refused(required: [List<Choice>], setting: Setting) {
-  spec takes_too_many = setting.limits.max_lists is some(most)
-    and merge.takes_more_than(most, required, setting.current)
+proof fn short_histories_are_refused(required: [List<Choice>], room: Int, setting: Setting) {
+  spec takes_too_many = merge.takes_more_than(room, required, setting.current)
   claim every history: List<Attempt> {
-    if takes_too_many and is_short(history, setting) { not admits(required, history) }
+    if takes_too_many and is_short(history, room, setting) { not admits(required, history) }
   } by {
     taken = history.map(attempt => attempt.course)
     prove taken.all(course => setting.current.has(course))

@@ -12,6 +12,11 @@ pub spec fn fits(written: [List<Choice>], limits: Limits) -> Bool {
     and (limits.max_choices is not some(longest) or every list in written { list.size <= longest })
 }
 
+// There's room for one more list.
+pub spec fn has_room(written: [List<Choice>], limits: Limits) -> Bool {
+  limits.max_lists is not some(most) or written.size < most
+}
+
 // Returns lists that fit and admit nobody new, or none if no new student could satisfy such lists.
 pub fn tightened(
   required: [List<Choice>],

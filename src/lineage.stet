@@ -72,8 +72,8 @@ spec fn keeps_the_rules(entry: Entry, source: Source, setting: Setting) -> Bool 
     if stands_for(entry.course, earlier, source) {
       (not entry.is_exact() or entries.is_converted(stated.rule, entry.lists, setting))
         and entries.admits_nobody_new(entry.lists, stated.rule, setting)
-        and entries.keeps_safety(entry.lists, stated.rule, setting)
-        and entries.keeps_timing(entry.lists, stated.rule, setting)
+        and entries.keeps_safety(entry.kept_lists(), stated.rule, setting)
+        and entries.keeps_timing(entry.kept_lists(), stated.rule, setting)
     }
   }
 }

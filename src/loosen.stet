@@ -1,11 +1,12 @@
 // The last resort under --loosen: leaving out ordinary prerequisites so that the rest fit.
 import ./choices { Attempt, Choice, Course, lies_within }
-import ./fit { Limits, fits }
+import ./fit { Limit, Limits, fits, has_room }
 import ./lists { admits, is_lean }
 import ./merge { each_offers, takes_more_than }
 
 // Keeps the `protected` lists, and as many of the `required` ones as there's room for, in order.
-// Returns none if the protected lists can't fit.
+// One place is saved for the approval. Returns none if there's no other, or if the protected lists
+// can't fit in the rest.
 pub fn leave_out(
   required: [List<Choice>],
   protected: [List<Choice>],
@@ -15,9 +16,12 @@ pub fn leave_out(
 ) -> List<List<Choice>>? {
   proved require is_lean(protected)
   claim if result is some(written) {
-    fits(written, limits) and is_lean(written) and every history: List<Attempt> {
-      if admits(written, history) { admits(protected, history) }
-    }
+    fits(written, limits)
+      and has_room(written, limits)
+      and is_lean(written)
+      and every history: List<Attempt> {
+        if admits(written, history) { admits(protected, history) }
+      }
   }
 
   claim if result is some(written) {
@@ -25,7 +29,7 @@ pub fn leave_out(
   }
 
   claim if result is none {
-    limits.max_lists is some(most) and takes_more_than(most, protected, current)
+    limits.max_lists is some(most) and (most == 1 or takes_more_than(most - 1, protected, current))
   }
 
   claim if result is some(written)
@@ -34,13 +38,16 @@ pub fn leave_out(
     each_offers(written, current)
   }
 
-  var kept = try fit.tightened(protected, Limits { max_lists: limits.max_lists }, current)
+  var room = limits
+  if limits.max_lists is some(most) { room.max_lists = try Limit.of(most - 1) }
+
+  var kept = try fit.tightened(protected, Limits { max_lists: room.max_lists }, current)
   for list in required {
     longer = lists.both(kept, [list])
-    if limits.max_lists is not some(most) or longer.size <= most { kept = longer }
+    if room.max_lists is not some(most) or longer.size <= most { kept = longer }
   }
 
-  require_finished(finished, try fit.tightened(kept, limits, current))
+  require_finished(finished, try fit.tightened(kept, room, current))
 }
 
 // The courses that have to be finished beforehand in at least one list of some requirement.

@@ -13,7 +13,7 @@ data Options {
   out: cli.File,  // where to write the catalog, as CSV
   max_lists: fit.Limit?,  // the most lists that a course may have
   max_choices: fit.Limit?,  // the most choices that a list may have
-  loosen: Bool,  // if a requirement can't fit, leave out prerequisites that aren't about safety
+  loosen: Bool,  // if a requirement can't fit, let staff check the parts that aren't about safety
 }
 
 Options is cli.Cli { file as "FILE", out as "-o --out CATALOG" }

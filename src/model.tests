@@ -137,6 +137,11 @@ pub fn lists_in(rows: [List<Text>]) -> List<List<Offer>> {
     }))
 }
 
+// What's still asked of a student who has a loosened entry's approval.
+pub fn kept_lists(lists: [List<Offer>]) -> List<List<Offer>> {
+  if lists == [[]] { copy lists } else { lists.filter(list => not list.is_empty()) }
+}
+
 // What the registration system would decide.
 pub fn registers(lists: [List<Offer>], student: [Record]) -> Bool {
   lists.all(list => list.any(offer => student[offer.course].reaches(offer.standard)))

@@ -1,6 +1,13 @@
 // The terms that an entry's claims use.
 part of entries
 
+spec fn Entry.is_loosened(self) -> Bool { @reasons.any(reason => reason is :left_out(_)) }
+
+// The entry's lists, less the approval that a loosened one ends with.
+pub spec fn Entry.kept_lists(self) -> [List<Choice>] {
+  if @is_loosened() and not @lists.is_empty() { @lists[..@lists.size - 1] } else { @lists }
+}
+
 // Each example is treated as the comparison says.
 spec fn is_truthful(
   comparison: Comparison,
@@ -34,7 +41,7 @@ spec fn is_complete(
 
 spec fn compares_each(entry: Entry, originals: [Original], transfers: [Transfer]) -> Bool {
   entry.comparisons.size == originals.size and every at, comparison in entry.comparisons {
-    comparison.original == originals[at] and is_complete(comparison, entry.lists, transfers)
+    comparison.original == originals[at] and is_complete(comparison, entry.kept_lists(), transfers)
   }
 }
 
@@ -113,10 +120,9 @@ spec fn is_new_student(history: [Attempt], setting: Setting) -> Bool {
   every attempt in history { setting.current.has(attempt.course) }
 }
 
-// A new student with no more courses than there may be lists, so a list for each would fit.
-spec fn is_short(history: [Attempt], setting: Setting) -> Bool {
-  is_new_student(history, setting)
-    and (setting.limits.max_lists is not some(most) or history.size <= most)
+// A new student with no more courses than there's room for lists, so a list for each would fit.
+spec fn is_short(history: [Attempt], room: Int, setting: Setting) -> Bool {
+  is_new_student(history, setting) and history.size <= room
 }
 
 // What the report says of this reason is true.
@@ -159,15 +165,16 @@ spec fn is_justified(
 
 // A new student needs more courses than there may be lists.
 spec fn cannot_tighten(originals: [Original], setting: Setting) -> Bool {
-  setting.limits.max_lists is not none and every history: List<Attempt> {
-    if is_short(history, setting) { not meets_all(history, originals, setting) }
+  setting.limits.max_lists is some(most) and every history: List<Attempt> {
+    if is_short(history, most, setting) { not meets_all(history, originals, setting) }
   }
 }
 
-// They need that many for the safety prerequisites alone.
+// Beside the approval there's no room, or too little for the safety prerequisites alone.
 spec fn cannot_loosen(originals: [Original], setting: Setting) -> Bool {
-  every history: List<Attempt> {
-    if is_short(history, setting) {
+  most = setting.limits.max_lists else return false
+  most == 1 or every history: List<Attempt> {
+    if is_short(history, most - 1, setting) {
       any original in originals {
         not safety.meets_safety(history, original.rule, setting.transfers, setting.safety)
       }

@@ -43,7 +43,7 @@ fn approval_request(entry: Entry, names: Names) -> Text {
     }
 
     for history in comparison.now_admitted {
-      text.add("    Refused before, admitted now: {history_text(history, names)}\n")
+      text.add("    Refused before, admitted if approved: {history_text(history, names)}\n")
     }
   }
 

@@ -35,7 +35,7 @@ pub fn check_request(
   originals = parts[1..].map(part => model.course_named(part.cut_text(" requires ").0))
   expect originals.sorted() == college.originals(entry.course).sorted()
   for at, original in originals {
-    check_comparison(parts[1 + at], original, entry.lists, students, college)
+    check_comparison(parts[1 + at], original, model.kept_lists(entry.lists), students, college)
   }
 
   expect request.contains(" before, ") or request.contains("Its prerequisites lead back to it")
@@ -43,11 +43,9 @@ pub fn check_request(
 
 fn check_heading(heading: Str, entry: Written, full: [List<Offer>], flags: Flags) {
   expect heading.starts_with("C {entry.course} needs manual approval.\n")
-  shown: List<Text> = if entry.lists == [[]] {
-    ["    1. MANUAL APPROVAL FOR C {entry.course}\n"]
-  } else {
-    List.filled_by(entry.lists.size, at => "    {at + 1}. {list_text(entry.lists[at])}\n")
-  }
+  approval = "MANUAL APPROVAL FOR C {entry.course}"
+  texts = entry.lists.map(list => if list.is_empty() { approval } else { list_text(list) })
+  shown = List.filled_by(texts.size, at => "    {at + 1}. {texts[at]}\n")
 
   expect heading.ends_with("from each list:\n{shown.join("")}")
   expect heading.contains("staff have to admit each student") == (entry.lists == [[]])
@@ -64,7 +62,8 @@ fn check_heading(heading: Str, entry: Written, full: [List<Offer>], flags: Flags
   }
 
   expect lines_after("  In full ", heading) == sizes
-  unchecked = full.filter(list => registers(entry.lists, catalog_checks.best_who_fails(list)))
+  kept = model.kept_lists(entry.lists)
+  unchecked = full.filter(list => registers(kept, catalog_checks.best_who_fails(list)))
   expect lines_after("    - ", heading) == unchecked.map(list => list_text(list))
 }
 
@@ -84,7 +83,8 @@ fn check_comparison(
     check_just_enough(attempts, student => college.admitted(original, student))
   }
 
-  admitted = lines_after("    Refused before, admitted now: ", text).map(it => attempts_in(it))
+  admitted =
+    lines_after("    Refused before, admitted if approved: ", text).map(it => attempts_in(it))
   for attempts in admitted {
     expect not college.admitted(original, student_with(attempts))
     check_just_enough(attempts, student => registers(lists, student))
