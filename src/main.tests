@@ -254,6 +254,69 @@ test "--loosen doesn't let two such courses be taken alongside at once" with sce
   })
 }
 
+test "a list isn't shortened to just the course itself" with scenarios {
+  input = """
+    AUTO 120 and AUTO 121 become AUT 125
+    AUTO 121 requires AUTO 120 or WELD 100
+    """
+  with_input(input, () => {
+    outcome = run_command("in --out out.csv --max-choices 1")
+    expect outcome.exit_code == 1
+    expect outcome.stdout == """
+      1 requirement: 0 exact, 1 needing manual approval.
+
+      AUT 125 needs manual approval.
+        It takes on several requirements that differ, and asks for all of them.
+        In full a list has 3 choices, and the limit is 1.
+        The catalog asks for one course from each list:
+          1. WELD 100
+        Original: AUTO 121 requires AUTO 120 or WELD 100
+          Admitted before, refused now: AUTO 120 (D-)
+        Original: AUTO 120 requires nothing
+          Admitted before, refused now: no courses
+
+      In no equivalence, so taken as unchanged: WELD 100
+
+      """
+  })
+}
+
+test "lists aren't merged into just the course itself" with scenarios {
+  input = """
+    AUTO 120 and AUTO 121 become AUT 125
+    AUT 125 requires (AUTO 120 or WELD 100) and (AUTO 120 or MATH 90)
+    """
+  with_input(input, () => {
+    outcome = run_command("in --out out.csv --max-lists 1")
+    expect outcome.exit_code == 1
+    expect outcome.stdout == """
+      1 requirement: 0 exact, 1 needing manual approval.
+
+      AUT 125 needs manual approval.
+        In full it takes 2 lists, and the limit is 1.
+        It can't fit without being weakened, so staff have to admit each student.
+        The catalog asks for one course from each list:
+          1. MANUAL APPROVAL FOR AUT 125
+        Original: AUT 125 requires (AUTO 120 or WELD 100) and (AUTO 120 or MATH 90)
+          Admitted before, refused now: AUTO 120 (D-)
+
+      In no equivalence, so taken as unchanged: MATH 90, WELD 100
+
+      """
+  })
+}
+
+test "--loosen doesn't turn taking the course itself into having finished it" with scenarios {
+  with_input("N requires N concurrent and X and Y and (N or W)", () => {
+    expect run_command("in --out out.csv --max-lists 2 --loosen").exit_code == 1
+    expect read_file("out.csv") == header + """
+      N,needs approval,1,X,D-,no
+      N,needs approval,2,MANUAL APPROVAL FOR N,D-,no
+
+      """
+  })
+}
+
 test "the README's example" with scenarios {
   with_input(automotive, () => {
     outcome = run_command("in --out out.csv --max-lists 4 --max-choices 5")
