@@ -9,6 +9,10 @@ pub data Flags { max_lists: Int? = none, max_choices: Int? = none, may_loosen: B
 // One course's rows of the CSV.
 pub data Written { course: Int, is_exact: Bool, lists: List<List<Offer>> }
 
+fn Written.asks_to_finish(self, course: Int) -> Bool {
+  @lists.any(list => list.any(it => it.course == course and not it.standard.is_concurrent))
+}
+
 pub fn draw_flags(edit rng: random.Rng) -> Flags {
   var flags = Flags { may_loosen: rng.below(2) == 0 }
   if rng.below(4) != 0 { flags.max_lists = 1 + rng.below(3) }
@@ -84,10 +88,11 @@ pub fn best_who_fails(list: [Offer]) -> List<Record> {
   student
 }
 
-// `full` has the entry's lists from a run with no limits.
+// `full` has the entry's lists from a run with no limits, and `apart` has each requirement's own.
 pub fn check_entry(
   entry: Written,
   full: [List<Offer>],
+  apart: [Written],
   students: [List<Record>],
   college: College,
   flags: Flags,
@@ -99,13 +104,23 @@ pub fn check_entry(
 
   originals = college.originals(entry.course)
   most = flags.max_lists else course_count
-  can_tighten =
-    college.new_students(most).any(student => originals.all(it => college.admitted(it, student)))
+  var short = college.new_students(most), shorter = college.new_students(most - 1)
+
+  // If there's a way in without having finished the course, then only such ways count.
+  newcomers = college.students_new_to(entry.course, course_count, may_be_taking: true)
+  if newcomers.any(student => originals.all(it => college.admitted(it, student))) {
+    expect kept == [[]] or newcomers.any(student => registers(kept, student))
+    had_to_finish =
+      apart.any(it => originals.has(it.course - course_count) and it.asks_to_finish(entry.course))
+    short = college.students_new_to(entry.course, most, may_be_taking: true)
+    shorter = college.students_new_to(entry.course, most - 1, may_be_taking: not had_to_finish)
+  }
+
+  can_tighten = short.any(student => originals.all(it => college.admitted(it, student)))
   is_loosened = flags.may_loosen
     and not can_tighten
     and most > 1
-    and college.new_students(most - 1)
-      .any(student => originals.all(it => college.meets_safety(it, student)))
+    and shorter.any(student => originals.all(it => college.meets_safety(it, student)))
   expect (entry.lists == [[]]) == (not can_tighten and not is_loosened)
   expect (entry.lists != kept) == is_loosened
 

@@ -40,6 +40,28 @@ pub fn draw(edit rng: random.Rng) -> College {
   college
 }
 
+// A college in which one current course has many lists, and they often name it or what it replaced.
+pub fn draw_self_naming(edit rng: random.Rng) -> College {
+  var college = draw(edit rng)
+  course = rng.choice(college.current()) else panic("the last course that's named is current")
+  codes =
+    college.equivalences.filter(it => it.after.has(course)).flat_map(it => it.before) + [course]
+  var parts = List<Wording>()
+  for _ in 0..2 + rng.below(4) {
+    var named = List.filled_by(rng.below(3), _ => Int(rng.below(course_count)))
+    if named.is_empty() or rng.below(2) == 0 { named.push(codes[rng.below(codes.size)]) }
+    rng.shuffle(edit named)
+    parts.push(:one(named.map(it => Wording.course(it, Standard {
+      is_concurrent: rng.below(3) != 0,
+    }))))
+  }
+
+  // An earlier requirement may have been all that named a safety course.
+  college.requirements[course] = :every_one(parts)
+  college.safety = college.safety.filter(it => college.mentions(it))
+  college
+}
+
 // The statements come in any order.
 pub fn College.file(self, edit rng: random.Rng) -> Text {
   var lines = @safety.map(course => "safety C {course}")
@@ -135,4 +157,25 @@ pub fn College.new_students(self, count: Int) -> List<List<Record>> {
   }
 
   students
+}
+
+// The same students before they've finished `course`, which they may be taking instead.
+pub fn College.students_new_to(
+  self,
+  course: Int,
+  count: Int,
+  may_be_taking: Bool,
+) -> List<List<Record>> {
+  var students = @new_students(count)
+  for edit student in students {
+    student[course] = Record { is_taking: may_be_taking and student[course].grade == best_grade }
+  }
+
+  students
+}
+
+// Moves each requirement to a course of its own, `course_count` higher, so that it's written alone.
+pub fn College.with_requirements_apart(self) -> College {
+  moved = @requirements.map((course, wording) => (course + course_count, wording))
+  College { equivalences: @equivalences, requirements: Map.of_pairs(moved) }
 }

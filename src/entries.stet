@@ -103,6 +103,7 @@ pub fn rewrite(course: Course, originals: [Original], setting: Setting) -> Entry
     result.lists == lists.nobody()
   } else {
     stays_open(result.kept_lists(), originals, setting)
+      and keeps_a_way_in(course, result.kept_lists(), originals, setting)
   }
 
   rewrite_in_full(course, originals, setting) catch lists.TooLarge(_) {

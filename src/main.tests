@@ -374,10 +374,22 @@ test "whatever fails, the catalog is the old one or the new one" with scenarios 
 
 test "a random college's catalog and report agree with the model" (seed: u64) with scenarios {
   var rng = random.new(seed)
-  college = colleges.draw(edit rng)
+  check_college(colleges.draw(edit rng), edit rng)
+}
+
+test "fitting leaves a way into a course that names itself" (seed: u64) with scenarios {
+  var rng = random.new(seed)
+  check_college(colleges.draw_self_naming(edit rng), edit rng)
+}
+
+fn check_college(college: colleges.College, edit rng: random.Rng) {
   flags = catalog_checks.draw_flags(edit rng)
   input = college.file(edit rng)
+  apart_input = college.with_requirements_apart().file(edit rng)
   with_input(input, () => {
+    scenarios.write_file("apart", apart_input)
+    expect run_command("apart --out apart.csv").exit_code == 0
+    apart = catalog_checks.read(read_file("apart.csv") else "")
     expect run_command("in --out full.csv").stderr == ""
     outcome = run_command("in --out out.csv{flags.written()}")
     unlimited = catalog_checks.read(read_file("full.csv") else "")
@@ -393,7 +405,7 @@ test "a random college's catalog and report agree with the model" (seed: u64) wi
       full = unlimited[at].lists
       students = catalog_checks.students_for(full, edit students_rng)
         + catalog_checks.students_for(entry.lists, edit students_rng)
-      catalog_checks.check_entry(entry, full, students, college, flags)
+      catalog_checks.check_entry(entry, full, apart, students, college, flags)
       if not entry.is_exact {
         report_checks.check_request(requests[entry.course], entry, full, students, college, flags)
       }

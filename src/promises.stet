@@ -190,3 +190,27 @@ spec fn stays_open(written: [List<Choice>], originals: [Original], setting: Sett
     }
   }
 }
+
+// A new student who hasn't finished the course, though they may be taking it.
+spec fn is_new_to(course: Course, history: [Attempt], setting: Setting) -> Bool {
+  is_new_student(history, setting)
+    and every attempt in history { attempt.course != course or attempt.standing is :in_progress }
+}
+
+spec fn has_way_in(course: Course, originals: [Original], setting: Setting) -> Bool {
+  any history: List<Attempt> {
+    is_new_to(course, history, setting) and meets_all(history, originals, setting)
+  }
+}
+
+// If someone who's new to the course could meet the originals, someone can meet the lists.
+spec fn keeps_a_way_in(
+  course: Course,
+  written: [List<Choice>],
+  originals: [Original],
+  setting: Setting,
+) -> Bool {
+  not has_way_in(course, originals, setting) or any history: List<Attempt> {
+    is_new_to(course, history, setting) and admits(written, history)
+  }
+}
