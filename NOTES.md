@@ -10,9 +10,6 @@
 - **How do staff admit a student to a closed course?** The spec's system only knows courses, so each
   closed course asks for a made-up one of its own, such as `MANUAL APPROVAL FOR AUT 290`. If the new
   system has an override, or only takes short codes, that name has to change.
-- **Should fitting avoid a choice that leads back to the course?** It doesn't look. If N was combined
-  with its prerequisite A, `--max-choices 1` can turn "A or X" into N itself, though X would do. That
-  is flagged as circular. The alternative is to drop such choices first.
 - **What does a minimum grade mean for a split course?** The student needs it in every part. Grades
   aren't averaged.
 - **Is it acceptable to give up on an enormous requirement?** The spec sets no such limit, but lists
@@ -32,6 +29,8 @@
 8. Staff approval for one course opens no other.
 9. Without staff approval for that course, no entry admits a student whom an original refused,
    whatever the options. Rules 2 and 3 still hold of the lists that a loosened entry keeps.
+10. If a new student could meet a course's full lists without having finished that course, they can
+    meet its fitted lists too, given any approval that those ask for.
 
 ## Other rules
 - Entries are sorted by course code, as text. Lists and choices mostly keep the order of the wording.
@@ -45,6 +44,9 @@
 - An example history shows the lowest grades that the admitting side takes, and no needless course.
 - A course that's combined with its own concurrent prerequisite lists itself as concurrent, and
   isn't circular.
+- If one list takes the course itself as concurrent and another asks for it finished, rule 3 stops
+  `--loosen` from keeping it as concurrent. So a list with no other way in is left out, or if it's a
+  safety list, the course is closed.
 - A course that only comes after a circular one isn't itself flagged as circular.
 - The input is refused if it has no requirements, two for one code, a course listed twice in
   "any N of", N above the number listed, a code that replaces itself, a safety course that's named

@@ -48,9 +48,11 @@ mixed transcripts all work. The status is `exact`, or `needs approval` if:
 
 - **It's over `--max-lists` or `--max-choices`,** which are unlimited by default. It's made stricter,
   by merging lists into the choices they share and by dropping choices, retired courses first. That
-  may refuse more students than the best fit would. If no new student could satisfy lists that fit,
-  its only choice is an approval of its own, such as `MANUAL APPROVAL FOR AUT 290`, which staff grant
-  to each student whom they admit.
+  may refuse more students than the best fit would. Each list keeps a way in for a new student.
+  Taking the course itself alongside is one. Having finished it isn't, and is dropped even before
+  retired courses, unless the course needs itself even in full. If no stricter lists that fit have a
+  way in, the course is closed: its only choice is an approval of its own, such as
+  `MANUAL APPROVAL FOR AUT 290`, which staff grant to each student whom they admit.
 - **`--loosen` left something out,** in place of that last step. The report says what, and the entry
   ends with a list that has only its approval, so that students wait until staff have checked. Its
   examples are of students who have that approval. Of the parts that `and` joins, any that names a
@@ -59,7 +61,8 @@ mixed transcripts all work. The status is `exact`, or `needs approval` if:
   the course is still closed if that leaves no room, or too little for safety.
 - **It combines courses whose requirements differ.** It asks for all of them.
 - **Its prerequisites lead back to it,** as when it was combined with its own prerequisite. Decide
-  what it should require, and edit the input. Fitting can cause this too, by dropping the way in.
+  what it should require, and edit the input. Fitting doesn't look for longer loops, through other
+  courses, so it can cause one by dropping the way in.
 - **Working it out takes over 10,000 lists,** as "any 10" of 20 courses does. It gets
   `MANUAL APPROVAL`, and finding that out can take a minute.
 
@@ -89,9 +92,12 @@ The proofs start at the parsed input and stop at the finished entries, before th
   or too large. It's only too large if an original, or a part of one, multiplies out to over 10,000
   lists, counting the redundant ones. A course's equivalents are counted as the program finds them.
 - Otherwise it's only closed if a new student needs more courses than `--max-lists`. With
-  `--loosen`, the limit also has to be 1, or safety alone has to leave no room for the approval. In
-  every other entry, each list of courses has a current one, provided that a new student could meet
-  the originals.
+  `--loosen`, the limit also has to be 1, or safety alone has to leave no room for the approval. If
+  the course has another way in, that student can't have finished it, nor use it alongside where the
+  timing rule stops `--loosen` from allowing that.
+- In every other entry, each list of courses has a current one, provided that a new student could
+  meet the originals. If one could without having finished the course itself, then one can meet
+  those lists without it too. That doesn't say that they can get into the courses on those lists.
 
 ## What's only tested
 

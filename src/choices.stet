@@ -123,12 +123,18 @@ pub fn intersection(first: [Choice], second: [Choice]) -> List<Choice> {
     if second.any(it => it.course == choice.course) { result.any(it => it.course == choice.course) }
   }
 
+  claim every choice in first {
+    if choice.is_concurrent and counts_in(choice.taken_alongside(), second) {
+      counts_in(choice.taken_alongside(), result)
+    }
+  }
+
   first.filter_map(choice => {
     other = try second.first_where(it => it.course == choice.course)
     Choice {
       course: choice.course,
       minimum: max(choice.minimum, other.minimum),
-      is_concurrent: choice.is_concurrent and other.is_concurrent,
+      is_concurrent: choice.is_concurrent and accepts(second, choice.taken_alongside()),
     }
   })
 }

@@ -9,6 +9,7 @@ import ./loosen
 import ./merge
 import ./requirements { Rule, Transfer, meets }
 import ./safety
+import ./ways_in { WaysIn }
 
 // A requirement that an entry takes the place of.
 pub data Original { course: Course, rule: Rule, wording: Text }
@@ -90,7 +91,7 @@ pub fn rewrite(course: Course, originals: [Original], setting: Setting) -> Entry
 
   claim result.is_exact() == result.reasons.is_empty()
   claim every reason in result.reasons {
-    is_justified(reason, result.kept_lists(), originals, setting)
+    is_justified(reason, course, result.kept_lists(), originals, setting)
   }
 
   // Only its size makes it ask for more or less than the originals do together.
@@ -140,10 +141,10 @@ inline fn rewrite_in_full(course: Course, originals: [Original], setting: Settin
   prove asks_for_all(required, originals, setting)
   var reasons = obstacles(converted, required, setting.limits)
   proof required_is_best(originals, converted, required, setting)
-  (kept, last_resort) = fitted(originals, converted, required, setting)
+  (kept, last_resort) = fitted(course, originals, converted, required, setting)
 
   // The obstacles are facts about the originals, so they're true whatever lists are written.
-  prove every reason in reasons { is_justified(reason, kept, originals, setting) }
+  prove every reason in reasons { is_justified(reason, course, kept, originals, setting) }
   if last_resort is some(reason) { reasons.push(reason) }
   comparisons = List.filled_by(originals.size, at => Comparison {
     original: originals[at],
@@ -158,6 +159,7 @@ inline fn rewrite_in_full(course: Course, originals: [Original], setting: Settin
 
 // Returns lists that fit, and a reason if making them stricter wasn't enough.
 fn fitted(
+  course: Course,
   originals: [Original],
   converted: [List<List<Choice>>],
   required: [List<Choice>],
@@ -178,14 +180,19 @@ fn fitted(
   claim if are_manageable(originals, setting) { succeeds }
   claim if fits(required, setting.limits) { succeeds and result.0 == required and result.1 is none }
   claim if succeeds and result.1 is some(reason) {
-    is_justified(reason, result.0, originals, setting)
+    is_justified(reason, course, result.0, originals, setting)
   }
 
   claim if succeeds {
-    result.1 is some(:closed) or stays_open(result.0, originals, setting)
+    result.1 is some(:closed)
+      or (stays_open(result.0, originals, setting)
+        and keeps_a_way_in(course, result.0, originals, setting))
   }
 
-  if fit.tightened(required, setting.limits, setting.current) is some(written) {
+  ways = ways_in.to(course, required, setting.current)
+  proof ways_are_right(course, originals, required, setting)
+  if fit.tightened(required, setting.limits, ways) is some(written) {
+    proof ways_in.offers_are_enough(written, ways)
     prove every original in originals { keeps_safety(written, original.rule, setting) } by {
       stricter_is_safe(written, original.rule, setting)
     }
@@ -193,8 +200,9 @@ fn fitted(
     return (written, none)
   }
 
-  proof short_histories_are_refused(required, setting.limits.max_lists else 0, setting)
-  if setting.may_loosen and loosened(originals, converted, required, setting) is some(written) {
+  proof short_histories_are_refused(required, setting.limits.max_lists else 0, ways)
+  if setting.may_loosen
+      and loosened(course, originals, converted, required, setting) is some(written) {
     omitted = required.filter(list => not lists.is_enforced(list, written))
     return (written, :left_out(omitted))
   }
@@ -203,12 +211,14 @@ fn fitted(
 }
 
 fn loosened(
+  course: Course,
   originals: [Original],
   converted: [List<List<Choice>>],
   required: [List<Choice>],
   setting: Setting,
 ) -> List<List<Choice>>? {
   proved require are_converted(originals, converted, setting)
+  proved require setting.limits.max_lists is not none
   proved require asks_for_all(required, originals, setting)
   claim if succeeds and result is some(written) {
     fits(written, setting.limits) and fit.has_room(written, setting.limits) and is_lean(written)
@@ -226,8 +236,9 @@ fn loosened(
   claim if succeeds {
     if result is some(written) {
       stays_open(written, originals, setting)
+        and keeps_a_way_in(course, written, originals, setting)
     } else {
-      cannot_loosen(originals, setting)
+      cannot_loosen(course, originals, setting)
     }
   }
 
@@ -245,9 +256,13 @@ fn loosened(
     stricter_is_safe(required, original.rule, setting)
   }
 
-  proof short_histories_are_refused(protected, (setting.limits.max_lists else 0) - 1, setting)
   finished = loosen.finished_courses(converted)
-  written = try loosen.leave_out(required, protected, finished, setting.limits, setting.current)
+  ways = ways_in.to(course, required, setting.current).having_to_finish(finished)
+  proof ways_are_right(course, originals, required, setting)
+  proof short_histories_are_refused(protected, (setting.limits.max_lists else 0) - 1, ways)
+  proof finishing_is_needed(course, originals, converted, setting)
+  written = try loosen.leave_out(required, protected, finished, setting.limits, ways)
+  proof ways_in.offers_are_enough(written, ways)
 
   // If finishing a course would admit a student who's taking it, then a list that they don't
   // satisfy has it as a course to be finished. So it's in `finished`, and can't be taken alongside.

@@ -7,6 +7,7 @@ spec fn are_converted(
   setting: Setting,
 ) -> Bool {
   converted.size == originals.size
+    and (every part in converted { is_lean(part) and lists.has_no_repeats(part) })
     and every at in 0..originals.size { is_converted(originals[at].rule, converted[at], setting) }
 }
 
@@ -43,14 +44,14 @@ proof fn required_is_best(
   claim if all_agree(converted, required) {
     every original in originals { is_converted(original.rule, required, setting) }
   } else {
-    is_justified(:originals_differ, required, originals, setting)
+    differ(originals, setting)
   }
 
   claim if can_be_exact(originals, setting) {
     fits(required, setting.limits) and all_agree(converted, required)
   }
 
-  if not is_justified(:originals_differ, required, originals, setting) {
+  if not differ(originals, setting) {
     prove every part in converted {
       every list in required { lists.enforce(part, list) }
     } by {
@@ -61,17 +62,79 @@ proof fn required_is_best(
   prove if originals.is_empty() { admits(required, []) }
 }
 
-proof fn short_histories_are_refused(required: [List<Choice>], room: Int, setting: Setting) {
-  spec takes_too_many = merge.takes_more_than(room, required, setting.current)
+proof fn short_histories_are_refused(required: [List<Choice>], room: Int, ways: WaysIn) {
+  spec takes_too_many = merge.takes_more_than(room, required, ways)
   claim every history: List<Attempt> {
-    if takes_too_many and is_short(history, room, setting) { not admits(required, history) }
+    if takes_too_many and ways.allows(history) and history.size <= room {
+      not admits(required, history)
+    }
   } by {
     taken = history.map(attempt => attempt.course)
-    prove taken.all(course => setting.current.has(course))
     prove every list in required {
       if choices.satisfies(history, list) {
-        any choice in list { taken.has(choice.course) }
+        any choice in list { ways.has(choice) and taken.has(choice.course) }
       }
     }
   }
+}
+
+// Fitting rules out having finished the course just when the originals have another way in.
+proof fn ways_are_right(
+  course: Course,
+  originals: [Original],
+  required: [List<Choice>],
+  setting: Setting,
+) {
+  require asks_for_all(required, originals, setting)
+  claim ways_in.each_offers(required, WaysIn { courses: setting.current, itself: course })
+    == has_way_in(course, originals, setting)
+
+  ways_in.offers_are_enough(required, WaysIn { courses: setting.current, itself: course })
+}
+
+// If a list asks for a course to be finished, then someone who's only taking it is refused.
+proof fn finishing_is_needed(
+  course: Course,
+  originals: [Original],
+  converted: [List<List<Choice>>],
+  setting: Setting,
+) {
+  require are_converted(originals, converted, setting), converted.all(part => part.size <= 1 << 48)
+  claim every at, part in converted {
+    every list in part {
+      every choice in list {
+        if choice.course == course and not choice.is_concurrent {
+          some_must_finish(course, originals, setting)
+        }
+      }
+    }
+  } by {
+    taking_is_not_enough(choice, list, part, originals[at].rule, setting)
+  }
+}
+
+// That student satisfies each of the other lists with something that doesn't count in this one.
+proof fn taking_is_not_enough(
+  choice: Choice,
+  list: List<Choice>,
+  converted: [List<Choice>],
+  rule: Rule,
+  setting: Setting,
+) {
+  require is_converted(rule, converted, setting), is_lean(converted)
+  require converted.size <= 1 << 48, converted.all(other => other.size <= 1 << 48)
+  require converted.has(list), choices.names_each_once(list)
+  require list.has(choice), not choice.is_concurrent
+  claim any history: List<Attempt> {
+    has_to_finish(choice.course, history, rule, setting.transfers)
+  }
+
+  taking = converted.map(it => choices.attempt_outside(it, list) else choice.taken_alongside())
+  later = converted.map(it => choices.attempt_outside(it, list) else choice.barely_passed())
+  prove not choices.counts_in(choice.taken_alongside(), list)
+  prove not choices.satisfies(taking, list)
+  prove not admits(converted, taking)
+  prove every other in converted { other == list or not choices.lies_within(other, list) }
+  prove admits(converted, later)
+  prove has_to_finish(choice.course, taking, rule, setting.transfers)
 }

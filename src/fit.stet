@@ -1,7 +1,8 @@
 // Fits a requirement's lists into the new system's size limits.
-import ./choices { Attempt, Choice, Course, lies_within }
+import ./choices { Attempt, Choice, lies_within }
 import ./lists { admits, is_lean }
-import ./merge { each_offers, takes_more_than }
+import ./merge { takes_more_than }
+import ./ways_in { WaysIn, each_offers }
 
 pub type Limit = Int where it >= 1
 
@@ -18,11 +19,7 @@ pub spec fn has_room(written: [List<Choice>], limits: Limits) -> Bool {
 }
 
 // Returns lists that fit and admit nobody new, or none if no new student could satisfy such lists.
-pub fn tightened(
-  required: [List<Choice>],
-  limits: Limits,
-  current: Set<Course>,
-) -> List<List<Choice>>? {
+pub fn tightened(required: [List<Choice>], limits: Limits, ways: WaysIn) -> List<List<Choice>>? {
   proved require is_lean(required)
   claim if result is some(written) {
     fits(written, limits) and is_lean(written) and every history: List<Attempt> {
@@ -37,54 +34,53 @@ pub fn tightened(
   claim if result is none {
     limits.max_lists is some(most)
       and required.size > most
-      and takes_more_than(most, required, current)
+      and takes_more_than(most, required, ways)
   }
 
-  claim if result is some(written) and each_offers(required, current) {
-    each_offers(written, current)
-  }
+  claim if result is some(written) and each_offers(required, ways) { each_offers(written, ways) }
 
   var written = copy required
   if limits.max_lists is some(most) and written.size > most {
-    written = try merge.down_to(most, required, current)
+    written = try merge.down_to(most, required, ways)
   }
 
   if limits.max_choices is some(longest) and written.any(list => list.size > longest) {
-    written = shortened(written, longest, current)
+    written = shortened(written, longest, ways)
   }
 
   written
 }
 
-fn shortened(
-  required: [List<Choice>],
-  max_choices: Limit,
-  current: Set<Course>,
-) -> List<List<Choice>> {
+fn shortened(required: [List<Choice>], max_choices: Limit, ways: WaysIn) -> List<List<Choice>> {
   claim result.size <= required.size and is_lean(result)
   claim every list in result { list.size <= max_choices }
   claim every history: List<Attempt> {
     if admits(result, history) { admits(required, history) }
   }
 
-  claim if each_offers(required, current) { each_offers(result, current) }
+  claim if each_offers(required, ways) { each_offers(result, ways) }
 
   var written = lists.everyone()
   for at, list in required {
     invariant written.size <= at and is_lean(written)
 
     if lists.is_enforced(list, written) { continue }
-    lists.add(edit written, best_choices(list, max_choices, current))
+    lists.add(edit written, best_choices(list, max_choices, ways))
   }
 
   written
 }
 
-// Retired courses are the first to go, since no new student can take them.
-fn best_choices(list: [Choice], max_choices: Limit, current: Set<Course>) -> List<Choice> {
+// Having finished the course itself goes first, and then retired courses, since neither is of any
+// use to a new student.
+fn best_choices(list: [Choice], max_choices: Limit, ways: WaysIn) -> List<Choice> {
   claim result.size <= max_choices and lies_within(result, list)
-  claim if list.any(it => current.has(it.course)) { result.any(it => current.has(it.course)) }
+  claim if list.any(it => ways.has(it)) { result.any(it => ways.has(it)) }
 
   if list.size <= max_choices { return copy list }
-  copy list.sorted_by(choice => not current.has(choice.course))[..max_choices]
+  ranked = list.sorted_by(choice => {
+    if ways.has(choice) { 0 } else if ways.itself != choice.course { 1 } else { 2 }
+  })
+
+  copy ranked[..max_choices]
 }

@@ -2,7 +2,8 @@
 import ./choices { Attempt, Choice, Course, lies_within }
 import ./fit { Limit, Limits, fits, has_room }
 import ./lists { admits, is_lean }
-import ./merge { each_offers, takes_more_than }
+import ./merge { takes_more_than }
+import ./ways_in { WaysIn, each_offers }
 
 // Keeps the `protected` lists, and as many of the `required` ones as there's room for, in order.
 // One place is saved for the approval. Returns none if there's no other, or if the protected lists
@@ -12,9 +13,15 @@ pub fn leave_out(
   protected: [List<Choice>],
   finished: Set<Course>,
   limits: Limits,
-  current: Set<Course>,
+  ways: WaysIn,
 ) -> List<List<Choice>>? {
-  proved require is_lean(protected)
+  proved require is_lean(protected) and limits.max_lists is not none
+
+  // Otherwise `require_finished` could turn a way in into having finished the course itself.
+  proved require if ways.itself is some(course) and finished.has(course) {
+    not ways.counts_alongside
+  }
+
   claim if result is some(written) {
     fits(written, limits)
       and has_room(written, limits)
@@ -29,25 +36,24 @@ pub fn leave_out(
   }
 
   claim if result is none {
-    limits.max_lists is some(most) and (most == 1 or takes_more_than(most - 1, protected, current))
+    limits.max_lists is some(most) and (most == 1 or takes_more_than(most - 1, protected, ways))
   }
 
-  claim if result is some(written)
-      and each_offers(required, current)
-      and each_offers(protected, current) {
-    each_offers(written, current)
-  }
+  claim if result is some(written) { each_offers(written, ways) }
 
   var room = limits
   if limits.max_lists is some(most) { room.max_lists = try Limit.of(most - 1) }
 
-  var kept = try fit.tightened(protected, Limits { max_lists: room.max_lists }, current)
+  // A list with no way in would shut out every new student, whatever staff decided.
+  if not protected.all(list => ways.has_any(list)) { return none }
+  var kept = try fit.tightened(protected, Limits { max_lists: room.max_lists }, ways)
   for list in required {
+    if not ways.has_any(list) { continue }
     longer = lists.both(kept, [list])
     if room.max_lists is not some(most) or longer.size <= most { kept = longer }
   }
 
-  require_finished(finished, try fit.tightened(kept, room, current))
+  require_finished(finished, try fit.tightened(kept, room, ways))
 }
 
 // The courses that have to be finished beforehand in at least one list of some requirement.
@@ -55,6 +61,14 @@ pub fn finished_courses(requirements: [List<List<Choice>>]) -> Set<Course> {
   claim every requirement in requirements {
     every list in requirement {
       every choice in list { choice.is_concurrent or result.has(choice.course) }
+    }
+  }
+
+  claim every course in result {
+    any requirement in requirements {
+      any list in requirement {
+        any choice in list { choice.course == course and not choice.is_concurrent }
+      }
     }
   }
 
@@ -90,8 +104,8 @@ fn require_finished(finished: Set<Course>, written: [List<Choice>]) -> List<List
     any before in written { before.size == list.size }
   }
 
-  claim every courses: Set<Course> {
-    if each_offers(written, courses) { each_offers(result, courses) }
+  claim every list in result {
+    any before in written { list == without_concurrent(finished, before) }
   }
 
   var stricter = lists.everyone()

@@ -317,6 +317,25 @@ test "--loosen doesn't turn taking the course itself into having finished it" wi
   })
 }
 
+test "--loosen doesn't shorten a list to a choice that the timing rule then takes away"
+    with scenarios {
+  with_input("N requires (N concurrent or V) and X and Y and (N or W)", () => {
+    expect run_command("in --out out.csv --max-lists 2 --max-choices 1 --loosen").exit_code == 1
+    expect read_file("out.csv") == header + """
+      N,needs approval,1,V,D-,no
+      N,needs approval,2,MANUAL APPROVAL FOR N,D-,no
+
+      """
+  })
+}
+
+test "--loosen closes a course if the timing rule leaves a safety list no way in" with scenarios {
+  with_input("safety N\nN requires N concurrent and X and Y and Z and (N or W)", () => {
+    expect run_command("in --out out.csv --max-lists 3 --loosen").exit_code == 1
+    expect read_file("out.csv") == "{header}N,needs approval,1,MANUAL APPROVAL FOR N,D-,no\n"
+  })
+}
+
 test "the README's example" with scenarios {
   with_input(automotive, () => {
     outcome = run_command("in --out out.csv --max-lists 4 --max-choices 5")

@@ -4,55 +4,43 @@ part merge_lemmas
 
 import ./choices { Attempt, Choice, Course }
 import ./lists { admits, is_lean }
+import ./ways_in { WaysIn, each_offers }
 
-// Each list offers one of the courses, on some terms.
-pub spec fn each_offers(required: [List<Choice>], courses: Set<Course>) -> Bool {
-  every list in required {
-    any choice in list { courses.has(choice.course) }
-  }
-}
-
-// No `count` current courses are enough to satisfy the lists.
-pub spec fn takes_more_than(count: Int, required: [List<Choice>], current: Set<Course>) -> Bool {
+// No `count` courses are enough to satisfy the lists by their ways in.
+pub spec fn takes_more_than(count: Int, required: [List<Choice>], ways: WaysIn) -> Bool {
   every taken: List<Course> {
-    if taken.all(course => current.has(course))
-        and (every list in required {
-          any choice in list { taken.has(choice.course) }
-        }) {
+    if every list in required {
+      any choice in list { ways.has(choice) and taken.has(choice.course) }
+    } {
       taken.size > count
     }
   }
 }
 
 // Returns none if a new student needs more than `max_lists` different courses, since no lists that
-// fit could then ask for enough. Each merged list keeps a current course.
-pub fn down_to(
-  max_lists: Size,
-  required: [List<Choice>],
-  current: Set<Course>,
-) -> List<List<Choice>>? {
+// fit could then ask for enough. Each merged list keeps a way in.
+pub fn down_to(max_lists: Size, required: [List<Choice>], ways: WaysIn) -> List<List<Choice>>? {
   claim if result is some(merged) {
     merged.size <= max_lists and is_lean(merged) and every history: List<Attempt> {
       if admits(merged, history) { admits(required, history) }
     }
   }
 
-  claim if result is none { takes_more_than(max_lists, required, current) }
-  claim if result is some(merged) and each_offers(required, current) {
-    each_offers(merged, current)
-  }
+  claim if result is none { takes_more_than(max_lists, required, ways) }
+  claim if result is some(merged) and each_offers(required, ways) { each_offers(merged, ways) }
 
-  if merged_around(current, max_lists, required) is some(merged) { return merged }
+  if merged_around(ways, max_lists, required) is some(merged) { return merged }
 
   // Merging freely can reach a dead end. It can't if every list keeps one of a few courses that
   // satisfy them all, because with a list too many, two lists have the same one.
-  offered = required.map(list => list.map(choice => choice.course).filter(it => current.has(it)))
-  merged_around(Set.of(try one_from_each(offered, max_lists)), max_lists, required)
+  offered = required.map(list => list.filter(it => ways.has(it)).map(choice => choice.course))
+  picked = Set.of(try one_from_each(offered, max_lists))
+  merged_around(WaysIn { ..ways, courses: picked }, max_lists, required)
 }
 
 // Only merges lists that share one of the anchors.
 fn merged_around(
-  anchors: Set<Course>,
+  anchors: WaysIn,
   max_lists: Size,
   required: [List<Choice>],
 ) -> List<List<Choice>>? {
@@ -63,7 +51,11 @@ fn merged_around(
   }
 
   claim if each_offers(required, anchors) {
-    if result is some(merged) { each_offers(merged, anchors) } else { anchors.size > max_lists }
+    if result is some(merged) {
+      each_offers(merged, anchors)
+    } else {
+      anchors.courses.size > max_lists
+    }
   }
 
   var held = lists.everyone()
@@ -78,12 +70,12 @@ fn merged_around(
   held
 }
 
-fn largest_overlap(held: [List<Choice>], anchors: Set<Course>) -> List<Choice>? {
+fn largest_overlap(held: [List<Choice>], anchors: WaysIn) -> List<Choice>? {
   claim if result is some(overlap) {
-    any choice in overlap { anchors.has(choice.course) }
+    any choice in overlap { anchors.has(choice) }
   }
 
-  claim if result is none and each_offers(held, anchors) { held.size <= anchors.size }
+  claim if result is none and each_offers(held, anchors) { held.size <= anchors.courses.size }
 
   var largest = List<Choice>()
   for at, list in held {
@@ -94,9 +86,7 @@ fn largest_overlap(held: [List<Choice>], anchors: Set<Course>) -> List<Choice>? 
       }
 
       overlap = choices.intersection(earlier, list)
-      if overlap.size > largest.size and overlap.any(choice => anchors.has(choice.course)) {
-        largest = overlap
-      }
+      if overlap.size > largest.size and anchors.has_any(overlap) { largest = overlap }
     }
   }
 

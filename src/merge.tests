@@ -4,26 +4,36 @@ fn lists_of(groups: [List<Course>]) -> List<List<Choice>> {
 
 const all_current: Set<Course> = Set.of([0, 1, 2, 3, 4, 5])
 
+fn any_current() -> WaysIn { WaysIn { courses: all_current } }
+
 test "any two of four becomes one from each of two pairs" {
   required = lists_of([[0, 1, 2], [0, 1, 3], [0, 2, 3], [1, 2, 3]])
-  expect down_to(2, required, all_current) == lists_of([[0, 1], [2, 3]])
-  expect down_to(1, required, all_current) is none
+  expect down_to(2, required, any_current()) == lists_of([[0, 1], [2, 3]])
+  expect down_to(1, required, any_current()) is none
 }
 
 test "a shared course keeps the higher grade, and has to be finished if either list says so" {
   first = [Choice { course: 0, minimum: 7, is_concurrent: true }, Choice { course: 1 }]
   second = [Choice { course: 0, minimum: 4 }, Choice { course: 2 }]
-  expect down_to(1, [first, second], all_current) == [[Choice { course: 0, minimum: 7 }]]
+  expect down_to(1, [first, second], any_current()) == [[Choice { course: 0, minimum: 7 }]]
 }
 
 test "lists aren't merged into only a retired course" {
-  expect down_to(1, lists_of([[9, 0], [9, 1]]), all_current) is none
+  expect down_to(1, lists_of([[9, 0], [9, 1]]), any_current()) is none
+}
+
+test "lists merge into the course itself only if it may be taken alongside in both" {
+  ways = WaysIn { courses: all_current, itself: 0 }
+  alongside = Choice { course: 0, is_concurrent: true }
+  first = [alongside, Choice { course: 1 }]
+  expect down_to(1, [first, [alongside, Choice { course: 2 }]], ways) == [[alongside]]
+  expect down_to(1, [first, [Choice { course: 0 }, Choice { course: 2 }]], ways) is none
 }
 
 test "a dead end doesn't stop lists from fitting" {
   required = lists_of([[0, 1, 2], [0, 1, 3], [2, 4], [3, 5]])
-  expect merged_around(all_current, 2, required) is none
-  expect down_to(2, required, all_current) == lists_of([[2], [3]])
+  expect merged_around(any_current(), 2, required) is none
+  expect down_to(2, required, any_current()) == lists_of([[2], [3]])
 }
 
 type CourseBits = Int where 1 <= it <= 63
@@ -36,5 +46,5 @@ test "lists fit whenever that many courses can satisfy them" (drawn: List<Course
     if u8(taken).count_ones() <= limit and drawn.all(bits => (bits & taken) != 0) { can_fit = true }
   }
 
-  expect (down_to(limit, lists_of(groups), all_current) is not none) == can_fit
+  expect (down_to(limit, lists_of(groups), any_current()) is not none) == can_fit
 }

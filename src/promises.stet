@@ -125,18 +125,23 @@ spec fn is_short(history: [Attempt], room: Int, setting: Setting) -> Bool {
   is_new_student(history, setting) and history.size <= room
 }
 
+spec fn differ(originals: [Original], setting: Setting) -> Bool {
+  any history: List<Attempt> {
+    not meets_all(history, originals, setting)
+      and any original in originals { meets(history, original.rule, setting.transfers) }
+  }
+}
+
 // What the report says of this reason is true.
 spec fn is_justified(
   reason: Reason,
+  course: Course,
   written: [List<Choice>],
   originals: [Original],
   setting: Setting,
 ) -> Bool {
   match reason {
-    :originals_differ => any history: List<Attempt> {
-      not meets_all(history, originals, setting)
-        and any original in originals { meets(history, original.rule, setting.transfers) }
-    }
+    :originals_differ => differ(originals, setting)
     :too_many_lists(needed, limit) => setting.limits.max_lists is some(most)
       and most == limit
       and needed > limit
@@ -150,34 +155,53 @@ spec fn is_justified(
         if asks_for_all(full, originals, setting) { full.any(list => list.size >= needed) }
       }
     :left_out(omitted) => setting.may_loosen
-      and cannot_tighten(originals, setting)
+      and cannot_tighten(course, originals, setting)
       and every history: List<Attempt> {
         if admits(written, history) {
           admits(omitted, history) == meets_all(history, originals, setting)
         }
       }
-    :closed => cannot_tighten(originals, setting)
-      and (not setting.may_loosen or cannot_loosen(originals, setting))
+    :closed => cannot_tighten(course, originals, setting)
+      and (not setting.may_loosen or cannot_loosen(course, originals, setting))
     :too_large => not are_manageable(originals, setting)
     :circular => false  // Only the whole catalog can show that.
   }
 }
 
-// A new student needs more courses than there may be lists.
-spec fn cannot_tighten(originals: [Original], setting: Setting) -> Bool {
+// A new student needs more courses than there may be lists. Having finished the course itself
+// doesn't count, unless it needs itself even in full.
+spec fn cannot_tighten(course: Course, originals: [Original], setting: Setting) -> Bool {
   setting.limits.max_lists is some(most) and every history: List<Attempt> {
-    if is_short(history, most, setting) { not meets_all(history, originals, setting) }
+    if is_short(history, most, setting) and meets_all(history, originals, setting) {
+      has_way_in(course, originals, setting) and not is_new_to(course, history, setting)
+    }
   }
 }
 
-// Beside the approval there's no room, or too little for the safety prerequisites alone.
-spec fn cannot_loosen(originals: [Original], setting: Setting) -> Bool {
+// Beside the approval there's no room, or too little for the safety prerequisites alone. Here
+// taking the course itself doesn't count either, if the timing rule forbids that.
+spec fn cannot_loosen(course: Course, originals: [Original], setting: Setting) -> Bool {
   most = setting.limits.max_lists else return false
   most == 1 or every history: List<Attempt> {
-    if is_short(history, most - 1, setting) {
-      any original in originals {
-        not safety.meets_safety(history, original.rule, setting.transfers, setting.safety)
-      }
+    if is_short(history, most - 1, setting) and meets_all_safety(history, originals, setting) {
+      has_way_in(course, originals, setting)
+        and (not is_new_to(course, history, setting)
+          or (history.any(it => it.course == course)
+            and some_must_finish(course, originals, setting)))
+    }
+  }
+}
+
+spec fn meets_all_safety(history: [Attempt], originals: [Original], setting: Setting) -> Bool {
+  every original in originals {
+    safety.meets_safety(history, original.rule, setting.transfers, setting.safety)
+  }
+}
+
+spec fn some_must_finish(course: Course, originals: [Original], setting: Setting) -> Bool {
+  any original in originals {
+    any history: List<Attempt> {
+      has_to_finish(course, history, original.rule, setting.transfers)
     }
   }
 }
@@ -186,7 +210,7 @@ spec fn cannot_loosen(originals: [Original], setting: Setting) -> Bool {
 spec fn stays_open(written: [List<Choice>], originals: [Original], setting: Setting) -> Bool {
   every history: List<Attempt> {
     if is_new_student(history, setting) and meets_all(history, originals, setting) {
-      merge.each_offers(written, setting.current)
+      every list in written { list.any(choice => setting.current.has(choice.course)) }
     }
   }
 }
