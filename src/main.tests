@@ -373,6 +373,41 @@ test "'or higher' isn't written to the catalog as a course" with scenarios {
   })
 }
 
+test "a course that would meet two items alone is refused, and nothing is written" with scenarios {
+  with_input(
+    "AUT 290 requires any two of (AUT 130 or AUT 140, AUT 130 or AUT 150, AUT 160)",
+    () => {
+      expect run_command("in --out out.csv") == CommandResult {
+        exit_code: 2,
+        stderr: "in:1: AUT 130 alone meets two of the items, and would count twice\n",
+      }
+
+      expect read_file("out.csv") == "earlier"
+    },
+  )
+}
+
+test "a combined course counts for each half, and items may share a course that isn't enough"
+    with scenarios {
+  input = """
+    AUTO 120 and AUTO 121 become AUT 125
+    AUT 280 requires any two of (AUTO 120, AUTO 121, AUT 160)
+    AUT 290 requires any two of (AUT 130 and AUT 140, AUT 130 and AUT 150, AUT 160)
+    """
+  with_input(input, () => {
+    outcome = run_command("in --out out.csv")
+    expect outcome.exit_code == 0
+    expect outcome.stdout == """
+      2 requirements: 2 exact, 0 needing manual approval.
+
+      Exact: AUT 280, AUT 290
+
+      In no equivalence, so taken as unchanged: AUT 130, AUT 140, AUT 150, AUT 160, AUT 280, AUT 290
+
+      """
+  })
+}
+
 test "the catalog never overwrites the input" with scenarios {
   with_input("A requires B", () => {
     expect run_command("in --out ./in")
