@@ -1,6 +1,6 @@
 // Random input files with several requirements, and what the README says that they mean.
 import random
-import ./model { Equivalence, Record, Standard, Wording, best_grade, is_met }
+import ./model { Equivalence, Record, Standard, Wording, best_grade, courses_in, is_met }
 
 pub const course_count = 9
 
@@ -69,14 +69,6 @@ pub fn College.file(self, edit rng: random.Rng) -> Text {
     + @requirements.map((course, wording) => "C {course} requires {model.written(wording)}")
   rng.shuffle(edit lines)
   lines.join("\n")
-}
-
-fn courses_in(wording: Wording) -> List<Int> {
-  match wording {
-    :course(course, _) => [course]
-    :every_one(parts) | :one(parts) | :some_of(_, parts) => parts.flat_map(part => courses_in(part))
-    :throughout(group, _) => courses_in(group)
-  }
 }
 
 pub fn College.is_changed(self, course: Int) -> Bool {

@@ -119,6 +119,47 @@ fn credits(student: [Record], standard: Standard, equivalences: [Equivalence]) -
   credited
 }
 
+pub fn courses_in(wording: Wording) -> List<Int> {
+  match wording {
+    :course(course, _) => [course]
+    :every_one(parts) | :one(parts) | :some_of(_, parts) => parts.flat_map(part => courses_in(part))
+    :throughout(group, _) => courses_in(group)
+  }
+}
+
+// Of the first `courses` courses, those that two items of an "any N of" name, and that alone could
+// meet each. It doesn't apply where N is 1 or all the items.
+pub fn counted_twice(wording: Wording, equivalences: [Equivalence], courses: Size) -> List<Int> {
+  match wording {
+    :course(_, _) => []
+    :throughout(group, _) => counted_twice(group, equivalences, courses)
+    :every_one(parts) | :one(parts) | :some_of(_, parts) => {
+      var found = parts.flat_map(part => counted_twice(part, equivalences, courses))
+      if wording is :some_of(count, _) and count != 1 and count != parts.size {
+        for course in 0..courses {
+          if parts.count(part => is_met_by_name(part, course, equivalences, courses)) >= 2 {
+            found.push(course)
+          }
+        }
+      }
+
+      found
+    }
+  }
+}
+
+// The item names the course under one of its codes, and a student with nothing else could meet it.
+fn is_met_by_name(item: Wording, course: Int, equivalences: [Equivalence], courses: Size) -> Bool {
+  is_met(item, with_only(course, courses), equivalences) and courses_in(item).any(code => {
+    credits(with_only(course, courses), Standard {}, equivalences)[code]
+      and credits(with_only(code, courses), Standard {}, equivalences)[course]
+  })
+}
+
+fn with_only(course: Int, courses: Size) -> List<Record> {
+  List.filled_by(courses, it => Record { grade: if it == course { best_grade } else { -1 } })
+}
+
 pub fn course_named(name: Str) -> Int {
   name.trim_prefix("C ").to_int() else panic("the course came from the input")
 }

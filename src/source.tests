@@ -70,6 +70,23 @@ test "two listed codes are refused just when each alone is as good as the other"
   }
 }
 
+test "any wording is refused just when one course that it names would count twice" (seed: u64) {
+  var rng = random.new(seed)
+  equivalences = List.filled_by(rng.below(5), _ => model.draw_equivalence(edit rng))
+  changes = equivalences.map(it => "{model.codes(it.before)} becomes {model.codes(it.after)}\n")
+  items = List.filled_by(2 + rng.below(3), _ => model.draw_wording(edit rng, 2, model.course_count))
+  for count in 1..=items.size {
+    drawn = model.Wording.some_of(count, items)
+    repeated = model.counted_twice(drawn, equivalences, model.course_count)
+    mistakes = mistakes_in("{changes.join("")}N requires {model.written(drawn)}")
+    expect mistakes.size == min(repeated.size, 1)
+    for mistake in mistakes {
+      expect repeated.any(course => mistake.starts_with("{changes.size + 1}: C {course} "))
+      expect mistake.ends_with("would count twice")
+    }
+  }
+}
+
 test "an empty file and absurd nesting are refused" {
   expect mistakes_in("# nothing\n") == ["1: the file has no requirements"]
   expect mistakes_in("A requires {"(".repeat(1000)}")
