@@ -51,7 +51,6 @@
 - The input is refused if it has no requirements, two for one code, a course listed twice in
   "any N of", N above the number listed, a code that replaces itself, a safety course that's named
   nowhere else, a name that begins with `MANUAL APPROVAL`, or parentheses over 200 deep.
-- Two codes that are each as good as the other are one course listed twice, unless N is 1 or all.
 - A course can't be named `none`, `nothing`, `better`, `higher`, `above`, `greater` or `equivalent`,
   unless it's in quotes or has a number. Any other single word is taken as a course.
 - The catalog is replaced whole or not at all, and never overwrites the input.

@@ -28,6 +28,9 @@ input and 3 if it couldn't write. The report includes:
 
 - A course has to be finished with any passing grade. `min` sets a grade from D- to A+, and
   `concurrent` also accepts taking it now. After parentheses, they apply to every course inside.
+- `any N of` is refused if two items name the same course, and that course alone could meet each, as
+  in `any two of (A or B, A or C, D)`. Two codes that are each as good as the other are the same
+  course. If N is 1 or all the items, only a code that's listed twice by itself is refused.
 - Mixing `and` with `or` takes parentheses.
 - Case, spaces and hyphens in a code don't matter. Any other name goes in quotes. If a code was
   reused for a different course, give the old one another name, such as `"AUTO 110 (2019)"`.
@@ -105,6 +108,7 @@ The proofs start at the parsed input and stop at the finished entries, before th
   the catalog whole.
 - Refusing a code that ends up replacing itself. That's what makes every old requirement reach a
   current course, and lets a new student meet it.
+- Refusing a course that would count twice. The proofs count items, and not different courses.
 - That approval for one course opens no other. To the proofs, it's a list that nobody satisfies.
 - Which courses are flagged as circular.
 - That an example has no needless course or grade, and which choices and lists fitting keeps.

@@ -8,10 +8,10 @@ import ./source
 test "the written catalog decides as the input says" (seed: u64, may_loosen: Bool) {
   var rng = random.new(seed), equivalences = List<Equivalence>()
   for _ in 0..rng.below(3) { equivalences.push(model.draw_equivalence(edit rng)) }
-  ordinary = model.draw_wording(edit rng, 2, course_count)
+  ordinary = model.draw_accepted(edit rng, 2, course_count, equivalences)
   protected: Wording = :one([
     :course(0, Standard { grade: 4, is_concurrent: false }),
-    model.draw_wording(edit rng, 1, course_count),
+    model.draw_accepted(edit rng, 1, course_count, equivalences),
   ])
   whole: Wording = :every_one([ordinary, protected])
   var input = "safety C 0\nTarget requires {model.written(whole)}\n"

@@ -26,7 +26,9 @@ pub fn draw(edit rng: random.Rng) -> College {
     named = if rng.below(5) == 0 { course_count } else { course }
     var parts = List<Wording>()
     for _ in 0..1 + rng.below(3) {
-      parts.push(model.draw_wording(edit rng, rng.below(2), named))
+      parts.push(
+        model.draw_accepted(edit rng, rng.below(2), named, college.equivalences, course_count)
+      )
     }
 
     college.requirements[course] = :every_one(parts)

@@ -44,6 +44,20 @@ pub fn draw_wording(edit rng: random.Rng, depth: Int, courses: Int) -> Wording {
   if rng.below(3) == 0 { :throughout(group, draw_standard(edit rng)) } else { group }
 }
 
+// Draws again while a course would count twice, since the program refuses that.
+pub fn draw_accepted(
+  edit rng: random.Rng,
+  depth: Int,
+  named: Int,
+  equivalences: [Equivalence],
+  courses: Size = course_count,
+) -> Wording {
+  loop {
+    wording = draw_wording(edit rng, depth, named)
+    if counted_twice(wording, equivalences, courses).is_empty() { return wording }
+  }
+}
+
 // Courses only become later ones, since the program refuses a code that comes back.
 pub fn draw_equivalence(edit rng: random.Rng) -> Equivalence {
   middle = 2 + rng.below(course_count - 3)

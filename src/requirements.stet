@@ -43,13 +43,16 @@ pub fn is_met(rule: Rule, history: [Attempt], transfers: [Transfer]) -> Bool {
   claim result == meets(history, rule, transfers)
 
   match rule {
-    :course(choice) => is_credited(choice, history, transfers)
+    :course(choice) => credits(choice, history, transfers).has(choice.course)
     :at_least(needed, parts) => parts.count(part => is_met(part, history, transfers)) >= needed
   }
 }
 
-fn is_credited(choice: Choice, history: [Attempt], transfers: [Transfer]) -> Bool {
-  claim result == has_credit(history, choice, transfers, [])
+// Every course that the student has credit for, with the grade and timing of `choice`.
+pub fn credits(choice: Choice, history: [Attempt], transfers: [Transfer]) -> Set<Course> {
+  claim every course: Course {
+    result.has(course) == has_credit(history, Choice { ..choice, course }, transfers, [])
+  }
 
   var earned = Set<Course>()
   for attempt in history {
@@ -59,6 +62,10 @@ fn is_credited(choice: Choice, history: [Attempt], transfers: [Transfer]) -> Boo
   }
 
   loop {
+    invariant every course: Course {
+      if satisfies(history, [Choice { ..choice, course }]) { earned.has(course) }
+    }
+
     invariant every course in earned {
       has_credit(history, Choice { ..choice, course }, transfers, [])
     }
@@ -76,8 +83,13 @@ fn is_credited(choice: Choice, history: [Attempt], transfers: [Transfer]) -> Boo
     for transfer in due { earned.add(transfer.gives) }
   }
 
-  proof credit_is_earned(history, choice, transfers, [], earned.keys())
-  earned.has(choice.course)
+  prove every course: Course {
+    if has_credit(history, Choice { ..choice, course }, transfers, []) { earned.has(course) }
+  } by {
+    credit_is_earned(history, Choice { ..choice, course }, transfers, [], earned.keys())
+  }
+
+  earned
 }
 
 pub fn to_lists(rule: Rule, transfers: [Transfer]) -> List<List<Choice>> {

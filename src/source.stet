@@ -113,41 +113,64 @@ fn courses_in(rule: Rule) -> List<Course> {
   }
 }
 
-// The wording can't repeat a code in "any N of", but only the whole file shows that two codes are
-// one course.
+// This waits for the whole file, since equivalences can make two codes one course.
 fn Source.repeated_courses(self) -> List<Mistake> {
   transfers = @transfers()
   @requirements.filter_map((_, requirement) => {
     (first, second) = try counted_twice(requirement.rule, transfers)
-    codes = "{@names.of(first)} and {@names.of(second)}"
-    Mistake {
-      line: requirement.line,
-      message: "{codes} are the same course, and would count twice",
+    cause = if first == second {
+      "{@names.of(first)} alone meets two of the items"
+    } else {
+      "{@names.of(first)} and {@names.of(second)} are the same course"
     }
+
+    Mistake { line: requirement.line, message: "{cause}, and would count twice" }
   })
 }
 
+// A course, and all that taking it alone gives credit for.
+data Alone { course: Course, credits: Set<Course> }
+
+fn Alone.is_same_as(self, other: Alone) -> Bool {
+  @credits.has(other.course) and other.credits.has(@course)
+}
+
+// Finds a course that two items name, and that alone could meet each. Returns its code in each.
 fn counted_twice(rule: Rule, transfers: [Transfer]) -> (Course, Course)? {
   :at_least(needed, parts) = rule else return none
 
   // "Or" and "and" don't count their parts, so a repeat does no harm there.
   if 1 < needed < parts.size {
-    listed = parts.filter_map(part => if part is :course(choice) { choice.course } else { none })
-    for at, course in listed {
-      for earlier in listed[..at] {
-        if is_enough_for(earlier, course, transfers) and is_enough_for(course, earlier, transfers) {
-          return (earlier, course)
+    var earlier = List<Alone>()
+    for part in parts {
+      enough = enough_alone(part, transfers)
+      for later in enough {
+        if earlier.first_where(it => it.is_same_as(later)) is some(first) {
+          return (first.course, later.course)
         }
       }
+
+      earlier.append(enough)
     }
   }
 
   parts.filter_map(part => counted_twice(part, transfers)).first()
 }
 
-fn is_enough_for(taken: Course, course: Course, transfers: [Transfer]) -> Bool {
-  history = [Choice { course: taken }.barely_passed()]
-  requirements.is_met(:course(Choice { course }), history, transfers)
+fn enough_alone(item: Rule, transfers: [Transfer]) -> List<Alone> {
+  courses_in(item).filter_map(course => {
+    choice = Choice { course }
+    credits = requirements.credits(choice, [choice.barely_passed()], transfers)
+    if could_meet(item, credits) { Alone { course, credits } } else { none }
+  })
+}
+
+// Credit for these courses meets the rule, if the grades are good enough.
+fn could_meet(rule: Rule, credits: Set<Course>) -> Bool {
+  match rule {
+    :course(choice) => credits.has(choice.course)
+    :at_least(needed, parts) => parts.count(part => could_meet(part, credits)) >= needed
+  }
 }
 
 // A course that comes back was a code that got reused, and would merge unrelated courses.

@@ -46,6 +46,17 @@ test "a course can't count twice by being listed under its old and new codes" {
     == ["1: Old and New are the same course, and would count twice"]
 }
 
+test "a course counts twice under any of its codes, and whatever grade it takes" {
+  expect mistakes_in("Old becomes New\nN requires any two of (Old min A+ or X, Y or New, Z)")
+    == ["2: Old and New are the same course, and would count twice"]
+  expect mistakes_in("A and B become C\nN requires any two of (C and A, C or X, Y)")
+    == ["2: C alone meets two of the items, and would count twice"]
+}
+
+test "items may share a course if one or all of them are needed" {
+  expect mistakes_in("N requires any {each(1, 3)} of (A or B, A or C, D)").is_empty()
+}
+
 test "two listed codes are refused just when each alone is as good as the other" (seed: u64) {
   var rng = random.new(seed)
   equivalences = List.filled_by(rng.below(7), _ => model.draw_equivalence(edit rng))
