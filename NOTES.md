@@ -1,20 +1,7 @@
 # Notes
 
 ## Open questions
-- **May a list name a retired course?** The spec doesn't say. Lists name the old course beside its
-  equivalents, because a student who passed only half of a combined course has no new course to
-  show for it. If the new system refuses old codes, this has to change.
-- **Does one combined course count twice in "any two of these"?** It does if it replaced two of
-  them, since it gives credit for both. So does a course that meets two of the items, as A does in
-  "any two of (A or B, A or C, D)". The alternative is to ask for two different courses.
-- **How do staff admit a student to a closed course?** The spec's system only knows courses, so each
-  closed course asks for a made-up one of its own, such as `MANUAL APPROVAL FOR AUT 290`. If the new
-  system has an override, or only takes short codes, that name has to change.
-- **What does a minimum grade mean for a split course?** The student needs it in every part. Grades
-  aren't averaged.
-- **Is it acceptable to give up on an enormous requirement?** The spec sets no such limit, but lists
-  multiply exponentially, and one requirement could hold up the catalog for days. Past 10,000 lists
-  (`max_working_lists`), that course is left to staff and the rest is written.
+None.
 
 ## Rules that must always hold
 1. A requirement marked exact admits the same students as the original, under the supplied
@@ -40,6 +27,10 @@
 - A course with a requirement under both its old code and its new one has to meet both.
 - If one half of a combined course has no requirement, it counts as open to everyone, unless the
   new course has a requirement of its own.
+- A combined course counts for each course that it replaced, even within one "any N of". So does a
+  split course for each of its parts. Neither is refused for being listed beside those courses.
+- A minimum grade applies to every part of a split course. Grades aren't averaged.
+- The new system takes retired codes and the long approval names.
 - A student's best attempt at a course counts. There's no pass/fail grade, and no "same term only".
 - An example history shows the lowest grades that the admitting side takes, and no needless course.
 - A course that's combined with its own concurrent prerequisite lists itself as concurrent, and
