@@ -44,6 +44,7 @@ pub fn build(source: Source, limits: Limits = Limits {}, may_loosen: Bool = fals
 
   var catalog = List<Entry>()
   for course in setting.current {
+    // The courses so far have their entries, and no other does.
     invariant every it: Course {
       catalog.count(entry => entry.course == it)
         == if needs_entry(it, source) and not _rest.has(it) { 1 } else { 0 }

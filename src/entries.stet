@@ -246,16 +246,6 @@ fn loosened(
     safety.to_lists(original.rule, setting.transfers, setting.safety)
   }))
 
-  prove every history: List<Attempt> {
-    admits(protected, history) == every original in originals {
-      safety.meets_safety(history, original.rule, setting.transfers, setting.safety)
-    }
-  }
-
-  prove every original in originals { keeps_safety(required, original.rule, setting) } by {
-    stricter_is_safe(required, original.rule, setting)
-  }
-
   finished = loosen.finished_courses(converted)
   ways = ways_in.to(course, required, setting.current).having_to_finish(finished)
   proof ways_are_right(course, originals, required, setting)

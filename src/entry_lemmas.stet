@@ -131,10 +131,6 @@ proof fn taking_is_not_enough(
 
   taking = converted.map(it => choices.attempt_outside(it, list) else choice.taken_alongside())
   later = converted.map(it => choices.attempt_outside(it, list) else choice.barely_passed())
-  prove not choices.counts_in(choice.taken_alongside(), list)
-  prove not choices.satisfies(taking, list)
   prove not admits(converted, taking)
-  prove every other in converted { other == list or not choices.lies_within(other, list) }
   prove admits(converted, later)
-  prove has_to_finish(choice.course, taking, rule, setting.transfers)
 }
