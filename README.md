@@ -89,8 +89,9 @@ The proofs start at the parsed input and stop at the finished entries, before th
 - If a loosened entry's kept lists admit anyone whom an original refused, no course that had to be
   finished for that original can be taken alongside to satisfy one. The rest is for staff to check.
 - If anyone is newly refused or newly admitted, the entry needs approval, and has an example of that
-  for the original in question. Each example is admitted and refused as stated.
-- The lists are within the limits, and none is implied by another.
+  for the original in question. Each example is admitted and refused as stated. For a loosened
+  entry, both are about students who have its approval.
+- The lists are within the limits, counting the approval, and no list of courses implies another.
 - An entry is exact whenever any lists within the limits could be, unless it's flagged as circular
   or too large. It's only too large if an original, or a part of one, multiplies out to over 10,000
   lists, counting the redundant ones. A course's equivalents are counted as the program finds them.
@@ -98,9 +99,10 @@ The proofs start at the parsed input and stop at the finished entries, before th
   `--loosen`, the limit also has to be 1, or safety alone has to leave no room for the approval. If
   the course has another way in, that student can't have finished it, nor use it alongside where the
   timing rule stops `--loosen` from allowing that.
-- In every other entry, each list of courses has a current one, provided that a new student could
-  meet the originals. If one could without having finished the course itself, then one can meet
-  those lists without it too. That doesn't say that they can get into the courses on those lists.
+- Unless an entry is closed or too large, each of its lists of courses has a current one, provided
+  that a new student could meet the originals. If one could without having finished the course
+  itself, then one can meet those lists without it too. That doesn't say that they can get into the
+  courses on those lists.
 
 ## What's only tested
 
