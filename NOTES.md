@@ -6,18 +6,21 @@ None.
 ## Rules that must always hold
 1. A requirement marked exact admits the same students as the original, under the supplied
    equivalences.
-2. A safety prerequisite is never weakened to fit a size limit.
-3. A course that had to be finished beforehand never becomes one that can be taken alongside.
+2. A safety prerequisite is never weakened, to fit a size limit or by an `approve` statement.
+3. A course that had to be finished beforehand never becomes one that can be taken alongside, even
+   in an approved entry that waives it.
 4. Any requirement that treats someone differently is reported with an example history, and each
    example really is treated as the report says.
 5. The catalog stays within the size limits, and has no redundant list.
 6. No old requirement is lost: every current course that replaced its course takes it on.
 7. A requirement only needs approval for a reason that's true of it.
-8. Staff approval for one course opens no other.
-9. Without staff approval for that course, no entry admits a student whom an original refused,
-   whatever the options. Rules 2 and 3 still hold of the lists that a loosened entry keeps.
+8. A student's manual approval for one course opens no other.
+9. Without manual approval for that course, no entry admits a student whom an original refused,
+   whatever the options, except that an approved entry lets them skip the courses waived by name.
+   Rules 2 and 3 still hold of the lists that come before a manual approval.
 10. If a new student could meet a course's full lists without having finished that course, they can
     meet its fitted lists too, given any approval that those ask for.
+11. An approved entry has exactly the lists that staff wrote, and never counts as exact.
 
 ## Other rules
 - Entries are sorted by course code, as text. Lists and choices mostly keep the order of the wording.
@@ -40,8 +43,17 @@ None.
   safety list, the course is closed.
 - A course that only comes after a circular one isn't itself flagged as circular.
 - The input is refused if it has no requirements, two for one code, a course listed twice in
-  "any N of", N above the number listed, a code that replaces itself, a safety course that's named
-  nowhere else, a name that begins with `MANUAL APPROVAL`, or parentheses over 200 deep.
+  "any N of", N above the number listed, a code that replaces itself, a safety course that's in no
+  requirement or equivalence, a name that begins with `MANUAL APPROVAL`, or parentheses over 200
+  deep.
 - A course can't be named `none`, `nothing`, `better`, `higher`, `above`, `greater` or `equivalent`,
   unless it's in quotes or has a number. Any other single word is taken as a course.
+- A course can be named `approve`, `waiving` or `manual`. A statement is only an approval if a
+  course's name follows `approve`.
+- An approval's waivers are all on its first line, and each list needs a number and a period. A
+  choice may have `min` and `concurrent` in either order.
+- A waiver that isn't needed is accepted, and the report gives the waivers as they were listed.
+- A malformed approval is refused at the line of the mistake, and any other at its first line.
+  Approvals are only checked against the requirements once the other statements have no mistakes.
+- In looking for loops, a refused approval's lists count as written, unless it's malformed.
 - The catalog is replaced whole or not at all, and never overwrites the input.
