@@ -2,7 +2,7 @@
 // was first written.
 import unicode
 import ./choices { Course }
-import ./tokens { Mistake, Statement }
+import ./tokens { Mistake, Statement, Token }
 
 const manual_approval = "MANUAL APPROVAL"
 const minus_sign: Char = '\u{2212}'
@@ -45,6 +45,12 @@ pub fn Names.read_course(edit self, edit input: Statement) -> Course {
   @spellings.size - 1
 }
 
+pub fn Names.read_courses(edit self, edit input: Statement, separator: Str) -> List<Course> {
+  var courses: List<Course> = [@read_course(edit input)]
+  while input.eat(separator) { courses.push(@read_course(edit input)) }
+  courses
+}
+
 fn key_of(spelling: Str) -> Text {
   var key = ""
   for c in unicode.name_key(spelling).chars {
@@ -60,15 +66,17 @@ fn is_spacing(c: Char) -> Bool {
   c.is_space() or is_hyphen or unicode.is_default_ignorable(c)
 }
 
-fn read_spelling(edit input: Statement) -> Text {
-  first = input.peek() else fail input.expected("a course")
-  is_name = match first.kind {
-    :quoted => not first.text.is_blank() and not first.text.chars.any(c => c.is_unsafe_to_print())
-    :word => first.text[0].is_letter() and not keywords.has(first.text.lower_ascii())
+pub fn starts_name(token: Token) -> Bool {
+  match token.kind {
+    :quoted => not token.text.is_blank() and not token.text.chars.any(c => c.is_unsafe_to_print())
+    :word => token.text[0].is_letter() and not keywords.has(token.text.lower_ascii())
     :mark => false
   }
+}
 
-  if not is_name { fail input.expected("a course") }
+fn read_spelling(edit input: Statement) -> Text {
+  first = input.peek() else fail input.expected("a course")
+  if not starts_name(first) { fail input.expected("a course") }
   input.skip()
   if first.kind == :word
       and input.peek() is some(number)

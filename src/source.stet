@@ -1,5 +1,6 @@
-// The input file: the old requirements, and how the courses were reorganized.
+// The input file: the old requirements, how the courses were reorganized, and what staff approved.
 import graph
+import ./approvals { Approval }
 import ./choices { Choice, Course }
 import ./names { Names }
 import ./requirements { Rule, Transfer }
@@ -16,6 +17,7 @@ pub data Source {
   requirements: Map<Course, Requirement> = Map(),
   changes: List<Change> = [],
   safety: Map<Course, Int> = Map(),  // Each safety course, and the line that declares it.
+  approvals: Map<Course, Approval> = Map(),
 }
 
 pub data Invalid { mistakes: List<Mistake> }
@@ -48,7 +50,8 @@ pub fn read(text: Str) -> Source {
 
 fn Source.read_statement(edit self, edit input: Statement) {
   if input.eat("safety") { return @read_safety(edit input) }
-  subjects = read_courses(edit input, edit @names, "and")
+  if approvals.is_next(input) { return @read_approval(input) }
+  subjects = @names.read_courses(edit input, "and")
   if subjects.size == 1 and input.eat("requires") {
     @read_requirement(edit input, subjects[0])
   } else if input.eat("becomes") or input.eat("become") {
@@ -56,12 +59,6 @@ fn Source.read_statement(edit self, edit input: Statement) {
   } else {
     fail input.expected(if subjects.size == 1 { "'requires' or 'becomes'" } else { "'become'" })
   }
-}
-
-fn read_courses(edit input: Statement, edit names: Names, separator: Str) -> List<Course> {
-  var courses: List<Course> = [names.read_course(edit input)]
-  while input.eat(separator) { courses.push(names.read_course(edit input)) }
-  courses
 }
 
 fn Source.read_requirement(edit self, edit input: Statement, course: Course) {
@@ -79,7 +76,7 @@ fn Source.read_requirement(edit self, edit input: Statement, course: Course) {
 }
 
 fn Source.read_change(edit self, edit input: Statement, retired: [Course]) {
-  replacements = read_courses(edit input, edit @names, "and")
+  replacements = @names.read_courses(edit input, "and")
   if input.peek() is not none { fail input.expected("'and' or the end of the equivalence") }
   var seen = Set<Course>()
   for course in retired + replacements {
@@ -92,8 +89,17 @@ fn Source.read_change(edit self, edit input: Statement, retired: [Course]) {
 }
 
 fn Source.read_safety(edit self, edit input: Statement) {
-  for course in read_courses(edit input, edit @names, ",") { @safety[course] = input.line() }
+  for course in @names.read_courses(edit input, ",") { @safety[course] = input.line() }
   if input.peek() is not none { fail input.expected("',' or the end of the safety courses") }
+}
+
+fn Source.read_approval(edit self, input: Statement) {
+  approval = approvals.read(input, edit @names)
+  if @approvals.get(approval.course) is some(earlier) {
+    fail input.mistake("{@names.of(approval.course)} is already approved, on line {earlier.line}")
+  }
+
+  @approvals[approval.course] = approval
 }
 
 // A misspelled safety course would leave the real one unprotected.

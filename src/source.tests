@@ -34,6 +34,11 @@ test "a second requirement doesn't silently replace the first" {
   expect mistakes_in("A requires B\na requires C") == ["2: A already has a requirement, on line 1"]
 }
 
+test "a second approval doesn't silently replace the first" {
+  expect mistakes_in("approve A\nA requires B\napprove a\n  1. B")
+    == ["3: A is already approved, on line 1"]
+}
+
 test "a reused code is refused" {
   expect mistakes_in("A becomes A and B")
     == ["1: A is named twice, but each course needs its own code"]
@@ -125,6 +130,7 @@ test "damaged input is read or refused, and never crashes" (
   removed: u8,
 ) {
   valid = "safety S\nA 1 and B become C\n\"D x\" requires S min C+ and\n  any two of (A 1, B or E concurrent, F)"
+    + "\napprove \"D x\" waiving F, B\n  1. S min B or E concurrent\n  2. MANUAL APPROVAL FOR \"D x\""
   start = Int(position) % valid.size
   end = min(start + Int(removed) % 8, valid.size)
   expect mistakes_in("{valid[..start]}{replacement}{valid[end..]}").all(it => not it.contains("\n"))

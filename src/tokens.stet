@@ -11,7 +11,11 @@ pub type Kind = word | quoted | mark
 pub data Token { kind: Kind, text: Text, line: Int }
 
 // A statement's tokens, and how many of them have been read.
-pub type Statement { tokens: List<Token>, at: Size = 0 } where not tokens.is_empty()
+pub type Statement {
+  tokens: List<Token>,
+  at: Size = 0,
+  is_one_line: Bool = false,  // It's one line of a statement, so no other line can continue it.
+} where not tokens.is_empty()
 
 const word_bytes = ascii_set_where(c => c is 'a'..='z' | 'A'..='Z' | '0'..='9' | '-' | '+' | '_')
 
@@ -62,13 +66,18 @@ fn line_tokens(text: Str, line: Int) -> List<Token> {
 
 pub fn Statement.line(self) -> Int { @tokens[0].line }
 
-pub fn Statement.peek(self) -> Token? { @tokens.get(@at) }
+// Each of its lines, to be read by itself.
+pub fn Statement.lines(self) -> List<Statement> {
+  @tokens.chunks_by(token => token.line).map(tokens => Statement { tokens, is_one_line: true })
+}
+
+pub fn Statement.peek(self, ahead: Size = 0) -> Token? { @tokens.get(@at + ahead) }
 
 pub fn Statement.skip(edit self) { @at += 1 }
 
 // Says whether a keyword or a mark comes next, in any case.
-pub fn Statement.is_next(self, text: Str) -> Bool {
-  @tokens.get(@at) is some(token)
+pub fn Statement.is_next(self, text: Str, ahead: Size = 0) -> Bool {
+  @tokens.get(@at + ahead) is some(token)
     and token.kind != :quoted
     and token.text.equals_no_case_ascii(text)
 }
@@ -85,8 +94,10 @@ pub fn Statement.mistake(self, message: Str) -> Mistake {
 }
 
 pub fn Statement.expected(self, what: Str) -> Mistake {
-  token = @peek()
-    else return @mistake("expected {what}, but the statement ends (indent a line to continue it)")
+  token = @peek() else {
+    if @is_one_line { return @mistake("expected {what}, but the line ends") }
+    return @mistake("expected {what}, but the statement ends (indent a line to continue it)")
+  }
 
   @mistake("expected {what}, but found '{printf.replace_control_chars(token.text)}'")
 }

@@ -37,15 +37,28 @@ fn read_term(edit input: Statement, edit names: Names) -> Rule {
     :course(Choice { course: names.read_course(edit input) })
   }
 
+  read_conditions(edit input, edit rule)
+  rule
+}
+
+fn read_conditions(edit input: Statement, edit rule: Rule) {
   loop {
     if input.eat("min") {
       raise_minimum(edit rule, read_grade(edit input))
     } else if input.eat("concurrent") {
       allow_concurrent(edit rule)
     } else {
-      return rule
+      return
     }
   }
+}
+
+// Reads one course, with any grade and timing.
+pub fn read_choice(edit input: Statement, edit names: Names) -> Choice {
+  var rule: Rule = :course(Choice { course: names.read_course(edit input) })
+  read_conditions(edit input, edit rule)
+  :course(choice) = rule else panic("conditions don't change a rule's shape")
+  choice
 }
 
 // Reads what follows "any".
