@@ -1,5 +1,6 @@
 // Reads an `approve` statement, in which staff give a course's lists themselves.
 import ./choices { Choice, Course }
+import ./lists
 import ./names { Names }
 import ./tokens { Statement }
 import ./wording
@@ -11,6 +12,13 @@ pub data Approval {
   lists: List<List<Choice>> = [],  // These are just the lists of courses.
   is_manual: Bool = false,         // Whether the course's manual approval follows them.
 }
+
+// The lists as an entry has them, where the manual approval is an empty one.
+pub fn Approval.all_lists(self) -> List<List<Choice>> {
+  if @is_manual { @lists + lists.nobody() } else { @lists }
+}
+
+pub fn Approval.closes_course(self) -> Bool { @is_manual and @lists.is_empty() }
 
 // "APPROVE 101 requires ..." and "Approve becomes ..." are about a course with that name.
 pub fn is_next(input: Statement) -> Bool {

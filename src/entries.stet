@@ -14,8 +14,8 @@ import ./ways_in { WaysIn }
 // A requirement that an entry takes the place of.
 pub data Original { course: Course, rule: Rule, wording: Text }
 
-// Histories that the entry treats differently from one original. If it left lists out, they're of
-// students who have its approval.
+// Histories that the entry treats differently from one original. If its manual approval follows
+// other lists, they're of students who have that approval.
 pub data Comparison {
   original: Original,
   now_refused: List<List<Attempt>>,
@@ -41,17 +41,31 @@ pub data Setting {
   may_loosen: Bool,
 }
 
+// Where an entry's lists came from: the originals, or an `approve` statement.
+pub type Origin = rewritten | approved(waived: List<Course>)
+
+pub table Status | label: Str {
+  exact          | "exact"
+  approved       | "approved"
+  needs_approval | "needs approval"
+}
+
 pub data Entry {
   course: Course,
   lists: List<List<Choice>>,  // An empty one is written as the course's approval.
   comparisons: List<Comparison>,
   reasons: List<Reason>,
+  origin: Origin = :rewritten,
 }
 
 pub fn Comparison.is_same(self) -> Bool { @now_refused.is_empty() and @now_admitted.is_empty() }
 
 pub fn Entry.is_exact(self) -> Bool {
-  @reasons.is_empty() and @comparisons.all(comparison => comparison.is_same())
+  @origin is :rewritten and @reasons.is_empty() and @comparisons.all(it => it.is_same())
+}
+
+pub fn Entry.status(self) -> Status {
+  if @origin is :approved(_) { :approved } else if @is_exact() { :exact } else { :needs_approval }
 }
 
 pub fn rewrite(course: Course, originals: [Original], setting: Setting) -> Entry {
@@ -120,15 +134,32 @@ fn left_to_staff(course: Course, originals: [Original], setting: Setting) -> Ent
     is_truthful(comparison, result.lists, setting.transfers)
   }
 
-  comparisons = originals.map(original => {
+  comparisons = compared_by_wording(originals, setting)
+  Entry { course, lists: lists.nobody(), comparisons, reasons: [:too_large] }
+}
+
+// Compares a closed course with each original, without making the original's lists.
+pub fn compared_by_wording(originals: [Original], setting: Setting) -> List<Comparison> {
+  originals.map(original => {
     history = examples.one_way_in(original.rule) else panic("a count is never above its parts")
     proof examples.first_parts_are_enough(history, original.rule, setting.transfers)
     example =
       examples.just_enough(history, it => requirements.is_met(original.rule, it, setting.transfers))
     Comparison { original, now_refused: [example], now_admitted: [] }
   })
+}
 
-  Entry { course, lists: lists.nobody(), comparisons, reasons: [:too_large] }
+// `converted` has each original's own lists.
+pub fn compared(
+  originals: [Original],
+  converted: [List<List<Choice>>],
+  kept: [List<Choice>],
+) -> List<Comparison> {
+  List.filled_by(originals.size, at => Comparison {
+    original: originals[at],
+    now_refused: examples.admitted_only_by(converted[at], kept),
+    now_admitted: examples.admitted_only_by(kept, converted[at]),
+  })
 }
 
 inline fn rewrite_in_full(course: Course, originals: [Original], setting: Setting) -> Entry {
@@ -146,11 +177,7 @@ inline fn rewrite_in_full(course: Course, originals: [Original], setting: Settin
   // The obstacles are facts about the originals, so they're true whatever lists are written.
   prove every reason in reasons { is_justified(reason, course, kept, originals, setting) }
   if last_resort is some(reason) { reasons.push(reason) }
-  comparisons = List.filled_by(originals.size, at => Comparison {
-    original: originals[at],
-    now_refused: examples.admitted_only_by(converted[at], kept),
-    now_admitted: examples.admitted_only_by(kept, converted[at]),
-  })
+  comparisons = compared(originals, converted, kept)
 
   // Students have to wait until staff have checked what was left out.
   written = if last_resort is some(:left_out(_)) { kept + lists.nobody() } else { kept }

@@ -1,0 +1,80 @@
+// Checks the lists that staff approved for one course, and makes its entry from them.
+import ./approvals { Approval }
+import ./choices { Choice, Course }
+import ./entries { Comparison, Entry, Original, Setting }
+import ./fit { Limits }
+import ./lists
+import ./requirements
+
+// Why an approval is refused. A list is given by its position.
+pub type Fault =
+  | waives_safety(Course)
+  | too_many_lists(count: Size, limit: Int)
+  | list_too_long(list: Size, limit: Int)
+  | redundant(narrow: Size, wide: Size)
+  | too_large
+
+// Fails with the first fault that applies.
+pub fn entry(approval: Approval, originals: [Original], setting: Setting) -> Entry {
+  if approval.waived.first_where(course => setting.safety.has(course)) is some(course) {
+    fail Fault.waives_safety(course)
+  }
+
+  comparisons = if approval.closes_course() {
+    compared_with_nobody(originals, setting)
+  } else {
+    checked_comparisons(approval, originals, setting)
+  }
+
+  Entry {
+    course: approval.course,
+    lists: approval.all_lists(),
+    comparisons,
+    reasons: [],
+    origin: :approved(approval.waived),
+  }
+}
+
+// A closed course admits nobody new, so its originals needn't be small enough to work out.
+fn compared_with_nobody(originals: [Original], setting: Setting) -> List<Comparison> {
+  converted =
+    try_converting(originals, setting) else return entries.compared_by_wording(originals, setting)
+  entries.compared(originals, converted, lists.nobody())
+}
+
+fn checked_comparisons(
+  approval: Approval,
+  originals: [Original],
+  setting: Setting,
+) -> List<Comparison> {
+  check_limits(approval.all_lists(), setting.limits)
+  check_lean(approval.lists)
+  converted = try_converting(originals, setting) else fail Fault.too_large
+  entries.compared(originals, converted, approval.lists)
+}
+
+// Returns each original's lists, or none if they're too many to work out.
+fn try_converting(originals: [Original], setting: Setting) -> List<List<List<Choice>>>? {
+  originals.map(it => requirements.to_lists(it.rule, setting.transfers)) catch lists.TooLarge(_) {
+    return none
+  }
+}
+
+fn check_limits(written: [List<Choice>], limits: Limits) {
+  if limits.max_lists is some(limit) and written.size > limit {
+    fail Fault.too_many_lists(written.size, limit)
+  }
+
+  if limits.max_choices is some(limit) and written.find_where(it => it.size > limit) is some(at) {
+    fail Fault.list_too_long(at, limit)
+  }
+}
+
+fn check_lean(written: [List<Choice>]) {
+  for later, list in written {
+    for earlier, other in written[..later] {
+      if choices.is_within(other, list) { fail Fault.redundant(earlier, later) }
+      if choices.is_within(list, other) { fail Fault.redundant(later, earlier) }
+    }
+  }
+}
