@@ -1,10 +1,13 @@
 // Checks the lists that staff approved for one course, and makes its entry from them.
 import ./approvals { Approval }
-import ./choices { Choice, Course }
+import ./choices { Attempt, Choice, Course, best_grade }
 import ./entries { Comparison, Entry, Original, Setting }
+import ./examples
 import ./fit { Limits }
 import ./lists
+import ./loosen
 import ./requirements
+import ./safety
 
 // Why an approval is refused. A list is given by its position.
 pub type Fault =
@@ -13,6 +16,10 @@ pub type Fault =
   | list_too_long(list: Size, limit: Int)
   | redundant(narrow: Size, wide: Size)
   | too_large
+  | weakens_safety(original: Original, example: List<Attempt>)
+  | taken_alongside(original: Original, course: Course)
+  | not_waived(original: Original, example: List<Attempt>)
+  | only_retired(list: Size)
 
 // Fails with the first fault that applies.
 pub fn entry(approval: Approval, originals: [Original], setting: Setting) -> Entry {
@@ -50,6 +57,13 @@ fn checked_comparisons(
   check_limits(approval.all_lists(), setting.limits)
   check_lean(approval.lists)
   converted = try_converting(originals, setting) else fail Fault.too_large
+  for original in originals { check_safety(approval.lists, original, setting) }
+  for at, original in originals { check_timing(approval.lists, original, converted[at]) }
+  if not approval.is_manual {
+    for at, original in originals { check_waivers(approval, original, converted[at]) }
+  }
+
+  check_current(approval.lists, setting.current)
   entries.compared(originals, converted, approval.lists)
 }
 
@@ -76,5 +90,40 @@ fn check_lean(written: [List<Choice>]) {
       if choices.is_within(other, list) { fail Fault.redundant(earlier, later) }
       if choices.is_within(list, other) { fail Fault.redundant(later, earlier) }
     }
+  }
+}
+
+fn check_safety(written: [List<Choice>], original: Original, setting: Setting) {
+  protected = safety.to_lists(original.rule, setting.transfers, setting.safety) catch _ {
+    fail Fault.too_large
+  }
+
+  if examples.admitted_only_by(written, protected).first() is some(example) {
+    fail Fault.weakens_safety(original, example)
+  }
+}
+
+// `required` has the original's own lists, here and below.
+fn check_timing(written: [List<Choice>], original: Original, required: List<List<Choice>>) {
+  if required.all(list => lists.is_enforced(list, written)) { return }
+  finished = loosen.finished_courses([required])
+  for list in written {
+    if list.first_where(it => it.is_concurrent and finished.has(it.course)) is some(choice) {
+      fail Fault.taken_alongside(original, choice.course)
+    }
+  }
+}
+
+fn check_waivers(approval: Approval, original: Original, required: [List<Choice>]) {
+  granted = approval.waived.map(course => Attempt { course, standing: :finished(best_grade) })
+  remaining = required.filter(list => not choices.is_satisfied(list, granted))
+  if examples.admitted_only_by(approval.lists, remaining).first() is some(example) {
+    fail Fault.not_waived(original, example)
+  }
+}
+
+fn check_current(written: [List<Choice>], current: Set<Course>) {
+  if written.find_where(list => not list.any(it => current.has(it.course))) is some(at) {
+    fail Fault.only_retired(at)
   }
 }

@@ -56,3 +56,69 @@ test "the manual approval alone closes the course, whatever it required" {
   expect closed.lists == [[]]
   expect closed.comparisons[0].now_refused == [[Choice { course: 0 }.barely_passed()]]
 }
+
+fn passed(course: Course) -> Attempt { Choice { course }.barely_passed() }
+
+test "a safety part keeps its grade, its timing and its alternatives, whatever is waived" {
+  input = "safety S\nN requires (S min C or W) and A\napprove N waiving W, A"
+  ending = each("", manual)
+  for (list, example) in [
+    ("S", passed(0)),
+    ("S min C concurrent", Choice { course: 0 }.taken_alongside()),
+    ("W or A", passed(3)),
+  ] {
+    expect fault_in("{input}\n  1. {list}{ending}") is some(:weakens_safety(_, found))
+      and found == [example]
+  }
+
+  expect fault_in(input) is some(:weakens_safety(_, []))
+  expect fault_in("{input}\n  1. W{ending}") is none
+}
+
+test "a safety part counts even where the waived course made it redundant" {
+  expect fault_in("safety S\nN requires A and (A or S)\napprove N waiving A")
+    is some(:weakens_safety(_, []))
+}
+
+test "a course that had to be finished can't be taken alongside, even if it's waived" {
+  input = "A becomes B\nN requires A\napprove N{each("", " waiving A")}\n  1. A or B concurrent"
+  expect fault_in(input + each("", manual)) is some(:taken_alongside(_, 1))
+}
+
+test "the timing rule only applies to an original that refused someone who's now admitted" {
+  written = "\n  1. X concurrent\n  2. X or W"
+  combined = "A and B become N\nA requires X concurrent and (X or W)\nB requires Y"
+  expect fault_in("{combined}\napprove N waiving Y{written}") is none
+  expect fault_in("N requires X concurrent and (X or W) and Y\napprove N waiving Y{written}")
+    is some(:taken_alongside(_, 1))
+}
+
+test "a waived course counts at any grade and for its equivalents, and nothing else is skipped" {
+  input = "A becomes B and C\nN requires A min A+ and X\napprove N waiving"
+  expect fault_in("{input} {each("A", "B, C")}\n  1. X") is none
+  expect fault_in("{input} B\n  1. X\n  2. C min A+") is none
+  expect fault_in("{input} B\n  1. X") is some(:not_waived(_, example)) and example == [passed(4)]
+}
+
+test "a waived course counts as just one of 'any two of'" {
+  input = "N requires any two of (A, B, C)\napprove N waiving A"
+  expect fault_in("{input}\n  1. B or C") is none
+  expect fault_in("{input}\n  1. A or B") is some(:not_waived(_, example))
+    and example == [passed(1)]
+}
+
+test "nothing has to be waived if staff admit each student" {
+  input = "N requires A and B\napprove N\n  1. A"
+  expect fault_in(input) is some(:not_waived(_, _)) and fault_in(input + manual) is none
+}
+
+test "each check is made of every original before the next check" {
+  input = "safety S\nA and B and C become N\nA requires X\nB requires Y\nC requires S\napprove N"
+  expect fault_in("{input}\n  1. Y concurrent") is some(:weakens_safety(_, _))
+  expect fault_in("{input}\n  1. Y concurrent\n  2. S") is some(:taken_alongside(_, _))
+}
+
+test "each list needs a current course" {
+  expect fault_in("A becomes B\nN requires A\napprove N\n  1. X\n  2. A{each("", manual)}")
+    == :only_retired(1)
+}

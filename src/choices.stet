@@ -11,6 +11,7 @@ pub const grade_names: List<Text> = [
 ]
 
 pub const any_pass: Grade = 0
+pub const best_grade: Grade = 11
 
 pub type Standing = finished(Grade) | in_progress
 
