@@ -9,8 +9,11 @@ import ./loosen
 import ./requirements
 import ./safety
 
-// Why an approval is refused. A list is given by its position.
+// Why an approval is refused. A list is given by its position. It takes the whole catalog to find
+// the first two and the last.
 pub type Fault =
+  | retired
+  | no_entry
   | waives_safety(Course)
   | too_many_lists(count: Size, limit: Int)
   | list_too_long(list: Size, limit: Int)
@@ -20,6 +23,9 @@ pub type Fault =
   | taken_alongside(original: Original, course: Course)
   | not_waived(original: Original, example: List<Attempt>)
   | only_retired(list: Size)
+  | circular
+
+pub data Refusal { approval: Approval, fault: Fault }
 
 // Fails with the first fault that applies.
 pub fn entry(approval: Approval, originals: [Original], setting: Setting) -> Entry {

@@ -1,6 +1,7 @@
 // The new catalog: an entry for each current course that has a requirement.
 part lineage
 
+import ./approved { Fault, Refusal }
 import ./choices { Course }
 import ./deadlocks
 import ./entries { Entry, Original, Setting }
@@ -8,6 +9,9 @@ import ./fit { Limits }
 import ./safety
 import ./source { Source }
 
+pub data Refused { refusals: List<Refusal> }
+
+// Fails with the first fault of each approval that has one.
 pub fn build(source: Source, limits: Limits = Limits {}, may_loosen: Bool = false) -> List<Entry> {
   spec given = Setting {
     transfers: source.transfers(),
@@ -17,20 +21,27 @@ pub fn build(source: Source, limits: Limits = Limits {}, may_loosen: Bool = fals
     may_loosen,
   }
 
+  claim if source.approvals.is_empty() { succeeds }
+
   // A current course has one entry if it or a course that it replaced has a requirement.
-  claim every course: Course {
-    result.count(entry => entry.course == course) == if needs_entry(course, source) { 1 } else { 0 }
+  claim if succeeds {
+    every course: Course {
+      result.count(it => it.course == course) == if needs_entry(course, source) { 1 } else { 0 }
+    }
   }
 
-  // The spec's three rules hold for each of those requirements.
-  claim every entry in result { keeps_the_rules(entry, source, given) }
-
-  // So do the other claims on `rewrite`, though an entry may also be flagged as circular.
-  claim every entry in result {
-    is_same_or_flagged(
-      entry,
-      entries.rewrite(entry.course, originals_of(entry.course, source), given),
-    )
+  // The spec's three rules hold for each of those requirements. So do the other claims on
+  // `rewrite`, though an entry may also be flagged as circular.
+  claim if succeeds {
+    every entry in result {
+      if not source.approvals.has(entry.course) {
+        keeps_the_rules(entry, source, given)
+          and is_same_or_flagged(
+            entry,
+            entries.rewrite(entry.course, originals_of(entry.course, source), given),
+          )
+      }
+    }
   }
 
   transfers = source.transfers()
@@ -42,7 +53,7 @@ pub fn build(source: Source, limits: Limits = Limits {}, may_loosen: Bool = fals
     may_loosen,
   }
 
-  var catalog = List<Entry>()
+  var catalog = List<Entry>(), refusals = List<Refusal>()
   for course in setting.current {
     // The courses so far have their entries, and no other does.
     invariant every it: Course {
@@ -50,19 +61,26 @@ pub fn build(source: Source, limits: Limits = Limits {}, may_loosen: Bool = fals
         == if needs_entry(it, source) and not _rest.has(it) { 1 } else { 0 }
     }
 
-    if entry_for(course, source, setting) is some(entry) { catalog.push(entry) }
+    if entry_for(course, source, setting, edit refusals) is some(entry) { catalog.push(entry) }
   }
 
   flag_circular(edit catalog, setting.current)
+  refusals.append(misplaced_approvals(catalog, source, setting.current))
+  if not refusals.is_empty() { fail Refused { refusals } }
   catalog.sort_by(entry => source.names.of(entry.course))
   catalog
 }
 
-fn entry_for(course: Course, source: Source, setting: Setting) -> Entry? {
+fn entry_for(
+  course: Course,
+  source: Source,
+  setting: Setting,
+  edit refusals: List<Refusal>,
+) -> Entry? {
   claim (result is not none) == has_requirement(course, source)
-  claim if result is some(entry) {
-    entry.course == course
-      and keeps_the_rules(entry, source, setting)
+  claim if result is some(entry) { entry.course == course }
+  claim if result is some(entry) and not source.approvals.has(course) {
+    keeps_the_rules(entry, source, setting)
       and entry == entries.rewrite(course, originals_of(course, source), setting)
   }
 
@@ -74,7 +92,26 @@ fn entry_for(course: Course, source: Source, setting: Setting) -> Entry? {
   }
 
   if not originals.any(original => source.requirements.has(original.course)) { return none }
-  entries.rewrite(course, originals, setting)
+  approval = source.approvals.get(course) else return entries.rewrite(course, originals, setting)
+  approved.entry(approval, originals, setting) catch fault {
+    refusals.push(Refusal { approval, fault })
+
+    // This is never written. It's only for finding loops through other approvals.
+    Entry { course, lists: approval.all_lists(), comparisons: [], reasons: [] }
+  }
+}
+
+// Refuses the approvals that have no entry, or a circular one.
+fn misplaced_approvals(catalog: [Entry], source: Source, current: Set<Course>) -> List<Refusal> {
+  source.approvals.filter_map((course, approval) => {
+    Refusal { approval, fault: try fault_in_catalog(course, catalog, current) }
+  })
+}
+
+fn fault_in_catalog(course: Course, catalog: [Entry], current: Set<Course>) -> Fault? {
+  if not current.has(course) { return :retired }
+  entry = catalog.first_where(it => it.course == course) else return :no_entry
+  if entry.status() == :approved and entry.reasons.has(:circular) { :circular } else { none }
 }
 
 fn flag_circular(edit catalog: List<Entry>, current: Set<Course>) {

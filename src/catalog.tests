@@ -64,6 +64,12 @@ test "a loop whose way in only comes after a circular course isn't flagged" {
   expect circular_in("N requires N\nA requires B and N\nB requires A") == ["A", "B", "N"]
 }
 
+test "approving one course of a loop frees the others, and leaves other loops flagged" {
+  loops = "A requires B\nB requires A\nN requires N\n"
+  expect circular_in("{loops}approve A waiving B\n  1. N") == ["N"]
+  expect circular_in("{loops}approve N\n  1. MANUAL APPROVAL FOR N") == ["A", "B"]
+}
+
 test "many alternatives are exact if most of their lists are redundant" {
   pairs = List.filled_by(30, n => "(S and X{n})").join(" or ")
   entry = build(source.read("N requires {pairs}"))[0]

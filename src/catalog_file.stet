@@ -9,7 +9,7 @@ pub fn text(catalog: [Entry], names: Names) -> Text {
   writer.write_row(["course", "status", "list", "choice", "minimum_grade", "concurrent"])
   for entry in catalog {
     course = names.of(entry.course)
-    status = if entry.is_exact() { "exact" } else { "needs approval" }
+    status = entry.status().label
     for index, list in entry.lists {
       if list.is_empty() {
         writer.write_row([

@@ -4,12 +4,14 @@ import system
 import ./catalog
 import ./catalog_file
 import ./fit
+import ./refusals
 import ./report
 import ./source
+import ./tokens { Mistake }
 
 // Rewrites nested entry requirements as choice lists, and reports those that need manual approval.
 data Options {
-  file: cli.File,  // the old requirements and the course equivalences
+  file: cli.File,  // the old requirements, the course equivalences and any approvals
   out: cli.File,  // where to write the catalog, as CSV
   max_lists: fit.Limit?,  // the most lists that a course may have
   max_choices: fit.Limit?,  // the most choices that a list may have
@@ -18,7 +20,7 @@ data Options {
 
 Options is cli.Cli { file as "FILE", out as "-o --out CATALOG" }
 
-const all_exact: u8 = 0
+const all_settled: u8 = 0
 const needs_approval: u8 = 1
 const bad_input: u8 = 2
 const write_failed: u8 = 3
@@ -26,16 +28,13 @@ const write_failed: u8 = 3
 fn main() -> u8 {
   options = cli.read<Options>("recatalog") catch e { return cli.report(e) }
   text = read_input(options) catch e { return complain(bad_input, "{e}") }
-  input = source.read(text) catch invalid {
-    for mistake in invalid.mistakes {
-      io.print_error("{options.file.path().display()}:{mistake.line}: {mistake.message}")
-    }
-
-    return bad_input
-  }
+  input = source.read(text) catch invalid { return refuse(invalid.mistakes, options) }
 
   limits = fit.Limits { max_lists: options.max_lists, max_choices: options.max_choices }
-  entries = catalog.build(input, limits, may_loosen: options.loosen)
+  entries = catalog.build(input, limits, may_loosen: options.loosen) catch refused {
+    return refuse(refused.refusals.map(it => refusals.mistake(it, input.names)), options)
+  }
+
   io.save_or_print(
     options.out.path(),
     add => add(catalog_file.text(entries, input.names)),
@@ -47,7 +46,7 @@ fn main() -> u8 {
     return complain(write_failed, "the catalog was written, but the report is incomplete: {e}")
   }
 
-  if entries.all(entry => entry.is_exact()) { all_exact } else { needs_approval }
+  if entries.any(entry => entry.status() == :needs_approval) { needs_approval } else { all_settled }
 }
 
 type WouldOverwrite {}
@@ -66,6 +65,14 @@ fn read_input(options: Options) -> Text {
   }
 
   text
+}
+
+fn refuse(mistakes: [Mistake], options: Options) -> u8 {
+  for mistake in mistakes.sorted_by(it => it.line) {
+    io.print_error("{options.file.path().display()}:{mistake.line}: {mistake.message}")
+  }
+
+  bad_input
 }
 
 fn complain(exit_code: u8, message: Str) -> u8 {

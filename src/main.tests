@@ -336,6 +336,30 @@ test "--loosen closes a course if the timing rule leaves a safety list no way in
   })
 }
 
+test "an approved entry's rows are the written ones, with or without --loosen" with scenarios {
+  input = """
+    Old becomes New
+    "Brakes, advanced" requires (Old or A concurrent) and B and C
+    Open requires A
+    approve Open waiving A
+    approve "Brakes, advanced"
+      3. B min C+
+      1. A concurrent or New
+      2. MANUAL APPROVAL FOR "Brakes, advanced"
+    """
+  flags = each("", " --loosen --max-lists 3 --max-choices 2")
+  with_input(input, () => {
+    expect run_command("in --out out.csv{flags}").exit_code == 0
+    expect read_file("out.csv") == header + """
+      "Brakes, advanced",approved,1,B,C+,no
+      "Brakes, advanced",approved,2,A,D-,yes
+      "Brakes, advanced",approved,2,New,D-,no
+      "Brakes, advanced",approved,3,"MANUAL APPROVAL FOR Brakes, advanced",D-,no
+
+      """
+  })
+}
+
 test "the README's example" with scenarios {
   with_input(automotive, () => {
     outcome = run_command("in --out out.csv --max-lists 4 --max-choices 5")

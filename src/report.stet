@@ -65,7 +65,7 @@ fn explanation(reason: Reason, names: Names) -> Text {
   }
 }
 
-fn list_text(list: [Choice], names: Names) -> Text {
+pub fn list_text(list: [Choice], names: Names) -> Text {
   list
     .map(choice => {
       minimum = if choice.minimum == any_pass { "" } else { " min {grade_names[choice.minimum]}" }
@@ -74,7 +74,7 @@ fn list_text(list: [Choice], names: Names) -> Text {
     .join(" or ")
 }
 
-fn history_text(history: [Attempt], names: Names) -> Text {
+pub fn history_text(history: [Attempt], names: Names) -> Text {
   if history.is_empty() { return "no courses" }
   history
     .map(attempt => match attempt.standing {

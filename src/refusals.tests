@@ -1,0 +1,111 @@
+// These tests run the real main on approvals that it has to refuse.
+import server/scenarios { read_file, run_command }
+import ./main
+
+// Returns the messages, once it has seen the exit code, and that nothing else was written.
+fn refusals_of(input: Str, flags: Str = "") -> List<Text> {
+  var messages = List<Text>()
+  scenarios.run(main.main, autostart: false, files: [("in", input), ("out.csv", "earlier")], () => {
+    outcome = run_command("in --out out.csv {flags}")
+    expect outcome.exit_code == 2 and outcome.stdout == "" and read_file("out.csv") == "earlier"
+    messages = outcome.stderr.lines().map(line => Text(line))
+  })
+
+  messages
+}
+
+test "a waiver doesn't lower another course's grade" with scenarios {
+  expect refusals_of("""
+    ENG 200 requires (MATH 90 and ELEC 105 min C) or ELEC 110
+    approve ENG 200 waiving MATH 90
+      1. ELEC 105 or ELEC 110
+    """)
+    == [
+      "in:2: ENG 200 can't be approved: it admits someone without a prerequisite of ENG 200"
+        + " that's not waived: ELEC 105 (D-)",
+    ]
+}
+
+test "neither a waiver nor a manual approval stands in for safety" with scenarios {
+  expect refusals_of("""
+    safety AUTO 100
+    AUTO 100 becomes AUT 101
+    ENG 200 requires (AUT 101 or WELD 100) and MATH 90
+    approve ENG 200 waiving WELD 100
+      1. MATH 90
+      2. MANUAL APPROVAL FOR ENG 200
+    """)
+    == [
+      "in:4: ENG 200 can't be approved: it admits someone without a safety prerequisite of ENG 200:"
+        + " MATH 90 (D-)",
+    ]
+}
+
+test "a waived course's new code can't be taken alongside" with scenarios {
+  expect refusals_of("""
+    AUTO 110 becomes AUT 111
+    ENG 200 requires AUTO 110 and MATH 90
+    approve ENG 200 waiving AUTO 110
+      1. AUTO 110 or AUT 111 concurrent
+      2. MATH 90
+    """)
+    == [
+      "in:3: ENG 200 can't be approved: it takes AUT 111 as concurrent, but that had to be finished"
+        + " for ENG 200",
+    ]
+}
+
+test "an approved entry's manual approval counts toward --max-lists" with scenarios {
+  input = """
+    ENG 200 requires MATH 90 and WELD 100 and ELEC 110
+    approve ENG 200
+      1. MATH 90
+      2. WELD 100
+      3. MANUAL APPROVAL FOR ENG 200
+    """
+  expect refusals_of(input, "--max-lists 2 --loosen")
+    == ["in:2: ENG 200 can't be approved: it has 3 lists, and the limit is 2"]
+}
+
+test "an approval can't drop the way into a loop" with scenarios {
+  expect refusals_of("""
+    ENG 200 requires ENG 210 or MATH 90
+    ENG 210 requires ENG 200
+    approve ENG 200
+      1. ENG 210
+    """)
+    == [
+      "in:3: ENG 200 can't be approved: its prerequisites lead back to it,"
+        + " so a new student has no way in",
+    ]
+}
+
+test "each refused approval is reported once, in the file's order" with scenarios {
+  input = """
+    safety S
+    Old becomes A and B and C and D and E
+    Old requires S
+    approve D waiving S
+      1. D
+    approve X
+    approve C
+      1. S or X or Y
+    approve Old
+    approve E
+      1. S
+    approve B
+      1. S or X
+      2. S min C
+    approve A
+      1. S
+      2. Old
+    """
+  expect refusals_of(input, "--max-choices 2") == [
+    "in:4: D can't be approved: it waives S, a safety course or an equivalent",
+    "in:6: X can't be approved: it has no entry, since no requirement applies to it",
+    "in:7: C can't be approved: 'S or X or Y' has 3 choices, and the limit is 2",
+    "in:9: Old can't be approved: it's retired, so approve the courses that replaced it",
+    "in:12: B can't be approved: 'S or X' is redundant, since 'S min C' implies it",
+    "in:15: A can't be approved: 'Old' has no current course, so a new student has no way in",
+  ]
+}
