@@ -1,5 +1,5 @@
 // The report for the people who approve the catalog.
-import ./entries { Entry, Reason }
+import ./entries { Entry, Origin, Reason }
 import ./choices { Attempt, Choice, any_pass, grade_names }
 import ./lists { max_working_lists }
 import ./names { Names }
@@ -8,10 +8,12 @@ import ./source { Source }
 pub fn text(catalog: [Entry], source: Source) -> Text {
   exact = catalog.filter(entry => entry.is_exact()).map(entry => source.names.of(entry.course))
   total = catalog.size.with_noun("requirement", "requirements")
-  inexact = (catalog.size - exact.size).with_commas()
-  var report = "{total}: {exact.size.with_commas()} exact, {inexact} needing manual approval.\n"
+  approved = catalog.count(entry => entry.status() == :approved)
+  var report = "{total}: {exact.size.with_commas()} exact, "
+  if approved > 0 { report.add("{approved.with_commas()} approved, ") }
+  report.add("{(catalog.size - exact.size - approved).with_commas()} needing manual approval.\n")
   for entry in catalog {
-    if not entry.is_exact() { report.add(approval_request(entry, source.names)) }
+    if not entry.is_exact() { report.add(entry_block(entry, source.names)) }
   }
 
   if not exact.is_empty() { report.add("\nExact: {exact.join(", ")}\n") }
@@ -25,15 +27,17 @@ pub fn text(catalog: [Entry], source: Source) -> Text {
   report
 }
 
-fn approval_request(entry: Entry, names: Names) -> Text {
-  var text = "\n{names.of(entry.course)} needs manual approval.\n"
+fn entry_block(entry: Entry, names: Names) -> Text {
+  var text = "\n{names.of(entry.course)} {verdict(entry.origin, names)}.\n"
   for reason in entry.reasons { text.add("  {explanation(reason, names)}\n") }
-  text.add("  The catalog asks for one course from each list:\n")
+  asked = if entry.lists.is_empty() { "nothing." } else { "one course from each list:" }
+  text.add("  The catalog asks for {asked}\n")
   for index, list in entry.lists {
     shown = if list.is_empty() { names.approval_for(entry.course) } else { list_text(list, names) }
     text.add("    {index + 1}. {shown}\n")
   }
 
+  admitted = if entry.lists.last() is some([]) { "admitted if approved" } else { "admitted now" }
   for comparison in entry.comparisons {
     original = comparison.original
     text.add("  Original: {names.of(original.course)} requires {original.wording}\n")
@@ -43,11 +47,19 @@ fn approval_request(entry: Entry, names: Names) -> Text {
     }
 
     for history in comparison.now_admitted {
-      text.add("    Refused before, admitted if approved: {history_text(history, names)}\n")
+      text.add("    Refused before, {admitted}: {history_text(history, names)}\n")
     }
   }
 
   text
+}
+
+fn verdict(origin: Origin, names: Names) -> Text {
+  match origin {
+    :rewritten => "needs manual approval"
+    :approved([]) => "is approved"
+    :approved(waived) => "is approved, waiving {waived.map(course => names.of(course)).join(", ")}"
+  }
 }
 
 fn explanation(reason: Reason, names: Names) -> Text {
