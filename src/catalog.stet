@@ -11,7 +11,7 @@ import ./source { Source }
 
 pub data Refused { refusals: List<Refusal> }
 
-// Fails with the first fault of each approval that has one.
+// Fails with the first fault of each approval that has one, or if any couldn't be read.
 pub fn build(source: Source, limits: Limits = Limits {}, may_loosen: Bool = false) -> List<Entry> {
   spec given = Setting {
     transfers: source.transfers(),
@@ -21,7 +21,7 @@ pub fn build(source: Source, limits: Limits = Limits {}, may_loosen: Bool = fals
     may_loosen,
   }
 
-  claim if source.approvals.is_empty() { succeeds }
+  claim if source.approvals.is_empty() and source.unread_approvals.is_empty() { succeeds }
 
   // A current course has one entry if it or a course that it replaced has a requirement.
   claim if succeeds {
@@ -66,7 +66,7 @@ pub fn build(source: Source, limits: Limits = Limits {}, may_loosen: Bool = fals
 
   flag_circular(edit catalog, setting.current)
   refusals.append(misplaced_approvals(catalog, source, setting.current))
-  if not refusals.is_empty() { fail Refused { refusals } }
+  if not refusals.is_empty() or not source.unread_approvals.is_empty() { fail Refused { refusals } }
   catalog.sort_by(entry => source.names.of(entry.course))
   catalog
 }

@@ -32,7 +32,8 @@ fn main() -> u8 {
 
   limits = fit.Limits { max_lists: options.max_lists, max_choices: options.max_choices }
   entries = catalog.build(input, limits, may_loosen: options.loosen) catch refused {
-    return refuse(refused.refusals.map(it => refusals.mistake(it, input.names)), options)
+    faulty = refused.refusals.map(it => refusals.mistake(it, input.names))
+    return refuse(input.unread_approvals + faulty, options)
   }
 
   io.save_or_print(

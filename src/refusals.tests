@@ -109,3 +109,23 @@ test "each refused approval is reported once, in the file's order" with scenario
     "in:15: A can't be approved: 'Old' has no current course, so a new student has no way in",
   ]
 }
+
+test "a malformed approval is refused, and hides no other mistake" with scenarios {
+  input = "M requires A\nN requires A\napprove N\n  1. A or A\n"
+  repeat = "in:4: A is in this list twice"
+  expect refusals_of(input) == [repeat]
+  expect refusals_of("{input}M requires B")
+    == [repeat, "in:5: M already has a requirement, on line 1"]
+  expect refusals_of("{input}approve A\napprove A") == [
+    repeat,
+    "in:5: A can't be approved: it has no entry, since no requirement applies to it",
+    "in:6: A is already approved, on line 5",
+  ]
+}
+
+test "an approval isn't blamed for a loop that a refused one would have mended" with scenarios {
+  expect refusals_of("A requires B\nB requires A\napprove A\napprove B\n  1. A") == [
+    "in:3: A can't be approved: it admits someone without a prerequisite of A that's not waived:"
+      + " no courses",
+  ]
+}

@@ -18,11 +18,13 @@ pub data Source {
   changes: List<Change> = [],
   safety: Map<Course, Int> = Map(),  // Each safety course, and the line that declares it.
   approvals: Map<Course, Approval> = Map(),
+  unread_approvals: List<Mistake> = [],  // These were malformed, or a course's second.
 }
 
 pub data Invalid { mistakes: List<Mistake> }
 
-// Fails with the first mistake of each statement that has one.
+// Fails with the first mistake of each statement that has one. Mistakes in approvals alone are left
+// for `catalog.build` to refuse, so that the other approvals are checked in the same run.
 pub fn read(text: Str) -> Source {
   var source = Source { names: Names.new() }, mistakes = List<Mistake>()
   var statements = tokens.statements(text)
@@ -44,13 +46,16 @@ pub fn read(text: Str) -> Source {
     mistakes.push(Mistake { line: 1, message: "the file has no requirements" })
   }
 
-  if not mistakes.is_empty() { fail Invalid { mistakes: mistakes.sorted_by(it => it.line) } }
-  source
+  if mistakes.is_empty() { return source }
+  fail Invalid { mistakes: (mistakes + source.unread_approvals).sorted_by(it => it.line) }
 }
 
 fn Source.read_statement(edit self, edit input: Statement) {
   if input.eat("safety") { return @read_safety(edit input) }
-  if approvals.is_next(input) { return @read_approval(input) }
+  if approvals.is_next(input) {
+    return @read_approval(input) catch mistake { @unread_approvals.push(mistake) }
+  }
+
   subjects = @names.read_courses(edit input, "and")
   if subjects.size == 1 and input.eat("requires") {
     @read_requirement(edit input, subjects[0])

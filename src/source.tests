@@ -2,8 +2,8 @@ import random
 import ./model { Record, Standard }
 
 fn mistakes_in(text: Str) -> List<Text> {
-  _ = read(text) catch invalid { return invalid.mistakes.map(it => "{it.line}: {it.message}") }
-  []
+  mistakes = { read(text).unread_approvals } catch invalid { invalid.mistakes }
+  mistakes.map(it => "{it.line}: {it.message}")
 }
 
 test "a split gives credit in both directions, and retires the old course" {
