@@ -9,7 +9,7 @@ pub data Flags { max_lists: Int? = none, max_choices: Int? = none, may_loosen: B
 // One course's rows of the CSV.
 pub data Written { course: Int, is_exact: Bool, lists: List<List<Offer>> }
 
-fn Written.asks_to_finish(self, course: Int) -> Bool {
+pub fn Written.asks_to_finish(self, course: Int) -> Bool {
   @lists.any(list => list.any(it => it.course == course and not it.standard.is_concurrent))
 }
 
@@ -32,16 +32,20 @@ pub fn Flags.allow(self, lists: [List<Offer>]) -> Bool {
     and (@max_choices is not some(longest) or lists.all(list => list.size <= longest))
 }
 
-pub fn read(text: Str) -> List<Written> {
+pub fn read(text: Str, approved: [Int] = []) -> List<Written> {
   table = csv.rows(text, ',')
   check_approvals(table[1..])
   table[1..].chunks_by(row => row[0]).map(rows => {
-    expect rows[0][1] is "exact" | "needs approval" and rows.all(row => row[1] == rows[0][1])
-    Written {
-      course: model.course_named(rows[0][0]),
-      is_exact: rows[0][1] == "exact",
-      lists: model.lists_in(rows),
+    course = model.course_named(rows[0][0])
+    status = rows[0][1]
+    expect rows.all(row => row[1] == status)
+    expect if approved.has(course) {
+      status == "approved"
+    } else {
+      status is "exact" | "needs approval"
     }
+
+    Written { course, is_exact: status == "exact", lists: model.lists_in(rows) }
   })
 }
 

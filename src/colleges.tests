@@ -1,6 +1,6 @@
 // Random input files with several requirements, and what the README says that they mean.
 import random
-import ./model { Equivalence, Record, Standard, Wording, best_grade, courses_in, is_met }
+import ./model { Equivalence, Offer, Record, Standard, Wording, best_grade, courses_in, is_met }
 
 pub const course_count = 9
 
@@ -8,6 +8,21 @@ pub data College {
   equivalences: List<Equivalence> = [],
   requirements: Map<Int, Wording> = Map(),
   safety: List<Int> = [],
+  approvals: Map<Int, Approved> = Map(),
+}
+
+pub data Approved { waived: List<Int> = [], lists: List<List<Offer>> = [], is_manual: Bool }
+
+pub fn Approved.all_lists(self) -> List<List<Offer>> {
+  if @is_manual { @lists + [List<Offer>()] } else { @lists }
+}
+
+pub fn Approved.waiver(self) -> Text {
+  if @waived.is_empty() { "" } else { " waiving {@waived.map(it => "C {it}").join(", ")}" }
+}
+
+pub fn Approved.statement(self, course: Int) -> Text {
+  "approve C {course}{@waiver()}\n{model.numbered(@all_lists(), course)}"
 }
 
 pub fn draw(edit rng: random.Rng) -> College {
@@ -64,7 +79,7 @@ pub fn draw_self_naming(edit rng: random.Rng) -> College {
   college
 }
 
-// The statements come in any order.
+// The statements come in any order. The approvals aren't among them.
 pub fn College.file(self, edit rng: random.Rng) -> Text {
   var lines = @safety.map(course => "safety C {course}")
     + @equivalences.map(it => "{model.codes(it.before)} becomes {model.codes(it.after)}")
@@ -80,6 +95,11 @@ pub fn College.is_changed(self, course: Int) -> Bool {
 pub fn College.mentions(self, course: Int) -> Bool {
   @is_changed(course)
     or @requirements.any((own, wording) => own == course or courses_in(wording).has(course))
+    or @approvals.any((own, approved) => {
+      own == course
+        or approved.waived.has(course)
+        or approved.lists.any(list => list.any(offer => offer.course == course))
+    })
 }
 
 pub fn College.current(self) -> List<Int> {
@@ -109,7 +129,7 @@ pub fn College.admitted(self, original: Int, student: [Record]) -> Bool {
   @requirements.get(original) is not some(wording) or is_met(wording, student, @equivalences)
 }
 
-pub fn College.meets_safety(self, original: Int, student: [Record]) -> Bool {
+pub fn College.safety_courses(self) -> Set<Int> {
   var safety = Set.of(@safety)
   for _ in @equivalences {
     for it in @equivalences {
@@ -119,6 +139,11 @@ pub fn College.meets_safety(self, original: Int, student: [Record]) -> Bool {
     }
   }
 
+  safety
+}
+
+pub fn College.meets_safety(self, original: Int, student: [Record]) -> Bool {
+  safety = @safety_courses()
   wording = @requirements.get(original) else return true
   needed_parts(wording).all(part => {
     not courses_in(part).any(course => safety.has(course)) or is_met(part, student, @equivalences)

@@ -22,7 +22,7 @@ pub data Equivalence { before: List<Int>, after: List<Int> }
 // One choice in a list of the output.
 pub data Offer { course: Int, standard: Standard }
 
-fn draw_standard(edit rng: random.Rng) -> Standard {
+pub fn draw_standard(edit rng: random.Rng) -> Standard {
   Standard {
     grade: if rng.below(3) == 0 { 0 } else { rng.below(grades.size) },
     is_concurrent: rng.below(3) == 0,
@@ -81,6 +81,17 @@ pub fn codes(courses: [Int]) -> Text { courses.map(course => "C {course}").join(
 pub fn Standard.written(self) -> Text {
   minimum = if @grade == 0 { "" } else { " min {grades[@grade]}" }
   "{minimum}{if @is_concurrent { " concurrent" } else { "" }}"
+}
+
+pub fn list_text(list: [Offer]) -> Text {
+  list.map(offer => "C {offer.course}{offer.standard.written()}").join(" or ")
+}
+
+// A course's lists as the report shows them, and as staff write them.
+pub fn numbered(lists: [List<Offer>], course: Int) -> Text {
+  approval = "MANUAL APPROVAL FOR C {course}"
+  texts = lists.map(list => if list.is_empty() { approval } else { list_text(list) })
+  List.filled_by(texts.size, at => "    {at + 1}. {texts[at]}\n").join("")
 }
 
 pub fn written(wording: Wording) -> Text {

@@ -1,9 +1,9 @@
 // Reads a printed report back, and checks it against the written catalog and the model.
 import ./catalog_checks { Flags, Written }
 import ./colleges { College, course_count }
-import ./model { Offer, Record, registers }
+import ./model { Offer, Record, list_text, registers }
 
-// Returns the report's paragraph for each course that needs approval.
+// Returns the report's paragraph for each course that isn't exact.
 pub fn requests(report: Str, entries: [Written], college: College) -> Map<Int, Text> {
   exact = entries.filter(entry => entry.is_exact).map(entry => "C {entry.course}")
   inexact = entries.filter(entry => not entry.is_exact)
@@ -15,7 +15,9 @@ pub fn requests(report: Str, entries: [Written], college: College) -> Map<Int, T
   }
 
   paragraphs = report.trim_suffix("\n").split_text("\n\n").map(it => Text(it))
-  expect paragraphs[0].ends_with(": {exact.size} exact, {inexact.size} needing manual approval.")
+  approved = if college.approvals.is_empty() { "" } else { " {college.approvals.size} approved," }
+  waiting = "{inexact.size - college.approvals.size} needing manual approval."
+  expect paragraphs[0].ends_with(": {exact.size} exact,{approved} {waiting}")
   expect paragraphs[1 + inexact.size..] == ending
   Map.of_pairs(List.filled_by(inexact.size, at => (inexact[at].course, paragraphs[1 + at])))
 }
@@ -29,25 +31,33 @@ pub fn check_request(
   college: College,
   flags: Flags,
 ) {
-  parts = "{request}\n".split_text("  Original: ").map(it => Text(it))
-  check_heading(parts[0], entry, full, flags)
+  check_heading(request.cut_text("  Original: ").0, entry, full, flags)
+  check_comparisons(request, entry, students, college)
+  expect request.contains(" before, ") or request.contains("Its prerequisites lead back to it")
+}
 
+pub fn check_approved(block: Str, entry: Written, students: [List<Record>], college: College) {
+  waiver = college.approvals[entry.course].waiver()
+  verdict = if waiver.is_empty() { "is approved" } else { "is approved,{waiver}" }
+  asked = if entry.lists.is_empty() { "nothing." } else { "one course from each list:" }
+  shown = model.numbered(entry.lists, entry.course)
+  expect block.cut_text("  Original: ").0
+    == "C {entry.course} {verdict}.\n  The catalog asks for {asked}\n{shown}"
+  check_comparisons(block, entry, students, college)
+}
+
+fn check_comparisons(block: Str, entry: Written, students: [List<Record>], college: College) {
+  parts = "{block}\n".split_text("  Original: ").map(it => Text(it))
   originals = parts[1..].map(part => model.course_named(part.cut_text(" requires ").0))
   expect originals.sorted() == college.originals(entry.course).sorted()
   for at, original in originals {
-    check_comparison(parts[1 + at], original, model.kept_lists(entry.lists), students, college)
+    check_comparison(parts[1 + at], original, entry, students, college)
   }
-
-  expect request.contains(" before, ") or request.contains("Its prerequisites lead back to it")
 }
 
 fn check_heading(heading: Str, entry: Written, full: [List<Offer>], flags: Flags) {
   expect heading.starts_with("C {entry.course} needs manual approval.\n")
-  approval = "MANUAL APPROVAL FOR C {entry.course}"
-  texts = entry.lists.map(list => if list.is_empty() { approval } else { list_text(list) })
-  shown = List.filled_by(texts.size, at => "    {at + 1}. {texts[at]}\n")
-
-  expect heading.ends_with("from each list:\n{shown.join("")}")
+  expect heading.ends_with("from each list:\n{model.numbered(entry.lists, entry.course)}")
   expect heading.contains("staff have to admit each student") == (entry.lists == [[]])
 
   var sizes = List<Text>()
@@ -70,10 +80,11 @@ fn check_heading(heading: Str, entry: Written, full: [List<Offer>], flags: Flags
 fn check_comparison(
   text: Str,
   original: Int,
-  lists: [List<Offer>],
+  entry: Written,
   students: [List<Record>],
   college: College,
 ) {
+  lists = model.kept_lists(entry.lists)
   wording = college.requirements.get(original).map(it => model.written(it)) else "nothing"
   expect text.starts_with("C {original} requires {wording}\n")
 
@@ -83,8 +94,9 @@ fn check_comparison(
     check_just_enough(attempts, student => college.admitted(original, student))
   }
 
-  admitted =
-    lines_after("    Refused before, admitted if approved: ", text).map(it => attempts_in(it))
+  is_automatic = college.approvals.get(entry.course) is some(approved) and not approved.is_manual
+  when = if is_automatic { "now" } else { "if approved" }
+  admitted = lines_after("    Refused before, admitted {when}: ", text).map(it => attempts_in(it))
   for attempts in admitted {
     expect not college.admitted(original, student_with(attempts))
     check_just_enough(attempts, student => registers(lists, student))
@@ -118,16 +130,12 @@ fn lines_after(prefix: Str, text: Str) -> List<Text> {
   text.lines().filter_map(line => Text(try line.strip_prefix(prefix)))
 }
 
-fn list_text(list: [Offer]) -> Text {
-  list.map(offer => "C {offer.course}{offer.standard.written()}").join(" or ")
-}
-
-fn attempts_in(history: Str) -> List<Text> {
+pub fn attempts_in(history: Str) -> List<Text> {
   if history == "no courses" { [] } else { history.split_text(", ").map(it => Text(it)) }
 }
 
 // Each attempt is like "C 3 (B+)" or "C 3 (taking it now)".
-fn student_with(attempts: [Text]) -> List<Record> {
+pub fn student_with(attempts: [Text]) -> List<Record> {
   var student = List.filled(course_count, Record {})
   for attempt in attempts {
     (name, some(standing)) =
