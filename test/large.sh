@@ -28,3 +28,27 @@ HUGE 1,needs approval,1,MANUAL APPROVAL FOR HUGE 1,D-,no
 SMALL 1,exact,1,A 0,D-,no
 END
 diff expected huge.csv
+
+# Every course of the large catalog is approved, with a waiver and without the old codes.
+awk 'BEGIN {
+  for (n = 4; n < 1000; n++) for (half = 0; half < 2; half++) {
+    print "approve NEW " n (half ? "B" : "A") " waiving OLD " (n - 3)
+    print "  1. NEW " (n - 4) "A min C\n  2. NEW " (n - 4) "B min C"
+    print "  3. NEW " (n - 1) "A concurrent\n  4. NEW " (n - 1) "B concurrent"
+  }
+}' >> college
+"$PROGRAM" college --out college.csv --max-lists 4 --max-choices 1 > report
+grep -q '^1,992 requirements: 0 exact, 1,992 approved, 0 needing' report
+
+# Staff can close a course whose requirement explodes, but can't give it lists.
+printf 'approve HUGE 1\n  1. MANUAL APPROVAL FOR HUGE 1\n' | cat - huge > closed
+"$PROGRAM" closed --out closed.csv > report
+grep -qF 'Admitted before, refused now: A 0 (D-), B 0 (D-)' report
+sed 's/needs approval/approved/' expected | diff - closed.csv
+
+printf 'approve HUGE 1\n  1. A 0\n  2. B 0\n' | cat - huge > listed
+code=0
+"$PROGRAM" listed --out listed.csv 2> errors || code=$?
+[ "$code" = 2 ]
+[ ! -e listed.csv ]
+grep -q '^listed:1: .*too large' errors
