@@ -103,15 +103,14 @@ fn entry_for(
 
 // Refuses the approvals that have no entry, or a circular one.
 fn misplaced_approvals(catalog: [Entry], source: Source, current: Set<Course>) -> List<Refusal> {
+  listed = Set.of(catalog.map(entry => entry.course))
+  flagged = catalog.filter(entry => entry.status() == :approved and entry.reasons.has(:circular))
+  circular = Set.of(flagged.map(entry => entry.course))
   source.approvals.filter_map((course, approval) => {
-    Refusal { approval, fault: try fault_in_catalog(course, catalog, current) }
+    if not current.has(course) { return Refusal { approval, fault: :retired } }
+    if not listed.has(course) { return Refusal { approval, fault: :no_entry } }
+    if circular.has(course) { Refusal { approval, fault: :circular } } else { none }
   })
-}
-
-fn fault_in_catalog(course: Course, catalog: [Entry], current: Set<Course>) -> Fault? {
-  if not current.has(course) { return :retired }
-  entry = catalog.first_where(it => it.course == course) else return :no_entry
-  if entry.status() == :approved and entry.reasons.has(:circular) { :circular } else { none }
 }
 
 fn flag_circular(edit catalog: List<Entry>, current: Set<Course>) {
