@@ -1,12 +1,14 @@
 // Checks the lists that staff approved for one course, and makes its entry from them.
+part acceptable
+
 import ./approvals { Approval }
 import ./choices { Attempt, Choice, Course, best_grade }
-import ./entries { Comparison, Entry, Original, Setting }
+import ./entries { Comparison, Entry, Original, Setting, is_converted, keeps_safety, keeps_timing }
 import ./examples
-import ./fit { Limits }
-import ./lists
+import ./fit { Limits, fits }
+import ./lists { admits, is_lean }
 import ./loosen
-import ./requirements
+import ./requirements { Rule, meets }
 import ./safety
 
 // Why an approval is refused. A list is given by its position. It takes the whole catalog to find
@@ -29,6 +31,36 @@ pub data Refusal { approval: Approval, fault: Fault }
 
 // Fails with the first fault that applies.
 pub fn entry(approval: Approval, originals: [Original], setting: Setting) -> Entry {
+  claim if succeeds {
+    is_as_written(result, approval) and result.reasons.is_empty()
+  }
+
+  // Unless staff admit a student by hand, only the waived courses can be skipped. Safety and timing
+  // hold even for those whom they do.
+  claim if succeeds {
+    every original in originals {
+      skips_only(approval.waived, result.lists, original.rule, setting)
+        and keeps_safety(result.kept_lists(), original.rule, setting)
+        and keeps_timing(result.kept_lists(), original.rule, setting)
+    }
+  }
+
+  claim if succeeds {
+    fits(result.lists, setting.limits) and is_lean(result.kept_lists())
+  }
+
+  claim if succeeds {
+    entries.are_right(result.comparisons, result.kept_lists(), originals, setting.transfers)
+  }
+
+  // It's refused just when a check says so.
+  claim if succeeds {
+    is_acceptable(approval, originals, setting)
+  } else {
+    not is_acceptable(approval, originals, setting)
+      or (not approval.closes_course() and not entries.are_manageable(originals, setting))
+  }
+
   if approval.waived.first_where(course => setting.safety.has(course)) is some(course) {
     fail Fault.waives_safety(course)
   }
@@ -50,6 +82,8 @@ pub fn entry(approval: Approval, originals: [Original], setting: Setting) -> Ent
 
 // A closed course admits nobody new, so its originals needn't be small enough to work out.
 fn compared_with_nobody(originals: [Original], setting: Setting) -> List<Comparison> {
+  claim entries.are_right(result, lists.nobody(), originals, setting.transfers)
+
   converted =
     try_converting(originals, setting) else return entries.compared_by_wording(originals, setting)
   entries.compared(originals, converted, lists.nobody())
@@ -60,6 +94,14 @@ fn checked_comparisons(
   originals: [Original],
   setting: Setting,
 ) -> List<Comparison> {
+  claim if succeeds {
+    entries.are_right(result, approval.lists, originals, setting.transfers)
+  }
+
+  claim if succeeds or entries.are_manageable(originals, setting) {
+    succeeds == has_acceptable_lists(approval, originals, setting)
+  }
+
   check_limits(approval.all_lists(), setting.limits)
   check_lean(approval.lists)
   converted = try_converting(originals, setting) else fail Fault.too_large
@@ -75,12 +117,20 @@ fn checked_comparisons(
 
 // Returns each original's lists, or none if they're too many to work out.
 fn try_converting(originals: [Original], setting: Setting) -> List<List<List<Choice>>>? {
+  claim if result is some(converted) {
+    entries.are_converted(originals, converted, setting)
+  } else {
+    not entries.are_manageable(originals, setting)
+  }
+
   originals.map(it => requirements.to_lists(it.rule, setting.transfers)) catch lists.TooLarge(_) {
     return none
   }
 }
 
 fn check_limits(written: [List<Choice>], limits: Limits) {
+  claim succeeds == fits(written, limits)
+
   if limits.max_lists is some(limit) and written.size > limit {
     fail Fault.too_many_lists(written.size, limit)
   }
@@ -91,6 +141,8 @@ fn check_limits(written: [List<Choice>], limits: Limits) {
 }
 
 fn check_lean(written: [List<Choice>]) {
+  claim succeeds == is_lean(written)
+
   for later, list in written {
     for earlier, other in written[..later] {
       if choices.is_within(other, list) { fail Fault.redundant(earlier, later) }
@@ -100,6 +152,10 @@ fn check_lean(written: [List<Choice>]) {
 }
 
 fn check_safety(written: [List<Choice>], original: Original, setting: Setting) {
+  claim if succeeds or requirements.is_manageable(original.rule, setting.transfers) {
+    succeeds == keeps_safety(written, original.rule, setting)
+  }
+
   protected = safety.to_lists(original.rule, setting.transfers, setting.safety) catch _ {
     fail Fault.too_large
   }
@@ -111,8 +167,24 @@ fn check_safety(written: [List<Choice>], original: Original, setting: Setting) {
 
 // `required` has the original's own lists, here and below.
 fn check_timing(written: [List<Choice>], original: Original, required: List<List<Choice>>) {
+  proved require is_lean(required) and lists.has_no_repeats(required)
+  claim every setting: Setting {
+    if is_converted(original.rule, required, setting) {
+      succeeds == keeps_timing(written, original.rule, setting)
+    }
+  }
+
   if required.all(list => lists.is_enforced(list, written)) { return }
   finished = loosen.finished_courses([required])
+  prove every setting: Setting {
+    if is_converted(original.rule, required, setting) {
+      keeps_timing(written, original.rule, setting)
+        == every course in finished { not loosen.counts_alongside(course, written) }
+    }
+  } by {
+    entries.timing_by_lists(written, required, finished, original.rule, setting)
+  }
+
   for list in written {
     if list.first_where(it => it.is_concurrent and finished.has(it.course)) is some(choice) {
       fail Fault.taken_alongside(original, choice.course)
@@ -121,9 +193,28 @@ fn check_timing(written: [List<Choice>], original: Original, required: List<List
 }
 
 fn check_waivers(approval: Approval, original: Original, required: [List<Choice>]) {
+  require approval.lists.size + approval.waived.size <= 1 << 48  // They're both in memory.
+  claim every setting: Setting {
+    if is_converted(original.rule, required, setting) {
+      succeeds == skips_only(approval.waived, approval.lists, original.rule, setting)
+    }
+  }
+
   granted = approval.waived.map(course => Attempt { course, standing: :finished(best_grade) })
   remaining = required.filter(list => not choices.is_satisfied(list, granted))
+  prove every history: List<Attempt> {
+    admits(remaining, history) == admits(required, excused(history, approval.waived))
+  }
+
   if examples.admitted_only_by(approval.lists, remaining).first() is some(example) {
+    spec with_waivers = excused(example, approval.waived)
+    prove not admits(required, with_waivers)
+    prove every setting: Setting {
+      if is_converted(original.rule, required, setting) {
+        not meets(with_waivers, original.rule, setting.transfers)
+      }
+    }
+
     fail Fault.not_waived(original, example)
   }
 }

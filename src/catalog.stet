@@ -1,7 +1,8 @@
 // The new catalog: an entry for each current course that has a requirement.
 part lineage
 
-import ./approved { Fault, Refusal }
+import ./approvals { Approval }
+import ./approved { Refusal }
 import ./choices { Course }
 import ./deadlocks
 import ./entries { Entry, Original, Setting }
@@ -30,18 +31,26 @@ pub fn build(source: Source, limits: Limits = Limits {}, may_loosen: Bool = fals
     }
   }
 
-  // The spec's three rules hold for each of those requirements. So do the other claims on
-  // `rewrite`, though an entry may also be flagged as circular.
+  // The spec's three rules hold for each of those requirements, or else the rules for approvals.
+  claim if succeeds {
+    every entry in result { is_sound(entry, source, given) }
+  }
+
+  // So do the other claims on `rewrite`, though an entry may also be flagged as circular.
   claim if succeeds {
     every entry in result {
-      if not source.approvals.has(entry.course) {
-        keeps_the_rules(entry, source, given)
-          and is_same_or_flagged(
-            entry,
-            entries.rewrite(entry.course, originals_of(entry.course, source), given),
-          )
-      }
+      source.approvals.has(entry.course)
+        or is_same_or_flagged(
+          entry,
+          entries.rewrite(entry.course, originals_of(entry.course, source), given),
+        )
     }
+  }
+
+  // No approval is ignored.
+  claim if succeeds {
+    source.unread_approvals.is_empty()
+      and every course, _ in source.approvals { needs_entry(course, source) }
   }
 
   transfers = source.transfers()
@@ -53,7 +62,34 @@ pub fn build(source: Source, limits: Limits = Limits {}, may_loosen: Bool = fals
     may_loosen,
   }
 
-  var catalog = List<Entry>(), refusals = List<Refusal>()
+  var refusals = List<Refusal>()
+  var catalog = all_entries(source, setting, edit refusals)
+  spec unflagged = catalog
+  flag_circular(edit catalog, setting.current)
+  refusals.append(misplaced_approvals(catalog, source, setting.current))
+  if not refusals.is_empty() or not source.unread_approvals.is_empty() { fail Refused { refusals } }
+  prove every at, entry in catalog { is_sound(entry, source, setting) } by {
+    flagging_is_harmless(entry, unflagged[at], source, setting)
+  }
+
+  catalog.sort_by(entry => source.names.of(entry.course))
+  catalog
+}
+
+fn all_entries(source: Source, setting: Setting, edit refusals: List<Refusal>) -> List<Entry> {
+  proved require every course: Course { setting.current.has(course) == source.is_current(course) }
+  claim every course: Course {
+    result.count(it => it.course == course) == if needs_entry(course, source) { 1 } else { 0 }
+  }
+
+  claim if source.approvals.is_empty() { refusals.size == old refusals.size }
+  claim every entry in result { is_sound(entry, source, setting) or not refusals.is_empty() }
+  claim every entry in result {
+    source.approvals.has(entry.course)
+      or entry == entries.rewrite(entry.course, originals_of(entry.course, source), setting)
+  }
+
+  var catalog = List<Entry>()
   for course in setting.current {
     // The courses so far have their entries, and no other does.
     invariant every it: Course {
@@ -64,10 +100,6 @@ pub fn build(source: Source, limits: Limits = Limits {}, may_loosen: Bool = fals
     if entry_for(course, source, setting, edit refusals) is some(entry) { catalog.push(entry) }
   }
 
-  flag_circular(edit catalog, setting.current)
-  refusals.append(misplaced_approvals(catalog, source, setting.current))
-  if not refusals.is_empty() or not source.unread_approvals.is_empty() { fail Refused { refusals } }
-  catalog.sort_by(entry => source.names.of(entry.course))
   catalog
 }
 
@@ -78,10 +110,13 @@ fn entry_for(
   edit refusals: List<Refusal>,
 ) -> Entry? {
   claim (result is not none) == has_requirement(course, source)
-  claim if result is some(entry) { entry.course == course }
-  claim if result is some(entry) and not source.approvals.has(course) {
-    keeps_the_rules(entry, source, setting)
-      and entry == entries.rewrite(course, originals_of(course, source), setting)
+  claim refusals.size >= old refusals.size
+  claim source.approvals.has(course) or refusals.size == old refusals.size
+  claim if result is some(entry) {
+    entry.course == course
+      and (is_sound(entry, source, setting) or not refusals.is_empty())
+      and (source.approvals.has(course)
+        or entry == entries.rewrite(course, originals_of(course, source), setting))
   }
 
   originals = originals_of(course, source)
@@ -103,6 +138,19 @@ fn entry_for(
 
 // Refuses the approvals that have no entry, or a circular one.
 fn misplaced_approvals(catalog: [Entry], source: Source, current: Set<Course>) -> List<Refusal> {
+  claim if source.approvals.is_empty() { result.is_empty() }
+  claim if result.is_empty() {
+    every course, _ in source.approvals { catalog.any(entry => entry.course == course) }
+  }
+
+  claim if result.is_empty() {
+    every entry in catalog {
+      if source.approvals.has(entry.course) and entry.origin is :approved(_) {
+        not entry.reasons.has(:circular)
+      }
+    }
+  }
+
   listed = Set.of(catalog.map(entry => entry.course))
   flagged = catalog.filter(entry => entry.status() == :approved and entry.reasons.has(:circular))
   circular = Set.of(flagged.map(entry => entry.course))

@@ -69,7 +69,7 @@ pub fn Entry.status(self) -> Status {
 }
 
 pub fn rewrite(course: Course, originals: [Original], setting: Setting) -> Entry {
-  claim result.course == course
+  claim result.course == course and result.origin is :rewritten
 
   // An entry that's marked exact admits the same students as each original.
   claim if result.is_exact() {
@@ -140,6 +140,8 @@ fn left_to_staff(course: Course, originals: [Original], setting: Setting) -> Ent
 
 // Compares a closed course with each original, without making the original's lists.
 pub fn compared_by_wording(originals: [Original], setting: Setting) -> List<Comparison> {
+  claim are_right(result, lists.nobody(), originals, setting.transfers)
+
   originals.map(original => {
     history = examples.one_way_in(original.rule) else panic("a count is never above its parts")
     proof examples.first_parts_are_enough(history, original.rule, setting.transfers)

@@ -1,7 +1,7 @@
 // The lemmas that prove an entry's claims.
 part of entries
 
-spec fn are_converted(
+pub spec fn are_converted(
   originals: [Original],
   converted: [List<List<Choice>>],
   setting: Setting,
@@ -133,4 +133,48 @@ proof fn taking_is_not_enough(
   later = converted.map(it => choices.attempt_outside(it, list) else choice.barely_passed())
   prove not admits(converted, taking)
   prove admits(converted, later)
+}
+
+// For lists that admit someone new, the timing rule is about just the courses that the original's
+// own lists ask to be finished.
+pub proof fn timing_by_lists(
+  written: [List<Choice>],
+  required: [List<Choice>],
+  finished: Set<Course>,
+  rule: Rule,
+  setting: Setting,
+) {
+  require is_converted(rule, required, setting), is_lean(required), lists.has_no_repeats(required)
+  require written.size <= 1 << 48, required.size <= 1 << 48, required.all(it => it.size <= 1 << 48)
+  require any list in required { not lists.enforce(written, list) }
+  require every list in required {
+    every choice in list { choice.is_concurrent or finished.has(choice.course) }
+  }
+
+  require every course in finished {
+    any list in required {
+      any choice in list { choice.course == course and not choice.is_concurrent }
+    }
+  }
+
+  claim keeps_timing(written, rule, setting)
+    == every course in finished { not loosen.counts_alongside(course, written) }
+
+  if admits_nobody_new(written, rule, setting) {
+    prove every list in required { lists.enforce(written, list) } by {
+      lists.implied_is_enforced(written, list)
+    }
+  }
+
+  prove every list in required {
+    every choice in list {
+      if not choice.is_concurrent {
+        any history: List<Attempt> {
+          has_to_finish(choice.course, history, rule, setting.transfers)
+        }
+      }
+    }
+  } by {
+    taking_is_not_enough(choice, list, required, rule, setting)
+  }
 }

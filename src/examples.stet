@@ -18,6 +18,8 @@ pub fn admitted_only_by(
     }
   }
 
+  claim every history in result { history.size <= admitting.size }
+
   var found = List<List<Attempt>>()
   for list in refusing {
     if lists.is_enforced(list, admitting) { continue }
@@ -35,6 +37,7 @@ pub fn admitted_only_by(
 fn history_avoiding(avoided: [Choice], required: [List<Choice>]) -> List<Attempt> {
   proved require not enforce(required, avoided)
   claim admits(required, result) and not satisfies(result, avoided)
+  claim result.size <= required.size
 
   var history = List<Attempt>()
   for list in required {
@@ -48,7 +51,7 @@ fn history_avoiding(avoided: [Choice], required: [List<Choice>]) -> List<Attempt
 // Leaves out each attempt that isn't needed, and lowers each grade as far as it can go.
 pub fn just_enough(history: [Attempt], is_admitted: fn([Attempt]) -> Bool) -> List<Attempt> {
   claim if is_admitted(history) { is_admitted(result) }
-  claim is_no_better(result, history)
+  claim is_no_better(result, history) and result.size <= history.size
 
   var kept = copy history
   for attempt in history {

@@ -78,11 +78,43 @@ spec fn keeps_the_rules(entry: Entry, source: Source, setting: Setting) -> Bool 
   }
 }
 
+// The entry has the lists that staff wrote. For each requirement that it takes on, they skip only
+// what's waived, and keep the safety prerequisites and the timing.
+spec fn keeps_the_approval(
+  entry: Entry,
+  approval: Approval,
+  source: Source,
+  setting: Setting,
+) -> Bool {
+  approved.is_as_written(entry, approval) and every earlier, stated in source.requirements {
+    if stands_for(entry.course, earlier, source) {
+      approved.skips_only(approval.waived, entry.lists, stated.rule, setting)
+        and entries.keeps_safety(entry.kept_lists(), stated.rule, setting)
+        and entries.keeps_timing(entry.kept_lists(), stated.rule, setting)
+    }
+  }
+}
+
+spec fn is_sound(entry: Entry, source: Source, setting: Setting) -> Bool {
+  opaque
+
+  approval = source.approvals.get(entry.course) else return keeps_the_rules(entry, source, setting)
+  keeps_the_approval(entry, approval, source, setting)
+}
+
 spec fn is_same_or_flagged(entry: Entry, rewritten: Entry) -> Bool {
   entry.course == rewritten.course
+    and entry.origin == rewritten.origin
     and entry.lists == rewritten.lists
     and entry.comparisons == rewritten.comparisons
     and (entry.reasons == rewritten.reasons or entry.reasons == rewritten.reasons + [:circular])
+}
+
+proof fn flagging_is_harmless(entry: Entry, unflagged: Entry, source: Source, setting: Setting) {
+  require is_same_or_flagged(entry, unflagged), is_sound(unflagged, source, setting)
+  claim is_sound(entry, source, setting)
+
+  prove entry.kept_lists() == unflagged.kept_lists()
 }
 
 proof fn one_generation_back(

@@ -3,9 +3,14 @@ part of entries
 
 spec fn Entry.is_loosened(self) -> Bool { @reasons.any(reason => reason is :left_out(_)) }
 
-// The entry's lists, less the approval that a loosened one ends with.
+// The entry's lists, less a manual approval that follows others.
 pub spec fn Entry.kept_lists(self) -> [List<Choice>] {
-  if @is_loosened() and not @lists.is_empty() { @lists[..@lists.size - 1] } else { @lists }
+  is_held = @origin is :approved(_) and @lists.size > 1 and @lists[@lists.size - 1].is_empty()
+  if is_held or (@is_loosened() and not @lists.is_empty()) {
+    @lists[..@lists.size - 1]
+  } else {
+    @lists
+  }
 }
 
 // Each example is treated as the comparison says.
@@ -42,6 +47,20 @@ spec fn is_complete(
 spec fn compares_each(entry: Entry, originals: [Original], transfers: [Transfer]) -> Bool {
   entry.comparisons.size == originals.size and every at, comparison in entry.comparisons {
     comparison.original == originals[at] and is_complete(comparison, entry.kept_lists(), transfers)
+  }
+}
+
+// Each original has a comparison with the lists, which is truthful and complete.
+pub spec fn are_right(
+  comparisons: [Comparison],
+  written: [List<Choice>],
+  originals: [Original],
+  transfers: [Transfer],
+) -> Bool {
+  comparisons.size == originals.size and every at, comparison in comparisons {
+    comparison.original == originals[at]
+      and is_truthful(comparison, written, transfers)
+      and is_complete(comparison, written, transfers)
   }
 }
 
@@ -104,7 +123,7 @@ spec fn asks_for_all(written: [List<Choice>], originals: [Original], setting: Se
   }
 }
 
-spec fn are_manageable(originals: [Original], setting: Setting) -> Bool {
+pub spec fn are_manageable(originals: [Original], setting: Setting) -> Bool {
   every original in originals { requirements.is_manageable(original.rule, setting.transfers) }
 }
 

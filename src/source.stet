@@ -12,14 +12,15 @@ pub data Requirement { course: Course, rule: Rule, wording: Text, line: Int }
 // The retired courses together are equivalent to their replacements together.
 pub data Change { retired: List<Course>, replacements: List<Course>, line: Int }
 
-pub data Source {
-  names: Names,
-  requirements: Map<Course, Requirement> = Map(),
-  changes: List<Change> = [],
-  safety: Map<Course, Int> = Map(),  // Each safety course, and the line that declares it.
-  approvals: Map<Course, Approval> = Map(),
-  unread_approvals: List<Mistake> = [],  // These were malformed, or a course's second.
+pub type Source {
+  pub names: Names,
+  pub requirements: Map<Course, Requirement> = Map(),
+  pub changes: List<Change> = [],
+  pub safety: Map<Course, Int> = Map(),  // Each safety course, and the line that declares it.
+  pub readonly approvals: Map<Course, Approval> = Map(),
+  pub unread_approvals: List<Mistake> = [],  // These were malformed, or a course's second.
 }
+  claim every course, approval in @approvals { approval.course == course }
 
 pub data Invalid { mistakes: List<Mistake> }
 

@@ -1,0 +1,59 @@
+// The terms that an approved entry's claims use.
+part of approved
+
+pub spec fn is_as_written(entry: Entry, approval: Approval) -> Bool {
+  entry.course == approval.course
+    and entry.origin is :approved(waived)
+    and waived == approval.waived
+    and if approval.is_manual {
+      entry.lists == approval.lists + lists.nobody()
+    } else {
+      entry.lists == approval.lists
+    }
+}
+
+// The history, with an A+ in each waived course.
+spec fn excused(history: [Attempt], waived: [Course]) -> [Attempt] {
+  history + waived.map(course => Attempt { course, standing: :finished(11) })
+}
+
+// Whoever is admitted meets the rule, but for the waived courses.
+pub spec fn skips_only(
+  waived: [Course],
+  written: [List<Choice>],
+  rule: Rule,
+  setting: Setting,
+) -> Bool {
+  every history: List<Attempt> {
+    // The bound is true of any history in memory.
+    if admits(written, history) and history.size + waived.size <= 1 << 48 {
+      meets(excused(history, waived), rule, setting.transfers)
+    }
+  }
+}
+
+// The approval passes the README's checks, other than for `too large` and for loops.
+spec fn is_acceptable(approval: Approval, originals: [Original], setting: Setting) -> Bool {
+  (every course in approval.waived { not setting.safety.has(course) })
+    and ((approval.is_manual and approval.lists.is_empty())
+      or has_acceptable_lists(approval, originals, setting))
+}
+
+spec fn has_acceptable_lists(approval: Approval, originals: [Original], setting: Setting) -> Bool {
+  fits(approval.lists, setting.limits)
+    and (not approval.is_manual or fit.has_room(approval.lists, setting.limits))
+    and is_lean(approval.lists)
+    and each_is_offered(approval.lists, setting.current)
+    and every original in originals {
+      keeps_safety(approval.lists, original.rule, setting)
+        and keeps_timing(approval.lists, original.rule, setting)
+        and (approval.is_manual
+          or skips_only(approval.waived, approval.lists, original.rule, setting))
+    }
+}
+
+spec fn each_is_offered(written: [List<Choice>], current: Set<Course>) -> Bool {
+  every list in written {
+    any choice in list { current.has(choice.course) }
+  }
+}
