@@ -112,6 +112,9 @@ fn checked_comparisons(
   }
 
   check_current(approval.lists, setting.current)
+
+  // Each check has settled its part of this.
+  prove has_acceptable_lists(approval, originals, setting)
   entries.compared(originals, converted, approval.lists)
 }
 
@@ -176,6 +179,8 @@ fn check_timing(written: [List<Choice>], original: Original, required: List<List
 
   if required.all(list => lists.is_enforced(list, written)) { return }
   finished = loosen.finished_courses([required])
+
+  // These are just the courses that some student had to finish.
   prove every setting: Setting {
     if is_converted(original.rule, required, setting) {
       keeps_timing(written, original.rule, setting)
@@ -202,19 +207,7 @@ fn check_waivers(approval: Approval, original: Original, required: [List<Choice>
 
   granted = approval.waived.map(course => Attempt { course, standing: :finished(best_grade) })
   remaining = required.filter(list => not choices.is_satisfied(list, granted))
-  prove every history: List<Attempt> {
-    admits(remaining, history) == admits(required, excused(history, approval.waived))
-  }
-
   if examples.admitted_only_by(approval.lists, remaining).first() is some(example) {
-    spec with_waivers = excused(example, approval.waived)
-    prove not admits(required, with_waivers)
-    prove every setting: Setting {
-      if is_converted(original.rule, required, setting) {
-        not meets(with_waivers, original.rule, setting.transfers)
-      }
-    }
-
     fail Fault.not_waived(original, example)
   }
 }

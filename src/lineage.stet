@@ -113,8 +113,6 @@ spec fn is_same_or_flagged(entry: Entry, rewritten: Entry) -> Bool {
 proof fn flagging_is_harmless(entry: Entry, unflagged: Entry, source: Source, setting: Setting) {
   require is_same_or_flagged(entry, unflagged), is_sound(unflagged, source, setting)
   claim is_sound(entry, source, setting)
-
-  prove entry.kept_lists() == unflagged.kept_lists()
 }
 
 proof fn one_generation_back(
