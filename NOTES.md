@@ -1,7 +1,11 @@
 # Notes
 
 ## Open questions
-None.
+- Should a waiver be refused if the waived course itself requires a safety course? It's accepted, as
+  only the parts that `--loosen` protects are checked. So waiving ELEC 110, which requires SHOP 100,
+  admits students without SHOP 100, and unlike `--loosen` it doesn't hold them for staff.
+- Should the report say more if an approval only adds the manual approval to the full lists? Its
+  examples are of students who have that approval, so it says "The catalog admits the same students."
 
 ## Rules that must always hold
 1. A requirement marked exact admits the same students as the original, under the supplied

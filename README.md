@@ -7,8 +7,8 @@ and prints a report of what needs manual approval, with example course histories
     stet build
     tmp/main examples/automotive.txt --out catalog.csv --max-lists 4 --max-choices 5
 
-It exits with 0 if every requirement is exact, 1 if some need approval (as two do here), 2 for bad
-input and 3 if it couldn't write. The report includes:
+It exits with 0 if every requirement is exact or approved, 1 if some need approval (as two do here),
+2 for bad input and 3 if it couldn't write. The report includes:
 
     AUT 290 needs manual approval.
       In full it takes 5 lists, and the limit is 4.
@@ -47,7 +47,8 @@ input and 3 if it couldn't write. The report includes:
     AUT 111,exact,1,AUT 101,C,yes
 
 Each row is one choice in one list. Old courses stay beside their equivalents, so that old, new and
-mixed transcripts all work. The status is `exact`, or `needs approval` if:
+mixed transcripts all work. The status is `approved` if staff wrote the lists (see below). Otherwise
+it's `exact`, or `needs approval` if:
 
 - **It's over `--max-lists` or `--max-choices`,** which are unlimited by default. It's made stricter,
   by merging lists into the choices they share and by dropping choices, retired courses first. That
@@ -64,15 +65,50 @@ mixed transcripts all work. The status is `exact`, or `needs approval` if:
   the course is still closed if that leaves no room, or too little for safety.
 - **It combines courses whose requirements differ.** It asks for all of them.
 - **Its prerequisites lead back to it,** as when it was combined with its own prerequisite. Decide
-  what it should require, and edit the input. Fitting doesn't look for longer loops, through other
+  what it should require, and approve that. Fitting doesn't look for longer loops, through other
   courses, so it can cause one by dropping the way in.
 - **Working it out takes over 10,000 lists,** as "any 10" of 20 courses does. It gets
   `MANUAL APPROVAL`, and finding that out can take a minute.
 
+## Approving a course's lists
+
+Staff record what they decide anywhere in the input:
+
+    approve AUT 125 waiving MATH 90            # waivers are optional, and take commas between them
+      1. AUTO 100 min C or AUT 101 min C
+
+- Each indented line is one list, as the report shows it, but with quotes on names that need them.
+  Its number is ignored.
+- The entry has just those lists and choices, in that order. No equivalents are added, and nothing
+  is fitted. With no lists, it's open to everyone and has no rows.
+- The last list may be the course's own `MANUAL APPROVAL FOR AUT 125` alone. As the only list, it
+  closes the course and passes checks 2 to 7.
+
+An approval is refused if it's malformed, repeats a course within a list, or is for a course that's
+retired, has no entry or is already approved. Otherwise it's refused for the first of these that
+applies, with those words in the message. A refusal exits with 2 and writes no catalog.
+
+1. `safety`: it waives a safety course or an equivalent.
+2. `limit`: it's over a size limit, counting the manual approval. Or `redundant`: one list of
+   courses implies another.
+3. `too large`: the originals take too many lists to work out.
+4. `safety`: the lists of courses admit someone who doesn't meet a part that `--loosen` protects,
+   whatever is waived. A course that only requires a safety course isn't protected.
+5. `finished`: they admit someone whom an original refused, and take as concurrent a course that had
+   to be finished for that original, even a waived one.
+6. `not waived`: they admit someone who'd fail an original even with an A+ in each waived course.
+   This is skipped if the entry ends with its manual approval.
+7. `no way in`: a list of courses has no current course, or the course is circular. Loops are found
+   with the approved lists, so approving one course can free others.
+
+The report counts approved entries apart from exact ones, and still shows whom each treats
+differently. If a manual approval follows other lists, the examples are of students who have it.
+
 ## What's proved
 
 The proofs start at the parsed input and stop at the finished entries, before they're written out
-(`build` in src/catalog.stet, and `rewrite` in src/entries.stet). They cover every course history.
+(`build` in src/catalog.stet, `rewrite` in src/entries.stet and `entry` in src/approved.stet). They
+cover every course history.
 
 - An equivalence gives credit in both directions, equivalences chain, and nothing else gives credit
   for a course that wasn't taken. The safety courses are the declared ones and all that equivalences
@@ -80,6 +116,23 @@ The proofs start at the parsed input and stop at the finished entries, before th
 - A current course has one entry if it or any course that it replaced has a requirement, and there
   are no other entries. Those requirements are its originals, with any half that was open to all.
 - An exact entry admits the same students as each of its originals.
+
+Of approved entries:
+
+- Unless the input is refused, each approval has an entry with exactly its lists and waivers. That
+  entry is approved, and so isn't exact.
+- Whoever it admits without manual approval would meet each original, given an A+ in each waived
+  course. No waived course is a safety course.
+- Even with manual approval, whoever it admits meets each part of the originals that names a safety
+  course. If its lists of courses admit anyone whom an original refused, none of them takes as
+  concurrent a course that had to be finished for that original.
+- It's within the limits, no list of courses implies another, and each has a current course.
+- It has a true example for each original and direction in which anyone is treated differently.
+- An approval that passes checks 1, 2, 4, 5 and 6, and has a current course in each list, isn't
+  refused by them. It's only `too large` in the sense below, and never if it closes the course.
+
+Of the other entries:
+
 - Without approval, no entry admits anyone whom an original refused, whatever the options. If
   `--loosen` left lists out, the entry ends with its approval. It names those lists, and checking
   them by hand makes up the difference.
@@ -111,12 +164,17 @@ The proofs start at the parsed input and stop at the finished entries, before th
 - Refusing a code that ends up replacing itself. That's what makes every old requirement reach a
   current course, and lets a new student meet it.
 - Refusing a course that would count twice. The proofs count items, and not different courses.
-- That approval for one course opens no other. To the proofs, it's a list that nobody satisfies.
-- Which courses are flagged as circular.
+- That manual approval for one course opens no other. To the proofs, it's a list that nobody
+  satisfies.
+- Which courses are flagged as circular, and refusing an approval for that.
+- That an approval isn't wrongly refused as retired or as having no entry, which reason a refusal
+  gives, and the course or example history in its message.
 - That an example has no needless course or grade, and which choices and lists fitting keeps.
 - That the program finishes, and doesn't crash. The proofs are about runs that do finish. Tests
   draw large block changes, webs of renumberings and long histories, and expect their exact answers.
 
 One test runs the command on random files, with split and combined courses, safety courses under any
 of their codes, and random options. It checks the CSV and the report, including each example history,
-against a plain model that shares no code with the program (src/colleges.tests).
+against a plain model that shares no code with the program (src/colleges.tests). Another adds random
+approvals, and checks each refusal too (src/approval_model.tests). It borrows the program's search
+for loops, which has a model of its own.

@@ -519,6 +519,18 @@ test "the README's example" with scenarios {
   })
 }
 
+test "the README's approval" with scenarios {
+  with_input(
+    "{automotive}approve AUT 125 waiving MATH 90\n  1. AUTO 100 min C or AUT 101 min C",
+    () => {
+      outcome = run_command("in --out out.csv --max-lists 4 --max-choices 5")
+      expect outcome.exit_code == 1
+      expect outcome.stdout.lines()[0]
+        == "7 requirements: 5 exact, 1 approved, 1 needing manual approval."
+    },
+  )
+}
+
 test "bad input leaves the earlier catalog alone" with scenarios {
   with_input("A requires B\nC requires D min Z", () => {
     expect run_command("in --out out.csv") == CommandResult {
