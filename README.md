@@ -122,16 +122,20 @@ Of approved entries:
 - Unless the input is refused, each approval has an entry with exactly its lists and waivers. That
   entry is approved, and so isn't exact.
 - Whoever it admits without manual approval would meet each original, given an A+ in each waived
-  course. No waived course is a safety course.
+  course.
 - Even with manual approval, whoever it admits meets each part of the originals that names a safety
   course. If its lists of courses admit anyone whom an original refused, none of them takes as
   concurrent a course that had to be finished for that original.
-- It's within the limits, no list of courses implies another, and each has a current course.
+
+Of the checks on one approval (that these carry over to the catalog is only tested):
+
+- An entry that they accept waives no safety course, and is within the limits. None of its lists of
+  courses implies another, and each has a current course.
 - It has a true example for each original and direction in which anyone is treated differently.
 - An approval that passes checks 1, 2, 4, 5 and 6, and has a current course in each list, isn't
   refused by them. It's only `too large` in the sense below, and never if it closes the course.
 
-Of the other entries:
+Of entries that aren't approved:
 
 - Without approval, no entry admits anyone whom an original refused, whatever the options. If
   `--loosen` left lists out, the entry ends with its approval. It names those lists, and checking
