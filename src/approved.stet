@@ -105,16 +105,29 @@ fn checked_comparisons(
   check_limits(approval.all_lists(), setting.limits)
   check_lean(approval.lists)
   converted = try_converting(originals, setting) else fail Fault.too_large
-  for original in originals { check_safety(approval.lists, original, setting) }
-  for at, original in originals { check_timing(approval.lists, original, converted[at]) }
+  for at, original in originals {
+    invariant every it in originals[..at] { keeps_safety(approval.lists, it.rule, setting) }
+
+    check_safety(approval.lists, original, setting)
+  }
+
+  for at, original in originals {
+    invariant every it in originals[..at] { keeps_timing(approval.lists, it.rule, setting) }
+
+    check_timing(approval.lists, original, converted[at])
+  }
+
   if not approval.is_manual {
-    for at, original in originals { check_waivers(approval, original, converted[at]) }
+    for at, original in originals {
+      invariant every it in originals[..at] {
+        skips_only(approval.waived, approval.lists, it.rule, setting)
+      }
+
+      check_waivers(approval, original, converted[at])
+    }
   }
 
   check_current(approval.lists, setting.current)
-
-  // Each check has settled its part of this.
-  prove has_acceptable_lists(approval, originals, setting)
   entries.compared(originals, converted, approval.lists)
 }
 
