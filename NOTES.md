@@ -1,11 +1,14 @@
 # Notes
 
 ## Open questions
-- Should a waiver be refused if the waived course itself requires a safety course? It's accepted, as
-  only the parts that `--loosen` protects are checked. So waiving ELEC 110, which requires SHOP 100,
-  admits students without SHOP 100, and unlike `--loosen` it doesn't hold them for staff.
-- Should the report say more if an approval only adds the manual approval to the full lists? Its
-  examples are of students who have that approval, so it says "The catalog admits the same students."
+- What should happen if `--max-name` cuts two names to one? Cut as the ticket says, `Shop safety` and
+  `Shop sales` are both `Shop sa`, so either would meet a safety prerequisite. At 20 or less, all
+  manual approvals are one name, so approval for one course would open the others. Rules 1, 2, 8 and
+  9 forbid that, so such a run is refused, and a catalog with two manual approvals needs a limit
+  that tells them apart. If the fields are shorter than that, staff need a way to choose short
+  names. Numbering them wouldn't do, as a number could pass to another course in the next run.
+- Does the new system tell names apart by case, spaces or hyphens? It's taken not to, like the input,
+  so `AUT-1010` isn't cut to `AUT-101` if `AUT 101` is another course.
 
 ## Rules that must always hold
 1. A requirement marked exact admits the same students as the original, under the supplied
@@ -25,6 +28,9 @@
 10. If a new student could meet a course's full lists without having finished that course, they can
     meet its fitted lists too, given any approval that those ask for.
 11. An approved entry has exactly the lists that staff wrote, and never counts as exact.
+12. No course or choice in the catalog is longer than `--max-name`.
+13. The report gives every shortened name, with exactly what the catalog has in its place.
+14. If every name in the catalog fits `--max-name`, the option changes nothing.
 
 ## Other rules
 - Entries are sorted by course code, as text. Lists and choices mostly keep the order of the wording.
@@ -37,7 +43,10 @@
 - A combined course counts for each course that it replaced, even within one "any N of". So does a
   split course for each of its parts. Neither is refused for being listed beside those courses.
 - A minimum grade applies to every part of a split course. Grades aren't averaged.
-- The new system takes retired codes and the long approval names.
+- The new system takes retired codes.
+- Unicode's other spaces are dropped from the end of a cut name too. A name that this would leave
+  empty is refused.
+- A name that isn't in the catalog isn't shortened, so only its full form can clash with a cut one.
 - A student's best attempt at a course counts. There's no pass/fail grade, and no "same term only".
 - An example history shows the lowest grades that the admitting side takes, and no needless course.
 - A course that's combined with its own concurrent prerequisite lists itself as concurrent, and
@@ -57,6 +66,9 @@
 - An approval's waivers are all on its first line, and each list needs a number and a period. A
   choice may have `min` and `concurrent` in either order.
 - A waiver that isn't needed is accepted, and the report gives the waivers as they were listed.
+- A course may be waived even if it requires a safety course itself, and nobody is held for staff.
+- An approval that only adds the manual approval to the full lists is reported as admitting the same
+  students, meaning those who have that approval.
 - A malformed approval is refused at the line of the mistake, and any other at its first line.
   Approvals are only checked against the requirements once the other statements have no mistakes.
 - In looking for loops, a refused approval's lists count as written, unless it's malformed.
