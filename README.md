@@ -70,6 +70,16 @@ it's `exact`, or `needs approval` if:
 - **Working it out takes over 10,000 lists,** as "any 10" of 20 courses does. It gets
   `MANUAL APPROVAL`, and finding that out can take a minute.
 
+## Shortening names
+
+With `--max-name N`, a course or a choice of over N code points is cut to its first N, less any
+spaces that this leaves at its end. That includes manual approvals. The input and the report keep
+the full names, and the report ends with those that were cut:
+
+    Shortened in the catalog:
+      MANUAL APPROVAL FOR AUT 290 -> MANUAL APPRO
+      Placement test -> Placement te
+
 ## Approving a course's lists
 
 Staff record what they decide anywhere in the input:

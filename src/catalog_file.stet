@@ -2,13 +2,15 @@
 import csv
 import ./entries { Entry }
 import ./choices { any_pass, grade_names }
+import ./fit { Limit }
 import ./names { Names }
+import ./short_names { cut }
 
-pub fn text(catalog: [Entry], names: Names) -> Text {
+pub fn text(catalog: [Entry], names: Names, max_name: Limit? = none) -> Text {
   var writer = csv.Writer.for_programs(',', :lf)
   writer.write_row(["course", "status", "list", "choice", "minimum_grade", "concurrent"])
   for entry in catalog {
-    course = names.of(entry.course)
+    course = cut(names.of(entry.course), max_name)
     status = entry.status().label
     for index, list in entry.lists {
       if list.is_empty() {
@@ -16,7 +18,7 @@ pub fn text(catalog: [Entry], names: Names) -> Text {
           course,
           status,
           "{index + 1}",
-          names.approval_for(entry.course),
+          cut(names.approval_for(entry.course), max_name),
           grade_names[any_pass],
           "no",
         ])
@@ -29,7 +31,7 @@ pub fn text(catalog: [Entry], names: Names) -> Text {
           course,
           status,
           "{index + 1}",
-          names.of(choice.course),
+          cut(names.of(choice.course), max_name),
           grade,
           concurrent,
         ])

@@ -6,6 +6,7 @@ import ./catalog_file
 import ./fit
 import ./refusals
 import ./report
+import ./short_names
 import ./source
 import ./tokens { Mistake }
 
@@ -15,6 +16,7 @@ data Options {
   out: cli.File,  // where to write the catalog, as CSV
   max_lists: fit.Limit?,  // the most lists that a course may have
   max_choices: fit.Limit?,  // the most choices that a list may have
+  max_name: fit.Limit?,  // the most characters that a name in the catalog may have
   loosen: Bool,  // if a requirement can't fit, let staff check the parts that aren't about safety
 }
 
@@ -36,14 +38,15 @@ fn main() -> u8 {
     return refuse(input.unread_approvals + faulty, options)
   }
 
+  shortened = short_names.shortened(entries, input.names, options.max_name)
   io.save_or_print(
     options.out.path(),
-    add => add(catalog_file.text(entries, input.names)),
+    add => add(catalog_file.text(entries, input.names, options.max_name)),
   ) catch e {
     return complain(write_failed, "can't write the catalog: {e}")
   }
 
-  io.write_stdout(report.text(entries, input)) catch e {
+  io.write_stdout(report.text(entries, input, shortened)) catch e {
     return complain(write_failed, "the catalog was written, but the report is incomplete: {e}")
   }
 

@@ -3,9 +3,10 @@ import ./entries { Entry, Origin, Reason }
 import ./choices { Attempt, Choice, any_pass, grade_names }
 import ./lists { max_working_lists }
 import ./names { Names }
+import ./short_names { Shortened }
 import ./source { Source }
 
-pub fn text(catalog: [Entry], source: Source) -> Text {
+pub fn text(catalog: [Entry], source: Source, shortened: [Shortened] = []) -> Text {
   exact = catalog.filter(entry => entry.is_exact()).map(entry => source.names.of(entry.course))
   total = catalog.size.with_noun("requirement", "requirements")
   approved = catalog.count(entry => entry.status() == :approved)
@@ -24,6 +25,8 @@ pub fn text(catalog: [Entry], source: Source) -> Text {
     report.add("\nIn no equivalence, so taken as unchanged: {unchanged.join(", ")}\n")
   }
 
+  if not shortened.is_empty() { report.add("\nShortened in the catalog:\n") }
+  for name in shortened { report.add("  {name.full} -> {name.short}\n") }
   report
 }
 
