@@ -80,6 +80,17 @@ the full names, and the report ends with those that were cut:
       MANUAL APPROVAL FOR AUT 290 -> MANUAL APPRO
       Placement test -> Placement te
 
+The run is refused, with exit code 2 and no catalog, if a cut name would stand for two things that
+the catalog has to tell apart. The message names them, so raise N or rename one in the input. A cut
+name stands for all that are cut to it, and for any course in the input, or its manual approval,
+that keeps that name. Case, spaces and hyphens don't tell names apart.
+
+- Courses may share a name only if they're choices in just the same lists, on the same terms, as an
+  old code and its new one usually are. Each keeps its row. If one has rows as a course, the others
+  have to be retired.
+- Manual approvals never share one. So a catalog with two of them is refused unless N reaches past
+  `MANUAL APPROVAL FOR ` to where their courses' names differ.
+
 ## Approving a course's lists
 
 Staff record what they decide anywhere in the input:

@@ -38,7 +38,11 @@ fn main() -> u8 {
     return refuse(input.unread_approvals + faulty, options)
   }
 
-  shortened = short_names.shortened(entries, input.names, options.max_name)
+  shortened = short_names.shortened(entries, input, options.max_name) catch refused {
+    for problem in refused.problems { io.print_error("recatalog: {problem.message()}") }
+    return bad_input
+  }
+
   io.save_or_print(
     options.out.path(),
     add => add(catalog_file.text(entries, input.names, options.max_name)),

@@ -704,6 +704,25 @@ test "--max-name takes only a whole number of at least 1" with scenarios {
   })
 }
 
+test "cutting names doesn't let one approval open two courses" with scenarios {
+  with_input("AUT 280 requires A and B\nAUT 290 requires C and D", () => {
+    expect run_command("in --out out.csv --max-lists 1 --max-name 12") == CommandResult {
+      exit_code: 2,
+      stderr: `recatalog: --max-name would make "MANUAL APPRO" stand for `
+        + `"MANUAL APPROVAL FOR AUT 280" and "MANUAL APPROVAL FOR AUT 290", `
+        + "which the catalog has to tell apart\n",
+    }
+
+    expect read_file("out.csv") == "earlier"
+    expect run_command("in --out out.csv --max-lists 1 --max-name 26").exit_code == 1
+    expect read_file("out.csv") == header + """
+      AUT 280,needs approval,1,MANUAL APPROVAL FOR AUT 28,D-,no
+      AUT 290,needs approval,1,MANUAL APPROVAL FOR AUT 29,D-,no
+
+      """
+  })
+}
+
 test "the README's example" with scenarios {
   with_input(automotive, () => {
     outcome = run_command("in --out out.csv --max-lists 4 --max-choices 5")

@@ -51,7 +51,8 @@ pub fn Names.read_courses(edit self, edit input: Statement, separator: Str) -> L
   courses
 }
 
-fn key_of(spelling: Str) -> Text {
+// Two spellings with the same key are one name.
+pub fn key_of(spelling: Str) -> Text {
   var key = ""
   for c in unicode.name_key(spelling).chars {
     if not is_spacing(c) { key.push_char(c) }
