@@ -5,6 +5,7 @@ import server/scenarios { CommandResult, check_all_or_nothing, read_file, run_co
 import ./catalog_checks
 import ./colleges
 import ./report_checks
+import ./short_name_checks
 
 const header = "course,status,list,choice,minimum_grade,concurrent\n"
 const automotive: Str = embed "../examples/automotive.txt"
@@ -861,6 +862,32 @@ fn check_college(college: colleges.College, edit rng: random.Rng) {
       catalog_checks.check_entry(entry, full, apart, students, college, flags)
       if not entry.is_exact {
         report_checks.check_request(requests[entry.course], entry, full, students, college, flags)
+      }
+    }
+  })
+}
+
+test "--max-name replaces just the long names, or refuses if that would matter" (seed: u64)
+    with scenarios {
+  var rng = random.new(seed)
+  college = colleges.draw(edit rng)
+  names = short_name_checks.draw_names(edit rng)
+  flags = catalog_checks.draw_flags(edit rng).written()
+  limits = [1 + rng.below(4), 5 + rng.below(8), 19 + rng.below(8)]
+  with_input(short_name_checks.with_names(college.file(edit rng), names), () => {
+    full = run_command("in --out full.csv{flags}")
+    expect full.stderr == ""
+    for most in limits {
+      scenarios.write_file("out.csv", "earlier")
+      outcome = run_command("in --out out.csv{flags} --max-name {most}")
+      cuts = short_name_checks.cuts(read_file("full.csv") else "", most)
+      written = read_file("out.csv") else ""
+      if cuts.changes_meaning(college, names) {
+        expect outcome.exit_code == 2 and outcome.stdout == "" and written == "earlier"
+        expect outcome.stderr.contains("has to tell apart")
+      } else {
+        expect outcome == CommandResult { ..full, stdout: full.stdout + cuts.block() }
+        expect written.starts_with(header) and csv.rows(written, ',')[1..] == cuts.new_rows()
       }
     }
   })
