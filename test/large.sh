@@ -52,3 +52,20 @@ code=0
 [ "$code" = 2 ]
 [ ! -e listed.csv ]
 grep -q '^listed:1: .*too large' errors
+
+# Every name of a large catalog is shortened. At 4 characters, they clash in groups of ten.
+awk 'BEGIN {
+  for (n = 10000; n < 15000; n++) {
+    print "\"" n " with a long title\" requires \"" (n + 5000) " with a long title\""
+  }
+}' > titles
+"$PROGRAM" titles --out full.csv > report
+"$PROGRAM" titles --out short.csv --max-name 6 > report
+sed 's/ with a long title//g' full.csv | diff - short.csv
+[ "$(grep -c '^  \([0-9]*\) with a long title -> \1$' report)" = 10000 ]
+
+code=0
+"$PROGRAM" titles --out clashing.csv --max-name 4 2> errors || code=$?
+[ "$code" = 2 ]
+[ ! -e clashing.csv ]
+[ "$(grep -c 'has to tell apart' errors)" = 1000 ]
