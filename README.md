@@ -8,7 +8,7 @@ and prints a report of what needs manual approval, with example course histories
     tmp/main examples/automotive.txt --out catalog.csv --max-lists 4 --max-choices 5
 
 It exits with 0 if every requirement is exact or approved, 1 if some need approval (as two do here),
-2 for bad input and 3 if it couldn't write. The report includes:
+2 for bad input or names that clash when cut, and 3 if it couldn't write. The report includes:
 
     AUT 290 needs manual approval.
       In full it takes 5 lists, and the limit is 4.
@@ -182,10 +182,21 @@ Of entries that aren't approved:
   itself, then one can meet those lists without it too. That doesn't say that they can get into the
   courses on those lists.
 
+Of `--max-name` (`cut` and `shortened` in src/short_names.stet):
+
+- A cut name is a beginning of the full one, and is within the limit. One that fits is left alone.
+- The list of shortened names has just the entries' names that are too long, each with its cut form.
+  If there are none, the option doesn't refuse the run.
+- If anything is shortened, any two courses or approvals that end up spelled the same are choices in
+  just the same lists, on the same terms. If both are current courses, neither has rows of its own.
+
 ## What's only tested
 
 - Reading the input and the options, writing the CSV and the report, the exit codes, and replacing
   the catalog whole.
+- That the CSV has the cut names and the report has their list, in order, and just where a name is
+  cut. Refusing cut names that differ only in case, spaces or hyphens, or that are empty, and
+  accepting those that do no harm.
 - Refusing a code that ends up replacing itself. That's what makes every old requirement reach a
   current course, and lets a new student meet it.
 - Refusing a course that would count twice. The proofs count items, and not different courses.
@@ -202,4 +213,5 @@ One test runs the command on random files, with split and combined courses, safe
 of their codes, and random options. It checks the CSV and the report, including each example history,
 against a plain model that shares no code with the program (src/colleges.tests). Another adds random
 approvals, and checks each refusal too (src/approval_model.tests). It borrows the program's search
-for loops, which has a model of its own.
+for loops, which has a model of its own. A third gives the courses names that begin alike, and checks
+what `--max-name` writes or refuses (src/short_name_checks.tests).
