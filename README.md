@@ -127,16 +127,30 @@ differently. If a manual approval follows other lists, the examples are of stude
 
 ## What's proved
 
-The proofs start at the parsed input and stop at the finished entries, before they're written out
-(`build` in src/catalog.stet, `rewrite` in src/entries.stet and `entry` in src/approved.stet). They
-cover every course history.
+The proofs start at the parsed input and stop at the finished entries, before their names are cut
+and they're written out (`build` in src/catalog.stet, `rewrite` in src/entries.stet and `entry` in
+src/approved.stet). They cover every course history.
 
 - An equivalence gives credit in both directions, equivalences chain, and nothing else gives credit
   for a course that wasn't taken. The safety courses are the declared ones and all that equivalences
   link to them.
 - A current course has one entry if it or any course that it replaced has a requirement, and there
-  are no other entries. Those requirements are its originals, with any half that was open to all.
+  are no other entries. Those requirements are its *originals*. If half of a combined course was
+  open to everyone, that counts as an original too.
 - An exact entry admits the same students as each of its originals.
+- Whoever satisfies an entry's lists of courses meets its safety prerequisites. Those are the parts
+  of an original, joined by `and`, that name a safety course. This holds with `--loosen` and with
+  waivers.
+- If those lists admit anyone whom an original refused, none of them takes as concurrent a course
+  that had to be finished for that original.
+
+The last two rules leave two things to staff:
+
+- A closed course has no lists of courses, so its manual approval alone admits a student. Staff have
+  to check everything, including safety. That's so whether it was closed by `approve`, by a limit or
+  as too large.
+- A safety course that's only reached through another prerequisite isn't protected. `--loosen` may
+  leave that prerequisite out, and an approval may waive it or leave it to manual approval.
 
 Of approved entries:
 
@@ -144,51 +158,51 @@ Of approved entries:
   entry is approved, and so isn't exact.
 - Whoever it admits without manual approval would meet each original, given an A+ in each waived
   course.
-- Even with manual approval, whoever it admits meets each part of the originals that names a safety
-  course. If its lists of courses admit anyone whom an original refused, none of them takes as
-  concurrent a course that had to be finished for that original.
 
 Of the checks on one approval (that these carry over to the catalog is only tested):
 
-- An entry that they accept waives no safety course, and is within the limits. None of its lists of
-  courses implies another, and each has a current course.
+- An entry that they accept waives no safety course, and is within the size limits. None of its
+  lists of courses implies another, and each has a current course.
 - It has a true example for each original and direction in which anyone is treated differently.
 - An approval that passes checks 1, 2, 4, 5 and 6, and has a current course in each list, isn't
   refused by them. It's only `too large` in the sense below, and never if it closes the course.
 
 Of entries that aren't approved:
 
-- Without approval, no entry admits anyone whom an original refused, whatever the options. If
-  `--loosen` left lists out, the entry ends with its approval. It names those lists, and checking
-  them by hand makes up the difference.
-- Whoever is admitted meets each part of the originals that names a safety course, even if they have
-  a loosened entry's approval. With `--loosen`, that doesn't extend to a safety course that's only
-  reached through another prerequisite.
-- If a loosened entry's kept lists admit anyone whom an original refused, no course that had to be
-  finished for that original can be taken alongside to satisfy one. The rest is for staff to check.
+- Without manual approval, no entry admits anyone whom an original refused, whatever the options. If
+  `--loosen` left lists out, the entry ends with its manual approval. It names those lists, and
+  checking them by hand makes up the difference.
 - If anyone is newly refused or newly admitted, the entry needs approval, and has an example of that
   for the original in question. Each example is admitted and refused as stated. For a loosened
-  entry, both are about students who have its approval.
-- The lists are within the limits, counting the approval, and no list of courses implies another.
+  entry, both are about students who have its manual approval.
+- The lists are within the size limits, counting the manual approval, and no list of courses implies
+  another.
 - An entry is exact whenever any lists within the limits could be, unless it's flagged as circular
-  or too large. It's only too large if an original, or a part of one, multiplies out to over 10,000
-  lists, counting the redundant ones. A course's equivalents are counted as the program finds them.
-- Otherwise it's only closed if a new student needs more courses than `--max-lists`. With
-  `--loosen`, the limit also has to be 1, or safety alone has to leave no room for the approval. If
-  the course has another way in, that student can't have finished it, nor use it alongside where the
-  timing rule stops `--loosen` from allowing that.
-- Unless an entry is closed or too large, each of its lists of courses has a current one, provided
-  that a new student could meet the originals. If one could without having finished the course
-  itself, then one can meet those lists without it too. That doesn't say that they can get into the
-  courses on those lists.
+  or too large.
+- It's only too large if an original, or a part of one, multiplies out to over 10,000 lists,
+  counting the redundant ones. A course's equivalents are counted as the program finds them.
+- Unless it's too large, an entry is only closed if every way in for a new student takes more
+  courses than `--max-lists`. With `--loosen`, the limit also has to be 1, or safety alone has to
+  leave no room for the manual approval. If the course has another way in, having finished it
+  doesn't count as one. Nor does taking it alongside, where the rule on concurrent courses stops
+  `--loosen` from allowing that.
+- Unless an entry is closed or too large, a new student can meet its lists of courses if one could
+  meet the originals. If that didn't take having finished the course itself, it still doesn't. It
+  isn't proved that they can get into the courses on those lists.
 
 Of `--max-name` (`cut` and `shortened` in src/short_names.stet):
 
 - A cut name is a beginning of the full one, and is within the limit. One that fits is left alone.
 - The list of shortened names has just the entries' names that are too long, each with its cut form.
   If there are none, the option doesn't refuse the run.
-- If anything is shortened, any two courses or approvals that end up spelled the same are choices in
-  just the same lists, on the same terms. If both are current courses, neither has rows of its own.
+- If anything is shortened, any two of the input's courses or their manual approvals that end up
+  spelled the same are choices in just the same lists, on the same terms. If both are current
+  courses, neither has rows of its own.
+
+That last rule only covers one run's input, and takes a name that's not in the catalog at its full
+length. So `MATH 1010` may be cut to `MATH 101`, and stay marked exact, even if the college has a
+MATH 101 that the input doesn't name. And `MANUAL APPRO` may stand for a different course's approval
+in the next run. Check the report's shortened names against those that the new system already has.
 
 ## What's only tested
 
