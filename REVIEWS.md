@@ -65,3 +65,94 @@ Each of these was seen. They look deliberate, or lie beyond what the program is 
    counts for both its halves.
 9. **Two courses renumbered to one stand in for each other.** With `safety S 1`, `S 1 becomes N 1`
    and `B 1 becomes N 1`, B 1 alone meets the safety prerequisite, and the entry is exact.
+
+## 2027-01-08, a second look: fitting, approvals and loops
+
+One bug of speed, and two small refusals that NOTES.md rules out. No wrong catalog, lost data or
+panic was found, apart from the gaps listed below.
+
+### Tried
+- 6,000 random colleges with splits, combinations, safety courses, limits and `--loosen`, each also
+  with its statements shuffled. For the 5,600 that weren't refused, a separate script checked the
+  circular flags, and that each example history is true and has no needless course or grade.
+- Pasting every entry back as an approval, in the 3,154 of those that had no loop. Each gave the
+  same lists and exit code 0. Of 16,800 altered approvals, 5,450 were accepted, and none of those
+  weakened safety or skipped an unwaived course on random histories.
+- Several small "any N of" groups under `--max-lists`, and 4,200 entries that all need fitting (4 s).
+- A write that fails partway, a closed standard output, `--out` as a folder, a dangling link or a
+  private file, input from a pipe, and input that's empty, padded with NULs or in Windows-1252.
+- Commented-out and wrongly indented lines, English lists, ranges of codes, and pasted names.
+
+### Bug 1: a few groups of electives take minutes to be found over `--max-lists`
+
+    awk 'BEGIN {
+      printf "AUT 990 requires"
+      for (g = 1; g <= 4; g++) {
+        printf "%s any 3 of (AUTO %d00", (g > 1 ? "\n  and" : ""), g
+        for (n = 1; n < 12; n++) printf ", AUTO %d%02d", g, n
+        printf ")"
+      }
+      print ""
+    }' > in.txt
+    tmp/main in.txt --out catalog.csv --max-lists 10
+
+- **Right:** the course is closed, in seconds. A capstone could ask for three electives from each of
+  four areas. That's 12 different courses, which 10 lists can't ask for.
+- **Seen:** it printed nothing for 166 s, and then closed the course. The rest of the catalog waits
+  too. Any 2 of 20 in four groups, with `--max-lists 7`, took 98 s. Any 2 of 10 in six groups, with
+  `--max-lists 10`, took 48 s. These ran beside other runs.
+- This isn't the last review's bug, which is as slow without limits. These first two have just 264
+  and 80 lists in full, and take 0.01 s without the limit. The second takes 2 s with a limit of 6,
+  and 0.01 s with a limit of 8.
+
+### Bug 2 (small): a quoted name with an invisible direction mark is refused
+
+    printf 'X 1 requires "AUTO\342\200\216 100"\n' > in.txt
+
+- **Right:** X 1 requires AUTO 100. NOTES.md says that Unicode's invisible marks don't matter in a
+  quoted name, and pasted text can carry this one, U+200E.
+- **Seen:** exit code 2 and `expected a course, but found 'AUTO� 100'`. The same goes for U+202C.
+  A zero-width space, U+200B, is accepted.
+
+### Bug 3 (trivial): parentheses exactly 200 deep are refused
+`X 1 requires A 1`, with 200 pairs of parentheses around `A 1`, should be exact, since NOTES.md only
+refuses those "over 200 deep". It exits with 2, as nested too deeply. 199 pairs are accepted.
+
+### For the owner to decide
+These were seen too, and go on from the list above.
+
+10. **Commenting out a statement's first line gives the rest to the statement before.** This is
+    exact, exits with 0, and lets D 1 stand in for the safety course. Blank lines between the
+    statements don't stop it. An approval's lists pass to the approval before in the same way.
+
+        safety S 1
+        X 1 requires S 1
+        # Y 1 requires C 1
+          or D 1
+
+11. **A list in plain English is read another way, and marked exact.**
+    `any two of (A 1, B 1 or C 1)` refuses a student with B 1 and C 1, and
+    `any two of (A 1, B 1, C 1 and D 1)` refuses one with A 1 and C 1. The last two courses count as
+    one item. Should an item with `and` or `or` need parentheses, as mixing those does?
+12. **A safety course that's combined with the course after it can never be opened.** With
+    `safety S 1`, `B 1 requires S 1` and `S 1 and B 1 become N 1`, N 1 is circular, and README.md
+    says to approve what it should require. But approving it with no lists, waiving S 1, or with
+    `N 1 concurrent` is refused for safety. Staff can only close it and admit each student by hand,
+    or edit the old requirement or the `safety` line.
+13. **There's no way to say that a course was dropped with no replacement.** `OLD 1 becomes none` is
+    refused. Left out, it counts as current, so `X 1 requires OLD 1 or NEW 1` with `--max-choices 1`
+    keeps just OLD 1. And `S 1 becomes discontinued` with `B 1 becomes discontinued` is accepted,
+    and lets B 1 meet a safety prerequisite of S 1, marked exact.
+14. **Names that differ only by a space or hyphen between digits are one course.**
+    `X 1 requires "Module 1-2" and "Module 12"` is exact and asks only for `Module 1-2`, even if
+    Module 12 is a safety course. Nothing says that two spellings were merged.
+15. **The catalog has a name's first spelling, wherever that was.** One `safety auto100`, or one
+    pasted name with a zero-width space, spells AUTO 100 that way in every row. That matters if the
+    new system matches names exactly, and nobody can see a zero-width space in the report.
+16. **Shorthand is taken for a course.** `AUTO 110-112`, `MATH 90+` and the `B` of `AUTO 110A and B`
+    each become a course that nobody has, in an exact entry. So does a mistyped course in an
+    approval's own list, which exits with 0. Only the report's list of unchanged courses shows it.
+17. **A loosened entry can say "The catalog admits the same students."** With
+    `A 1 and B 1 become N 1`, `A 1 requires P 1`, `B 1 requires Q 1 and R 1` and
+    `--max-lists 2 --loosen`, it says so of A 1, though everyone now needs manual approval. README.md
+    explains that, but the report's line doesn't.
