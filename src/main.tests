@@ -787,6 +787,43 @@ test "a course that would meet two items alone is refused, and nothing is writte
   )
 }
 
+// The input is refused for just this mistake, and nothing is written.
+fn check_refused(input: Str, line: Int, message: Str) {
+  with_input(input, () => {
+    expect run_command("in --out out.csv")
+      == CommandResult { exit_code: 2, stderr: "in:{line}: {message}\n" }
+    expect read_file("out.csv") == "earlier"
+  })
+}
+
+const after_comment = "a statement can't continue past a comment in the first column, so comment "
+  + "this line out too, or indent the comment if it's just a note"
+
+test "the rest of a commented-out requirement doesn't join the one above" with scenarios {
+  input = """
+    safety SHOP 100
+    AUT 210 requires SHOP 100
+
+    # AUT 220 requires MATH 90
+      or MATH 120
+    """
+  check_refused(input, 5, after_comment)
+}
+
+test "a commented-out approval's lists don't join the one above" with scenarios {
+  input = """
+    AUT 210 requires MATH 90
+    AUT 220 requires MATH 90 and WELD 100
+    approve AUT 210
+      1. MATH 90
+    #approve AUT 220
+      # the lists agreed in May
+
+      2. WELD 100
+    """
+  check_refused(input, 8, after_comment)
+}
+
 test "a combined course counts for each half, and items may share a course that isn't enough"
     with scenarios {
   input = """
