@@ -1,0 +1,59 @@
+// Where comments may go, and that none changes what the rest of the file says.
+import random
+import ./source
+import ./tokens
+
+// A statement of each kind, broken into lines in each way that can continue one.
+fn lines_of(kind: Int, n: Int) -> List<Text> {
+  match kind {
+    0 => ["N {n} requires A"]
+    1 => ["N {n} requires A", "  or B {n}", "\tor C {n}"]
+    2 => ["N {n} requires (A or B {n}", ") min C"]
+    3 => ["Old {n} becomes B {n}", "  and C {n}"]
+    4 => ["safety A", "  , X"]
+    else => ["approve N {n}", "  1. A", "  2. B {n}"]
+  }
+}
+
+const harmless: List<Text> = ["", " \t", "  # or D", "\t#or D"]
+
+fn mistakes_in(lines: [Text]) -> List<tokens.Mistake> {
+  { source.read(lines.join("\n")).unread_approvals } catch invalid { invalid.mistakes }
+}
+
+fn statements_in(lines: [Text]) -> List<Text> {
+  tokens.statements(lines.join("\n")).map(it => it.remaining_text())
+}
+
+test "commenting out any lines leaves no other to a statement that it wasn't in" (seed: u64) {
+  var rng = random.new(seed)
+  var lines: List<Text> = ["X requires A"], kept: List<Text> = ["X requires A"]
+  var stranded = List<Int>(), is_ended = false, is_refused = false
+  for n in 0..1 + rng.below(5) {
+    for at, line in lines_of(rng.below(6), n) {
+      while rng.below(3) == 0 { lines.push(harmless[rng.below(harmless.size)]) }
+      if rng.below(3) == 0 {
+        lines.push(if rng.below(2) == 0 { "#{line}" } else { "# {line}" })
+        is_ended = true
+        continue
+      }
+
+      lines.push(line)
+      kept.push(line)
+      if at == 0 {
+        (is_ended, is_refused) = (false, false)
+      } else if is_ended and not is_refused {
+        stranded.push(lines.size)  // Each statement is only refused once.
+        is_refused = true
+      }
+    }
+  }
+
+  expect mistakes_in(lines).filter(it => it.message.contains("comment")).map(it => it.line)
+    == stranded
+  if stranded.is_empty() { expect statements_in(lines) == statements_in(kept) }
+}
+
+test "a comment before the first statement has nothing to end" {
+  expect mistakes_in(["# Shop rules", "  X requires A", "  or B"]).is_empty()
+}
