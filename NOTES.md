@@ -31,11 +31,14 @@
 12. No course or choice in the catalog is longer than `--max-name`.
 13. The report gives every shortened name, with exactly what the catalog has in its place.
 14. If every name in the catalog fits `--max-name`, the option changes nothing.
+15. No statement continues past a comment in the first column.
 
 ## Other rules
 - Entries are sorted by course code, as text. Lists and choices mostly keep the order of the wording.
 - In a quoted name, Unicode's other spaces and hyphens and its invisible marks don't matter either.
 - Any of Unicode's line breaks ends a line, including a lone CR and a form feed.
+- A file's first statement may be indented, even after a comment in the first column.
+- A statement with a misplaced comment is refused for that alone, at the first line in question.
 - A course with no requirement has no rows in the catalog.
 - A course with a requirement under both its old code and its new one has to meet both.
 - If one half of a combined course has no requirement, it counts as open to everyone, unless the

@@ -32,6 +32,10 @@ It exits with 0 if every requirement is exact or approved, 1 if some need approv
   in `any two of (A or B, A or C, D)`. Two codes that are each as good as the other are the same
   course. If N is 1 or all the items, only a code that's listed twice by itself is refused.
 - Mixing `and` with `or` takes parentheses.
+- A comment in the first column ends the statement above it, and a later line that would continue
+  that statement is refused. So comment out all of a statement's lines, and indent a note inside
+  one. This can't catch a first line that's deleted, or commented out with an indented `#`: the
+  lines below it still join the statement above.
 - Case, spaces and hyphens in a code don't matter. Any other name goes in quotes. If a code was
   reused for a different course, give the old one another name, such as `"AUTO 110 (2019)"`.
 - `or higher`, `or equivalent` and the like are refused, so list the courses that are meant. `min C`

@@ -9,7 +9,7 @@ fn mistake_in(text: Str) -> Text {
 }
 
 test "each indented line is one list, whatever its number" {
-  input = "approve N waiving A, \"B, c\"\n  7. D min C or a concurrent\n\n# note\n\t7. E  # note"
+  input = "approve N waiving A, \"B, c\"\n  7. D min C or a concurrent\n\n  # note\n\t7. E  # note"
   expect approval_in(input) == Approval {
     course: 0,
     line: 1,

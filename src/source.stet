@@ -52,11 +52,12 @@ pub fn read(text: Str) -> Source {
 }
 
 fn Source.read_statement(edit self, edit input: Statement) {
-  if input.eat("safety") { return @read_safety(edit input) }
   if approvals.is_next(input) {
     return @read_approval(input) catch mistake { @unread_approvals.push(mistake) }
   }
 
+  input.check_comments()
+  if input.eat("safety") { return @read_safety(edit input) }
   subjects = @names.read_courses(edit input, "and")
   if subjects.size == 1 and input.eat("requires") {
     @read_requirement(edit input, subjects[0])
@@ -100,6 +101,7 @@ fn Source.read_safety(edit self, edit input: Statement) {
 }
 
 fn Source.read_approval(edit self, input: Statement) {
+  input.check_comments()
   approval = approvals.read(input, edit @names)
   if @approvals.get(approval.course) is some(earlier) {
     fail input.mistake("{@names.of(approval.course)} is already approved, on line {earlier.line}")

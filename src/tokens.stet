@@ -15,24 +15,37 @@ pub type Statement {
   tokens: List<Token>,
   at: Size = 0,
   is_one_line: Bool = false,  // It's one line of a statement, so no other line can continue it.
+  misplaced_comment: Mistake? = none,  // This is the first, if it has several.
 } where not tokens.is_empty()
 
 const word_bytes = ascii_set_where(c => c is 'a'..='z' | 'A'..='Z' | '0'..='9' | '-' | '+' | '_')
 
-// A statement starts in the first column. An indented line or a closing parenthesis continues it.
+const past_comment = "a statement can't continue past a comment in the first column, so comment "
+  + "this line out too, or indent the comment if it's just a note"
+
+// A statement starts in the first column. An indented line or a closing parenthesis continues it,
+// but not past a comment in that column, which may be another statement's first line.
 pub fn statements(text: Str) -> List<Statement> {
-  var found = List<Statement>()
+  var found = List<Statement>(), is_ended = false
   for index, line in with_plain_breaks(text.trim_prefix("\u{feff}")).lines() {
     tokens = line_tokens(line, index + 1)
+    if line.starts_with("#") { is_ended = true }
     if tokens.is_empty() { continue }
-    if not found.is_empty() and line[0] is ' ' | '\t' | ')' {
-      found[found.size - 1].tokens.append(tokens)
-    } else {
+    if found.is_empty() or line[0] is not ' ' | '\t' | ')' {
       found.push(Statement { tokens })
+      is_ended = false
+    } else if is_ended {
+      found[found.size - 1].refuse(index + 1, past_comment)
+    } else {
+      found[found.size - 1].tokens.append(tokens)
     }
   }
 
   found
+}
+
+fn Statement.refuse(edit self, line: Int, message: Str) {
+  if @misplaced_comment is none { @misplaced_comment = Mistake { line, message } }
 }
 
 // Any break that an editor shows has to end a comment, or the comment would hide what follows.
@@ -62,6 +75,11 @@ fn line_tokens(text: Str, line: Int) -> List<Token> {
   }
 
   tokens
+}
+
+// Call this before reading a statement, since its tokens may not be all that was meant.
+pub fn Statement.check_comments(self) {
+  if @misplaced_comment is some(mistake) { fail mistake }
 }
 
 pub fn Statement.line(self) -> Int { @tokens[0].line }

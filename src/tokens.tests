@@ -1,7 +1,7 @@
 fn texts(input: Str) -> List<Text> { statements(input).map(it => it.remaining_text()) }
 
 test "indented lines and closing parentheses continue a statement" {
-  expect texts("A requires (\n  B,C\n\n# note\n\tor D\n)\nE") == ["A requires (B, C or D)", "E"]
+  expect texts("A requires (\n  B,C\n\n  # note\n\tor D\n)\nE") == ["A requires (B, C or D)", "E"]
 }
 
 test "comments end at the line, and don't start inside quotes" {
