@@ -824,6 +824,14 @@ test "a commented-out approval's lists don't join the one above" with scenarios 
   check_refused(input, 8, after_comment)
 }
 
+test "a # in a name doesn't hide the rest of its line" with scenarios {
+  check_refused(
+    "safety SHOP 100\nAUT 210 requires SHOP 100\nAUT 290 requires Module #2 and SHOP 100\n",
+    3,
+    "put a name that has a '#' in quotes, or put a space on each side of a comment's '#'",
+  )
+}
+
 test "a combined course counts for each half, and items may share a course that isn't enough"
     with scenarios {
   input = """
