@@ -57,3 +57,36 @@ test "commenting out any lines leaves no other to a statement that it wasn't in"
 test "a comment before the first statement has nothing to end" {
   expect mistakes_in(["# Shop rules", "  X requires A", "  or B"]).is_empty()
 }
+
+const valid: List<Text> = [
+  "safety A, \"B 1\"",
+  "Old becomes A\tand C",
+  "X requires \"B 1\" min C+ and",
+  "\tany two of (A, D-1, E",
+  ") concurrent",
+  "approve X waiving D-1",
+  "  1. A or \"B 1\"",
+]
+
+test "a # anywhere in any line is part of a name, a clear comment, or refused" {
+  index = each(0..valid.size)
+  line = valid[index]
+  inserted = each("#", " #", "# ", "\t#\t", " ## ", " #2 ", " # #\"2")
+  for at in 0..=line.size {
+    var lines = copy valid
+    lines[index] = line[..at] + inserted + line[at..]
+    (before, some(after)) = lines[index].cut('#') else panic("one was inserted")
+    stands_apart = before.last_bytes(1) is " " | "\t" and after.first_bytes(1) is " " | "\t" | ""
+    is_refused =
+      mistakes_in(lines).any(it => it.line == index + 1 and it.message.contains("quotes"))
+    if before.count("\"") % 2 == 1 {
+      expect not is_refused and statements_in(lines).any(it => it.contains("#"))
+    } else if before.is_blank() or stands_apart {
+      var without = copy lines
+      without[index] = if before.is_empty() { "#" } else { before }
+      expect not is_refused and statements_in(lines) == statements_in(without)
+    } else {
+      expect is_refused
+    }
+  }
+}
