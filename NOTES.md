@@ -31,7 +31,8 @@
 12. No course or choice in the catalog is longer than `--max-name`.
 13. The report gives every shortened name, with exactly what the catalog has in its place.
 14. If every name in the catalog fits `--max-name`, the option changes nothing.
-15. No statement continues past a comment in the first column.
+15. No statement continues past a comment in the first column, and no `#` that touches other text
+    hides the rest of a statement's line.
 
 ## Other rules
 - Entries are sorted by course code, as text. Lists and choices mostly keep the order of the wording.

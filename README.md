@@ -36,6 +36,9 @@ It exits with 0 if every requirement is exact or approved, 1 if some need approv
   that statement is refused. So comment out all of a statement's lines, and indent a note inside
   one. This can't catch a first line that's deleted, or commented out with an indented `#`: the
   lines below it still join the statement above.
+- A line that begins with `#`, indented or not, is a comment. After other text, a `#` outside quotes
+  needs a space or tab before it, and one or the line's end after it. Any other is refused, so write
+  `"Module #2"` in quotes. This can't catch `Module # 2`, which is `Module` and then a comment.
 - Case, spaces and hyphens in a code don't matter. Any other name goes in quotes. If a code was
   reused for a different course, give the old one another name, such as `"AUTO 110 (2019)"`.
 - `or higher`, `or equivalent` and the like are refused, so list the courses that are meant. `min C`

@@ -23,6 +23,9 @@ const word_bytes = ascii_set_where(c => c is 'a'..='z' | 'A'..='Z' | '0'..='9' |
 const past_comment = "a statement can't continue past a comment in the first column, so comment "
   + "this line out too, or indent the comment if it's just a note"
 
+const stray_hash =
+  "put a name that has a '#' in quotes, or put a space on each side of a comment's '#'"
+
 // A statement starts in the first column. An indented line or a closing parenthesis continues it,
 // but not past a comment in that column, which may be another statement's first line.
 pub fn statements(text: Str) -> List<Statement> {
@@ -31,6 +34,7 @@ pub fn statements(text: Str) -> List<Statement> {
     tokens = line_tokens(line, index + 1)
     if line.starts_with("#") { is_ended = true }
     if tokens.is_empty() { continue }
+    has_stray_hash = tokens.any(token => token.kind == :mark and token.text == "#")
     if found.is_empty() or line[0] is not ' ' | '\t' | ')' {
       found.push(Statement { tokens })
       is_ended = false
@@ -39,6 +43,8 @@ pub fn statements(text: Str) -> List<Statement> {
     } else {
       found[found.size - 1].tokens.append(tokens)
     }
+
+    if has_stray_hash { found[found.size - 1].refuse(index + 1, stray_hash) }
   }
 
   found
@@ -60,8 +66,9 @@ fn with_plain_breaks(text: Str) -> Text {
 }
 
 fn line_tokens(text: Str, line: Int) -> List<Token> {
-  var input = scan.new(text, scan.Comments { line: "#" }), tokens = List<Token>()
+  var input = scan.new(text), tokens = List<Token>()
   while input.skip_to_token() is some(first) {
+    if first == '#' and (tokens.is_empty() or stands_apart(text, input.offset())) { break }
     if word_bytes.has(first) {
       tokens.push(Token { kind: :word, text: input.eat_while(word_bytes), line })
     } else if first == '"' and input.rest.count("\"") > 1 {
@@ -75,6 +82,11 @@ fn line_tokens(text: Str, line: Int) -> List<Token> {
   }
 
   tokens
+}
+
+// After other text, a '#' that touches anything may be part of a name, as in Module #2.
+fn stands_apart(line: Str, at: Size) -> Bool {
+  line.get(at - 1) is some(' ' | '\t') and line.get(at + 1) is none | some(' ' | '\t')
 }
 
 // Call this before reading a statement, since its tokens may not be all that was meant.
