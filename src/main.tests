@@ -832,6 +832,48 @@ test "a # in a name doesn't hide the rest of its line" with scenarios {
   )
 }
 
+const joined_last = "a comma makes separate items, so use one in place of this 'or', or put the "
+  + "last item in parentheses"
+
+test "a list in plain English isn't read as having one item fewer" with scenarios {
+  check_refused("AUT 290 requires any two of (AUT 130, AUT 140 or AUT 150)\n", 1, joined_last)
+}
+
+test "nor is one that ends with 'and', inside another requirement" with scenarios {
+  input = """
+    AUT 290 requires MATH 90
+      or any two of (AUT 130, AUT 140, AUT 150 min C and AUT 160) concurrent
+    """
+  check_refused(input, 2, joined_last.replace("'or'", "'and'"))
+}
+
+test "clear comments, a quoted # and a last item in parentheses are accepted" with scenarios {
+  input = """
+    #Shop rules
+    safety SHOP 100
+    AUT 210 requires SHOP 100 # see memo #12
+      #and MATH 90
+
+      and "Module #2" #
+    # AUT 220 requires MATH 90
+    #   or MATH 120
+    AUT 290 requires any two of (AUT 130 or AUT 135, AUT 140, (AUT 150 and AUT 160))
+    """
+  with_input(input, () => {
+    expect run_command("in --out out.csv") == CommandResult {
+      exit_code: 0,
+      stdout: """
+        2 requirements: 2 exact, 0 needing manual approval.
+
+        Exact: AUT 210, AUT 290
+
+        In no equivalence, so taken as unchanged: AUT 130, AUT 135, AUT 140, AUT 150, AUT 160, AUT 210, AUT 290, Module #2, SHOP 100
+
+        """,
+    }
+  })
+}
+
 test "a combined course counts for each half, and items may share a course that isn't enough"
     with scenarios {
   input = """
