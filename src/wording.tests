@@ -81,3 +81,38 @@ test "unclear wording is refused" {
   expect mistake_in("(A B)") == "expected 'and', 'or' or ')', but found 'B'"
   expect read("(".repeat(1000)) fails TooDeep {}
 }
+
+// The first five are whole by themselves, and the rest are joined outside any parentheses.
+const items: List<Text> = [
+  "A _",
+  "\"A or B _\" min C",
+  "(A _ or B _)",
+  "(A _ and B _) concurrent",
+  "any one of (A _ or B _)",
+  "A _ or B _",
+  "A _ min C AND B _ and C _",
+  "(A _ and B _) or (C _)",
+  "any one of (A _, B _) and C _",
+]
+
+test "the last of several items takes 'and' or 'or' only inside its own parentheses" {
+  last = each(0..items.size)
+  place = each("_", "X or _ concurrent", "any one of (_, X)", "any one of (X, (Y and _))")
+  for earlier in items {
+    for count in 1..=3 {
+      listed = List.filled_by(count, at => {
+        (if at == count - 1 { items[last] } else { earlier }).replace("_", "{at}")
+      })
+
+      for needed in 1..=count + 1 {
+        plain_text = place.replace("_", "any {needed} of ({listed.join(", ")})")
+        enclosed = place.replace("_", "any {needed} of (({listed.join("), (")}))")
+        if count > 1 and last >= 5 {
+          expect mistake_in(plain_text).starts_with("a comma makes separate items")
+        } else if needed <= count {
+          expect read(plain_text) == read(enclosed)
+        }
+      }
+    }
+  }
+}
