@@ -33,6 +33,8 @@
 14. If every name in the catalog fits `--max-name`, the option changes nothing.
 15. No statement continues past a comment in the first column, and no `#` that touches other text
     hides the rest of a statement's line.
+16. An `and` or `or` in the last of several items is only accepted inside that item's own
+    parentheses.
 
 ## Other rules
 - Entries are sorted by course code, as text. Lists and choices mostly keep the order of the wording.
@@ -40,6 +42,7 @@
 - Any of Unicode's line breaks ends a line, including a lone CR and a form feed.
 - A file's first statement may be indented, even after a comment in the first column.
 - A statement with a misplaced comment is refused for that alone, at the first line in question.
+- A last item that needs parentheses is refused at the line of its first `and` or `or`.
 - A course with no requirement has no rows in the catalog.
 - A course with a requirement under both its old code and its new one has to meet both.
 - If one half of a combined course has no requirement, it counts as open to everyone, unless the

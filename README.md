@@ -32,6 +32,10 @@ It exits with 0 if every requirement is exact or approved, 1 if some need approv
   in `any two of (A or B, A or C, D)`. Two codes that are each as good as the other are the same
   course. If N is 1 or all the items, only a code that's listed twice by itself is refused.
 - Mixing `and` with `or` takes parentheses.
+- Only a comma makes separate items. So if `any N of` has several, the last is refused if `and` or
+  `or` joins it outside parentheses of its own. Write `(A, B, C)` or `(A, (B or C))`, and not
+  `(A, B or C)`. This can't catch a slip in an earlier item or an only one: `(A or B, C)` is two
+  items, and `(A and B)` is one.
 - A comment in the first column ends the statement above it, and a later line that would continue
   that statement is refused. So comment out all of a statement's lines, and indent a note inside
   one. This can't catch a first line that's deleted, or commented out with an indented `#`: the

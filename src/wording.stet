@@ -2,16 +2,22 @@
 import ./choices { Choice, Grade, grade_names }
 import ./names { Names }
 import ./requirements { Rule }
-import ./tokens { Statement }
+import ./tokens { Mistake, Statement, Token }
 
 const number_words: List<Text> = [
   "zero", "one", "two", "three", "four", "five", "six", "seven", "eight", "nine", "ten",
 ]
 
 pub fn read_rule(edit input: Statement, edit names: Names) -> Rule {
+  read_joined(edit input, edit names).0
+}
+
+// Also returns the first 'and' or 'or' that's outside any parentheses.
+fn read_joined(edit input: Statement, edit names: Names) -> (Rule, Token?) {
   max_depth 200  // This only keeps absurd nesting from overflowing the stack.
 
   var parts: List<Rule> = [read_term(edit input, edit names)]
+  joiner = copy input.peek()
   is_and = input.is_next("and")
   while input.eat(if is_and { "and" } else { "or" }) {
     parts.push(read_term(edit input, edit names))
@@ -22,8 +28,9 @@ pub fn read_rule(edit input: Statement, edit names: Names) -> Rule {
     fail input.mistake("'and' and 'or' are mixed, so add parentheses to say which comes first")
   }
 
-  if parts.size == 1 { return parts.remove(0) }
-  :at_least(if is_and { parts.size } else { 1 }, parts)
+  if parts.size == 1 { return (parts.remove(0), none) }
+  needed = if is_and { parts.size } else { 1 }
+  (:at_least(needed, parts), joiner)
 }
 
 fn read_term(edit input: Statement, edit names: Names) -> Rule {
@@ -70,7 +77,17 @@ fn read_any_of(edit input: Statement, edit names: Names) -> Rule {
 
   var parts = List<Rule>()
   loop {
-    part = read_rule(edit input, edit names)
+    (part, joiner) = read_joined(edit input, edit names)
+
+    // In English, "A, B or C" is three items.
+    if joiner is some(word) and not parts.is_empty() and input.is_next(")") {
+      fail Mistake {
+        line: word.line,
+        message: "a comma makes separate items, so use one in place of this '{word.text}', or put "
+          + "the last item in parentheses",
+      }
+    }
+
     if part is :course(choice)
         and parts.any(it => it is :course(other) and other.course == choice.course) {
       fail input.mistake("{names.of(choice.course)} is listed twice, and would count twice")
