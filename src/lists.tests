@@ -1,3 +1,6 @@
+import random
+import ./drawn_lists
+
 fn only(course: Size) -> List<List<Choice>> { [[Choice { course }]] }
 
 fn courses_of(lists: [List<Choice>]) -> List<List<Size>> {
@@ -20,4 +23,31 @@ test "a list that another implies is removed, whichever comes first" {
 
 test "all but one of many doesn't pass through half of many" {
   expect at_least(29, List.filled_by(30, course => only(course))).size == 435
+}
+
+// Multiplies out in the plainest way, comparing each list with every other.
+fn plain_at_least(needed: Size, parts: [List<List<Choice>>]) -> List<List<Choice>> {
+  if needed == 0 { return everyone() }
+  last = parts.last() else return nobody()
+  var unions = everyone()
+  for list in plain_at_least(needed, parts[..parts.size - 1]) {
+    for other in last { add(edit unions, choices.union(list, other)) }
+  }
+
+  var lists = plain_at_least(needed - 1, parts[..parts.size - 1])
+  for list in unions { add(edit lists, list) }
+  lists
+}
+
+// The order shows in the catalog, and decides what fitting keeps.
+test "the lists and their order are those of the plain way" (seed: u64) {
+  var rng = random.new(seed)
+  courses = 2 + rng.below(20)
+  parts = List.filled_by(1 + rng.below(5), _ => {
+    drawn_lists.draw(edit rng, rng.below(4), courses, longest: 3)
+  })
+
+  for needed in 0..=parts.size {
+    expect at_least(needed, parts) == plain_at_least(needed, parts)
+  }
 }

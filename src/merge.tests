@@ -1,3 +1,6 @@
+import random
+import ./drawn_lists
+
 fn lists_of(groups: [List<Course>]) -> List<List<Choice>> {
   groups.map(group => group.map(course => Choice { course }))
 }
@@ -47,4 +50,35 @@ test "lists fit whenever that many courses can satisfy them" (drawn: List<Course
   }
 
   expect (down_to(limit, lists_of(groups), any_current()) is not none) == can_fit
+}
+
+// For each merge, this looks at every pair, and takes the first of those that share the most.
+fn plainly_merged(anchors: WaysIn, limit: Size, required: [List<Choice>]) -> List<List<Choice>>? {
+  var held = lists.everyone()
+  for list in required {
+    lists.add(edit held, list)
+    while held.size > limit {
+      var largest = List<Choice>()
+      for at, later in held {
+        for overlap in held[..at].map(earlier => choices.intersection(earlier, later)) {
+          if overlap.size > largest.size and anchors.has_any(overlap) { largest = overlap }
+        }
+      }
+
+      if largest.is_empty() { return none }
+      lists.add(edit held, largest)
+    }
+  }
+
+  held
+}
+
+test "merging keeps just the lists that the plain way does" (seed: u64) {
+  var rng = random.new(seed)
+  courses = 4 + rng.below(80)
+  required = drawn_lists.draw(edit rng, 2 + rng.below(25), courses, longest: courses)
+  current = Set<Course>.of(List.filled_by(courses, _ => rng.below(courses)))
+  ways = WaysIn { courses: current, itself: 0 }
+  limit = 1 + rng.below(required.size)
+  expect merged_around(ways, limit, required) == plainly_merged(ways, limit, required)
 }

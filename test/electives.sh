@@ -44,3 +44,37 @@ END
 { renumber 80 100; echo "AUT 900 requires $(any_of 3 80 100)"; } > 3-of-80
 run 0 3-of-80
 [ "$(wc -l < catalog.csv)" = $((1 + 3160 * 156)) ]
+
+# Whatever its shape, a group of up to 10,000 lists is quick, and so is each way of fitting it. Each
+# line has N, the courses, and the lists in full.
+while read -r needed courses lists; do
+  group=$(any_of "$needed" "$courses" 100)
+  { renumber "$courses" 100; echo "AUT 900 requires $group"; } > "$needed-of-$courses"
+  run 0 "$needed-of-$courses"
+  tail -n 1 catalog.csv | grep -q "^AUT 900,exact,$lists,"
+  for limit in "$needed" $((lists / 2)) $((lists - 1)); do
+    run 1 "$needed-of-$courses" --max-lists "$limit"
+  done
+
+  # A list has two codes for each of these, so some limits keep only new codes, and some both.
+  listed=$((courses - needed + 1))
+  for limit in 1 $((listed - 1)) $((2 * listed - 1)); do
+    run 1 "$needed-of-$courses" --max-choices "$limit"
+  done
+
+  run 1 "$needed-of-$courses" --max-lists $((needed - 1)) --loosen
+done <<END
+2 300 300
+3 80 3160
+4 40 9880
+7 16 8008
+38 40 9880
+END
+
+# It's also quick beside other courses, and with electives that were combined.
+{
+  renumber 38 100
+  echo "AUTO 138 and AUTO 139 become AUT 138"
+  echo "AUT 900 requires MATH 90 and ($(any_of 4 40 100) min C or SHOP 100) and WELD 100"
+} > nested
+run 0 nested
