@@ -190,7 +190,7 @@ fn check_timing(written: [List<Choice>], original: Original, required: List<List
     }
   }
 
-  if required.all(list => lists.is_enforced(list, written)) { return }
+  if lists.unenforced(required, written).is_empty() { return }
   finished = loosen.finished_courses([required])
 
   // These are just the courses that some student had to finish.

@@ -43,6 +43,12 @@ pub spec fn lies_within(narrow: [Choice], wide: [Choice]) -> Bool {
   }
 }
 
+pub spec fn are_apart(first: [Choice], second: [Choice]) -> Bool {
+  every choice in first {
+    every other in second { choice.course != other.course }
+  }
+}
+
 pub spec fn names_each_once(list: [Choice]) -> Bool { list.all_distinct(choice => choice.course) }
 
 pub fn Choice.barely_passed(self) -> Attempt {

@@ -232,7 +232,7 @@ fn fitted(
   proof short_histories_are_refused(required, setting.limits.max_lists else 0, ways)
   if setting.may_loosen
       and loosened(course, originals, converted, required, setting) is some(written) {
-    omitted = required.filter(list => not lists.is_enforced(list, written))
+    omitted = lists.unenforced(required, written)
     return (written, :left_out(omitted))
   }
 
@@ -313,7 +313,7 @@ fn obstacles(
   }
 
   var reasons = List<Reason>()
-  if converted.any(part => not required.all(list => lists.is_enforced(list, part))) {
+  if converted.any(part => not lists.unenforced(required, part).is_empty()) {
     reasons.push(:originals_differ)
   }
 

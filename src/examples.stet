@@ -20,32 +20,50 @@ pub fn admitted_only_by(
 
   claim every history in result { history.size <= admitting.size }
 
-  var found = List<List<Attempt>>()
-  for list in refusing {
-    if lists.is_enforced(list, admitting) { continue }
-    found.push_unique(just_enough(history_avoiding(list, admitting), history => {
+  var found = List<List<Attempt>>(), tried = List<Route>()
+  for list in lists.unenforced(refusing, admitting) {
+    invariant tried.is_empty() or not found.is_empty()
+
+    // Thousands of lists may all give the same history, and each would take a pass over the others.
+    if tried.any(route => route.is_repeated_for(list)) { continue }
+    route = route_avoiding(list, admitting)
+    found.push_unique(just_enough(route.history, history => {
       admitting.all(it => choices.is_satisfied(it, history))
     }))
 
+    tried.push(route)
     if found.size == max_examples { break }
   }
 
   found
 }
 
-// Returns a history that satisfies all of `required` with nothing that counts in `avoided`.
-fn history_avoiding(avoided: [Choice], required: [List<Choice>]) -> List<Attempt> {
-  proved require not enforce(required, avoided)
-  claim admits(required, result) and not satisfies(result, avoided)
-  claim result.size <= required.size
+// A history, and the list that each of its attempts was added for.
+data Route { history: List<Attempt>, lists: List<List<Choice>> }
 
-  var history = List<Attempt>()
+// Avoiding this list would lead to the same history, since each step would pick the same attempt.
+fn Route.is_repeated_for(self, avoided: [Choice]) -> Bool {
+  for at, list in @lists {
+    if choices.attempt_outside(list, avoided) != @history[at] { return false }
+  }
+
+  true
+}
+
+// Finds a history that satisfies all of `required` with nothing that counts in `avoided`.
+fn route_avoiding(avoided: [Choice], required: [List<Choice>]) -> Route {
+  proved require not enforce(required, avoided)
+  claim admits(required, result.history) and not satisfies(result.history, avoided)
+  claim result.history.size <= required.size
+
+  var history = List<Attempt>(), unmet = List<List<Choice>>()
   for list in required {
     if choices.is_satisfied(list, history) { continue }
     history.push(choices.attempt_outside(list, avoided) else panic("the list isn't within it"))
+    unmet.push(list)
   }
 
-  history
+  Route { history, lists: unmet }
 }
 
 // Leaves out each attempt that isn't needed, and lowers each grade as far as it can go.

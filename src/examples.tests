@@ -1,3 +1,6 @@
+import random
+import ./drawn_lists
+
 const a = Choice { course: 0 }
 const b = Choice { course: 1 }
 const c = Choice { course: 2 }
@@ -31,4 +34,13 @@ test "one way in takes the first alternatives" {
   either: Rule = :at_least(1, [:course(b), :course(c)])
   expect one_way_in(:at_least(2, [:course(a), either, :course(c)]))
     == [a.barely_passed(), b.barely_passed()]
+}
+
+test "skipping repeats leaves the examples that each list would give by itself" (seed: u64) {
+  var rng = random.new(seed)
+  courses = 2 + rng.below(7)
+  admitting = drawn_lists.draw(edit rng, rng.below(6), courses, longest: 6)
+  refusing = drawn_lists.draw(edit rng, rng.below(12), courses, longest: 3)
+  separately = refusing.flat_map(list => admitted_only_by(admitting, [list]))
+  expect admitted_only_by(admitting, refusing) == Set.of(separately).keys().first_items(3)
 }

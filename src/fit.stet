@@ -60,15 +60,15 @@ fn shortened(required: [List<Choice>], max_choices: Limit, ways: WaysIn) -> List
 
   claim if each_offers(required, ways) { each_offers(result, ways) }
 
-  var written = lists.everyone()
+  var written = lists.Index.of([])
   for at, list in required {
-    invariant written.size <= at and is_lean(written)
+    invariant written.items.size <= at and is_lean(written.lists())
 
-    if lists.is_enforced(list, written) { continue }
-    lists.add(edit written, best_choices(list, max_choices, ways))
+    if written.enforces(list) { continue }
+    written.add(best_choices(list, max_choices, ways))
   }
 
-  written
+  written.to_lists()
 }
 
 // Having finished the course itself goes first, and then retired courses, since neither is of any

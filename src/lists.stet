@@ -1,7 +1,10 @@
 // A requirement in the new system's form: one course is needed from each list.
-part smallest
+part index, smallest
 
-import ./choices { Attempt, Choice, counts_in, is_within, lies_within, names_each_once, satisfies }
+import bitset { BitSet }
+import ./choices {
+  Attempt, Choice, Course, counts_in, is_within, lies_within, names_each_once, satisfies,
+}
 import ./growth { multiplied_out }
 
 // Alternatives multiply: twenty pairs of courses joined by "or" make a million lists, which would
@@ -38,6 +41,15 @@ pub fn is_enforced(wide: [Choice], lists: [List<Choice>]) -> Bool {
   lists.any(list => is_within(list, wide))
 }
 
+// Those of `wanted` that `lists` don't enforce.
+pub fn unenforced(wanted: [List<Choice>], lists: [List<Choice>]) -> List<List<Choice>> {
+  claim result == wanted.filter(list => not enforce(lists, list))
+
+  if wanted == lists { return [] }  // This is so of most exact entries.
+  index = Index.of(lists)
+  wanted.filter(list => not index.enforces(list))
+}
+
 // Requires one more list, and keeps no list that's redundant.
 pub fn add(edit lists: List<List<Choice>>, added: [Choice]) {
   claim every history: List<Attempt> {
@@ -53,23 +65,25 @@ pub fn add(edit lists: List<List<Choice>>, added: [Choice]) {
   lists.push(copy added)
 }
 
-pub fn both(take first: List<List<Choice>>, second: [List<Choice>]) -> List<List<Choice>> {
+// A list can only be made redundant by one from the other side, so no others are compared.
+pub fn both(first: [List<Choice>], second: [List<Choice>]) -> List<List<Choice>> {
+  proved require is_lean(first) and is_lean(second)
   claim every history: List<Attempt> {
-    admits(result, history) == (admits(old first, history) and admits(second, history))
+    admits(result, history) == (admits(first, history) and admits(second, history))
   }
 
-  claim if is_lean(old first) { is_lean(result) }
-  claim every list in result { (old first).has(list) or second.has(list) }
-  claim result.size <= old first.size + second.size
-  claim if old first == nobody() { result == nobody() }
+  claim is_lean(result)
+  claim every list in result { first.has(list) or second.has(list) }
+  claim result.size <= first.size + second.size
+  claim if first == nobody() { result == nobody() }
 
-  for list in second { add(edit first, list) }
-
-  first
+  added = unenforced(second, first)
+  unenforced(first, added) + added
 }
 
 // "(A and B) or C" is "(A or C) and (B or C)", so each pair of lists makes one.
 pub fn either(first: [List<Choice>], second: [List<Choice>]) -> List<List<Choice>> {
+  proved require is_lean(first) and is_lean(second)
   claim if succeeds {
     every history: List<Attempt> {
       admits(result, history) == (admits(first, history) or admits(second, history))
@@ -84,30 +98,86 @@ pub fn either(first: [List<Choice>], second: [List<Choice>]) -> List<List<Choice
     first.size * second.size > max_working_lists
   }
 
+  if are_apart(first, second) {
+    if first.size * second.size > max_working_lists { fail TooLarge {} }
+    return all_unions(first, second)
+  }
+
+  var index = Index {}
+  for list in first { add_unions(edit index, list, second) }
+
+  index.to_lists()
+}
+
+spec fn share_no_course(first: [List<Choice>], second: [List<Choice>]) -> Bool {
+  every list in first {
+    every other in second { choices.are_apart(list, other) }
+  }
+}
+
+fn are_apart(first: [List<Choice>], second: [List<Choice>]) -> Bool {
+  claim if result { share_no_course(first, second) }
+
+  named = BitSet.of(second.flat_map(list => list.map(choice => choice.course)))
+  first.all(list => list.all(choice => not named.has(choice.course)))
+}
+
+// If the two sides share no course, no union is redundant, so none has to be compared.
+fn all_unions(first: [List<Choice>], second: [List<Choice>]) -> List<List<Choice>> {
+  proved require is_lean(first) and is_lean(second) and share_no_course(first, second)
+  claim every history: List<Attempt> {
+    admits(result, history) == (admits(first, history) or admits(second, history))
+  }
+
+  claim is_lean(result) and result.size == first.size * second.size
+  claim if has_no_repeats(first) { has_no_repeats(result) }
+
   var lists = List<List<Choice>>()
-  for list in first { add_unions(edit lists, list, second) }
+  for at, list in first {
+    invariant is_lean(lists) and lists.size == at * second.size
+    invariant every history: List<Attempt> {
+      admits(lists, history) == (admits(first[..at], history) or admits(second, history))
+    }
+
+    invariant every earlier in lists {
+      every later in first[at..] {
+        every other in second { are_unrelated(earlier, later + other) }
+      }
+    }
+
+    lists.append(second.map(other => choices.union(list, other)))
+  }
 
   lists
 }
 
-fn add_unions(edit lists: List<List<Choice>>, list: [Choice], others: [List<Choice>]) {
+spec fn are_unrelated(first: [Choice], second: [Choice]) -> Bool {
+  not lies_within(first, second) and not lies_within(second, first)
+}
+
+fn add_unions(edit index: Index, list: [Choice], others: [List<Choice>]) {
   claim if succeeds {
     every history: List<Attempt> {
-      admits(lists, history)
-        == (admits(old lists, history) and (satisfies(history, list) or admits(others, history)))
+      admits(index.lists(), history)
+        == (admits((old index).lists(), history)
+          and (satisfies(history, list) or admits(others, history)))
     }
   }
 
-  claim if has_no_repeats(old lists) and names_each_once(list) { has_no_repeats(lists) }
+  claim if is_lean((old index).lists()) { is_lean(index.lists()) }
+  claim if has_no_repeats((old index).lists()) and names_each_once(list) {
+    has_no_repeats(index.lists())
+  }
+
   claim if succeeds {
-    lists.size <= old lists.size + others.size
+    index.items.size <= old index.items.size + others.size
   } else {
-    old lists.size + others.size > max_working_lists
+    old index.items.size + others.size > max_working_lists
   }
 
   for other in others {
-    add(edit lists, choices.union(list, other))
-    if lists.size > max_working_lists { fail TooLarge {} }
+    index.add(choices.union(list, other))
+    if index.items.size > max_working_lists { fail TooLarge {} }
   }
 }
 
@@ -118,6 +188,7 @@ pub fn everyone() -> List<List<Choice>> { [] }
 pub fn nobody() -> List<List<Choice>> { [[]] }
 
 pub fn all_of(parts: [List<List<Choice>>]) -> List<List<Choice>> {
+  proved require every part in parts { is_lean(part) }
   claim every history: List<Attempt> {
     admits(result, history) == every part in parts { admits(part, history) }
   }
@@ -136,6 +207,7 @@ pub spec fn count_met(parts: [List<List<Choice>>], history: [Attempt]) -> Int {
 
 // Admits whoever meets at least `needed` of the parts. "And" needs all of them, and "or" needs one.
 pub fn at_least(needed: Size, parts: [List<List<Choice>>]) -> List<List<Choice>> {
+  proved require every part in parts { is_lean(part) }
   claim if succeeds {
     every history: List<Attempt> {
       admits(result, history) == (count_met(parts, history) >= needed)

@@ -3,7 +3,7 @@
 part merge_lemmas
 
 import ./choices { Attempt, Choice, Course }
-import ./lists { admits, is_lean }
+import ./lists { Index, admits, is_lean }
 import ./ways_in { WaysIn, each_offers }
 
 // No `count` courses are enough to satisfy the lists by their ways in.
@@ -58,40 +58,76 @@ fn merged_around(
     }
   }
 
-  var held = lists.everyone()
+  var held = Index.of([]), known = Map<Size, Size>()
   for list in required {
-    lists.add(edit held, list)
-    while held.size > max_lists {
+    held.add(list)
+    while held.items.size > max_lists {
       // This makes the two lists that it came from redundant, so they go.
-      lists.add(edit held, try largest_overlap(held, anchors))
+      held.add(try largest_overlap(held, anchors, edit known))
     }
   }
 
-  held
+  held.to_lists()
 }
 
-fn largest_overlap(held: [List<Choice>], anchors: WaysIn) -> List<Choice>? {
+// `known` has the most that each list, by its id, last shared with an earlier one. That can't grow,
+// since lists are only added at the end, so most needn't be looked at again.
+fn largest_overlap(held: Index, anchors: WaysIn, edit known: Map<Size, Size>) -> List<Choice>? {
   claim if result is some(overlap) {
     any choice in overlap { anchors.has(choice) }
   }
 
-  claim if result is none and each_offers(held, anchors) { held.size <= anchors.courses.size }
-
-  var largest = List<Choice>()
-  for at, list in held {
-    for done, earlier in held[..at] {
-      invariant if largest.is_empty() {
-        share_no_anchor(held[..at], anchors)
-          and every i in 0..done { not share_anchor(held[i], list, anchors) }
-      }
-
-      overlap = choices.intersection(earlier, list)
-      if overlap.size > largest.size and anchors.has_any(overlap) { largest = overlap }
-    }
+  claim if result is none and each_offers(held.lists(), anchors) {
+    held.items.size <= anchors.courses.size
   }
 
-  proof an_anchor_for_each(held, anchors)
+  var largest = List<Choice>()
+  for at, item in held.items {
+    invariant if largest.is_empty() { share_no_anchor(held.lists()[..at], anchors) }
+
+    if not largest.is_empty() and known.get(item.id) is some(most) and most <= largest.size {
+      continue
+    }
+
+    overlap = largest_with_earlier(held, at, anchors)
+    known[item.id] = overlap.size
+    if overlap.size > largest.size { largest = overlap }
+  }
+
+  proof an_anchor_for_each(held.lists(), anchors)
   if largest.is_empty() { none } else { largest }
+}
+
+// It's empty if the list at `at` shares no anchor with an earlier one.
+fn largest_with_earlier(held: Index, at: Size, anchors: WaysIn) -> List<Choice> {
+  proved require at < held.items.size
+  claim if result.is_empty() {
+    every i in 0..at {
+      not share_anchor(held.items[i].list, held.items[at].list, anchors)
+    }
+  } else {
+    any choice in result { anchors.has(choice) }
+  }
+
+  item = held.items[at]
+  var largest = List<Choice>()
+  for done, earlier in held.items[..at] {
+    invariant if largest.is_empty() {
+      every i in 0..done { not share_anchor(held.items[i].list, item.list, anchors) }
+    }
+
+    may_be_larger = if largest.is_empty() {
+      earlier.courses.has_any(item.courses)
+    } else {
+      earlier.courses.count_shared(item.courses) > largest.size
+    }
+
+    if not may_be_larger { continue }
+    overlap = choices.intersection(earlier.list, item.list)
+    if overlap.size > largest.size and anchors.has_any(overlap) { largest = overlap }
+  }
+
+  largest
 }
 
 // Returns at most `budget` courses that include one from each group, if there are any such.

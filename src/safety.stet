@@ -1,6 +1,6 @@
 // Which parts of a requirement are safety prerequisites.
 import ./choices { Attempt, Choice, Course }
-import ./lists { admits }
+import ./lists { admits, is_lean }
 import ./requirements { Rule, Transfer, meets }
 
 // The declared courses are in the group, and no equivalence links it to a course outside.
@@ -64,6 +64,7 @@ pub fn to_lists(rule: Rule, transfers: [Transfer], safety: Set<Course>) -> List<
     }
   }
 
+  claim if succeeds { is_lean(result) }
   claim if requirements.is_manageable(rule, transfers) { succeeds }
 
   if rule is :at_least(needed, parts) and needed == parts.size {
