@@ -1,7 +1,10 @@
 # For the scripts that run the built program, $PROGRAM, on groups of electives.
 
+# Lists $1 courses, whose numbers start at $2.
+codes() { seq -s ', ' -f 'AUTO %g' "$2" $(($2 + $1 - 1)); }
+
 # Prints "any $1 of" $2 courses, whose numbers start at $3.
-any_of() { echo "any $1 of ($(seq -s ', ' -f 'AUTO %g' "$3" $(($3 + $2 - 1))))"; }
+any_of() { echo "any $1 of ($(codes "$2" "$3"))"; }
 
 # Renumbers $1 courses, starting at $2.
 renumber() { seq "$2" $(($2 + $1 - 1)) | sed 's/.*/AUTO & becomes AUT &/'; }
