@@ -1,6 +1,6 @@
 // Reduces the number of lists without admitting anyone new. Two lists merge into the choices that
 // they share, since any of those satisfies both.
-part merge_lemmas
+part fewest, merge_lemmas
 
 import ./choices { Attempt, Choice, Course }
 import ./lists { Index, admits, is_lean }
@@ -176,6 +176,7 @@ fn one_from_each(take groups: List<List<Course>>, budget: Int) -> List<Course>? 
     }
 
     for edit group in groups { group.retain(it => it != course) }
+    if is_too_few(budget, groups) { return none }
   }
 
   none

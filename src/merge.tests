@@ -82,3 +82,19 @@ test "merging keeps just the lists that the plain way does" (seed: u64) {
   limit = 1 + rng.below(required.size)
   expect merged_around(ways, limit, required) == plainly_merged(ways, limit, required)
 }
+
+// The proof only covers saying yes, and a wrong no would just be slow.
+test "a number of courses is too few just when no such pick will do" (seed: u64) {
+  var rng = random.new(seed)
+  groups = drawn_lists.draw(edit rng, rng.below(14), 8, longest: 3)
+    .map(list => { list.map(choice => choice.course) })
+
+  var fewest = 8
+  for taken in 0..256 {
+    if groups.all(group => group.any(course => ((taken >> course) & 1) == 1)) {
+      fewest = min(fewest, Int(u8(taken).count_ones()))
+    }
+  }
+
+  for budget in 0..=8 { expect is_too_few(budget, groups) == (budget < fewest) }
+}
