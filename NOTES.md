@@ -1,14 +1,7 @@
 # Notes
 
 ## Open questions
-- What should happen if `--max-name` cuts two names to one? Cut as the ticket says, `Shop safety` and
-  `Shop sales` are both `Shop sa`, so either would meet a safety prerequisite. At 20 or less, all
-  manual approvals are one name, so approval for one course would open the others. Rules 1, 2, 8 and
-  9 forbid that, so such a run is refused, and a catalog with two manual approvals needs a limit
-  that tells them apart. If the fields are shorter than that, staff need a way to choose short
-  names. Numbering them wouldn't do, as a number could pass to another course in the next run.
-- Does the new system tell names apart by case, spaces or hyphens? It's taken not to, like the input,
-  so `AUT-1010` isn't cut to `AUT-101` if `AUT 101` is another course.
+None.
 
 ## Rules that must always hold
 1. A requirement marked exact admits the same students as the original, under the supplied
@@ -38,7 +31,8 @@
 
 ## Other rules
 - Entries are sorted by course code, as text. Lists and choices mostly keep the order of the wording.
-- In a quoted name, Unicode's other spaces and hyphens and its invisible marks don't matter either.
+- In a quoted name, Unicode's other spaces and hyphens and its invisible marks don't matter either,
+  except that a mark that sets the direction of text is refused.
 - Any of Unicode's line breaks ends a line, including a lone CR and a form feed.
 - A file's first statement may be indented, even after a comment in the first column.
 - A statement with a misplaced comment is refused for that alone, at the first line in question.
@@ -64,8 +58,8 @@
 - A course that only comes after a circular one isn't itself flagged as circular.
 - The input is refused if it has no requirements, two for one code, a course listed twice in
   "any N of", N above the number listed, a code that replaces itself, a safety course that's in no
-  requirement or equivalence, a name that begins with `MANUAL APPROVAL`, or parentheses over 200
-  deep.
+  requirement or equivalence, a name that begins with `MANUAL APPROVAL`, or parentheses 200 or
+  more deep.
 - A course can't be named `none`, `nothing`, `better`, `higher`, `above`, `greater` or `equivalent`,
   unless it's in quotes or has a number. Any other single word is taken as a course.
 - A course can be named `approve`, `waiving` or `manual`. A statement is only an approval if a

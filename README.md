@@ -79,7 +79,20 @@ it's `exact`, or `needs approval` if:
   what it should require, and approve that. Fitting doesn't look for longer loops, through other
   courses, so it can cause one by dropping the way in.
 - **Working it out takes over 10,000 lists,** as "any 10" of 20 courses does. It gets
-  `MANUAL APPROVAL`, and finding that out can take a minute.
+  `MANUAL APPROVAL`.
+
+## How long it takes
+
+"Any 4 of" 40 electives takes a second or two, with or without limits, and a few such groups joined
+by `and` take little more than they do apart. Two kinds of requirement can still take minutes, and
+nothing is printed or written until all are done:
+
+- Large groups that name the same courses and are alternatives to each other, such as
+  `any 4 of (…) min B or any 5 of (…) min C` over the same 16 courses. Each list of one is tried with
+  each list of the other.
+- Under `--max-lists`, many groups or alternatives that overlap in many ways, such as 20 groups of
+  "any 4 of" 12, drawn from the same 100 courses. It has to search for few enough courses that meet
+  them all.
 
 ## Shortening names
 
@@ -218,7 +231,7 @@ in the next run. Check the report's shortened names against those that the new s
 ## What's only tested
 
 - Reading the input and the options, writing the CSV and the report, the exit codes, and replacing
-  the catalog whole.
+  the catalog whole. That includes the rules for comments, `#` and last items.
 - That the CSV has the cut names and the report has their list, in order, and just where a name is
   cut. Refusing cut names that differ only in case, spaces or hyphens, or that are empty, and
   accepting those that do no harm.
@@ -233,6 +246,7 @@ in the next run. Check the report's shortened names against those that the new s
 - That an example has no needless course or grade, and which choices and lists fitting keeps.
 - That the program finishes, and doesn't crash. The proofs are about runs that do finish. Tests
   draw large block changes, webs of renumberings and long histories, and expect their exact answers.
+- How long it takes. Scripts in test/ and slow/ give each run on groups of electives 10 seconds.
 
 One test runs the command on random files, with split and combined courses, safety courses under any
 of their codes, and random options. It checks the CSV and the report, including each example history,

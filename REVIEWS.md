@@ -1,5 +1,8 @@
 # Reviews
 
+The owner has answered both of these. The two bugs of speed are fixed, the input in gaps 7, 10 and 11
+is refused, and the rest is to stay as it is.
+
 ## 2027-01-08, after `--max-name`
 
 One bug, of speed. No wrong answer, lost data or panic was found, apart from the gaps listed below.
