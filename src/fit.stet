@@ -61,9 +61,7 @@ fn shortened(required: [List<Choice>], max_choices: Limit, ways: WaysIn) -> List
   claim if each_offers(required, ways) { each_offers(result, ways) }
 
   var written = lists.Index.of([])
-  for at, list in required {
-    invariant written.items.size <= at and is_lean(written.lists())
-
+  for list in required {
     if written.enforces(list) { continue }
     written.add(best_choices(list, max_choices, ways))
   }

@@ -25,11 +25,7 @@ pub fn Index.of(lists: [List<Choice>]) -> Index {
   claim result.lists() == lists
 
   var index = Index {}
-  for at, list in lists {
-    invariant index.lists() == lists[..at]
-
-    index.items.push(index.numbered(list))
-  }
+  for list in lists { index.items.push(index.numbered(list)) }
 
   index
 }
