@@ -166,6 +166,7 @@ pub fn compared(
 
 inline fn rewrite_in_full(course: Course, originals: [Original], setting: Setting) -> Entry {
   claim if are_manageable(originals, setting) { succeeds }
+  claim if succeeds and can_be_exact(originals, setting) { result.is_exact() }
 
   converted = originals.map(original => requirements.to_lists(original.rule, setting.transfers))
   required = lists.all_of(converted)
@@ -180,6 +181,11 @@ inline fn rewrite_in_full(course: Course, originals: [Original], setting: Settin
   prove every reason in reasons { is_justified(reason, course, kept, originals, setting) }
   if last_resort is some(reason) { reasons.push(reason) }
   comparisons = compared(originals, converted, kept)
+
+  // If any lists could be exact, these are, since they fit and so were left alone.
+  prove if can_be_exact(originals, setting) {
+    kept == required and reasons.is_empty() and comparisons.all(it => it.is_same())
+  }
 
   // Students have to wait until staff have checked what was left out.
   written = if last_resort is some(:left_out(_)) { kept + lists.nobody() } else { kept }
