@@ -250,7 +250,7 @@ in the next run. Check the report's shortened names against those that the new s
 
 One test runs the command on random files, with split and combined courses, safety courses under any
 of their codes, and random options. It checks the CSV and the report, including each example history,
-against a plain model that shares no code with the program (src/colleges.tests). Another adds random
-approvals, and checks each refusal too (src/approval_model.tests). It borrows the program's search
+against a plain model that shares no code with the program (src/test_helpers/colleges.tests). Another adds random
+approvals, and checks each refusal too (src/test_helpers/approval_model.tests). It borrows the program's search
 for loops, which has a model of its own. A third gives the courses names that begin alike, and checks
-what `--max-name` writes or refuses (src/short_name_checks.tests).
+what `--max-name` writes or refuses (src/test_helpers/short_name_checks.tests).

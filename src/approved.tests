@@ -1,20 +1,11 @@
-import ./safety
+import ./catalog
 import ./source
+import ./test_helpers/inputs { originals_in }
 
 // The entry for the file's one approval. All of the file's requirements are its originals.
 fn entry_in(text: Str, limits: Limits = Limits {}) -> Entry {
   input = source.read(text) catch _ { panic("the test's input is well formed") }
-  originals = input.requirements.map((course, it) => {
-    Original { course, rule: it.rule, wording: it.wording }
-  })
-
-  entry(input.approvals.values()[0], originals, Setting {
-    transfers: input.transfers(),
-    current: input.current_courses(),
-    safety: safety.with_equivalents(input.safety.keys(), input.transfers()),
-    limits,
-    may_loosen: false,
-  })
+  entry(input.approvals.values()[0], originals_in(input), catalog.setting_for(input, limits))
 }
 
 // Courses are numbered in the order that the file names them.

@@ -53,15 +53,7 @@ pub fn build(source: Source, limits: Limits = Limits {}, may_loosen: Bool = fals
       and every course, _ in source.approvals { needs_entry(course, source) }
   }
 
-  transfers = source.transfers()
-  setting = Setting {
-    transfers,
-    current: source.current_courses(),
-    safety: safety.with_equivalents(source.safety.keys(), transfers),
-    limits,
-    may_loosen,
-  }
-
+  setting = setting_for(source, limits, may_loosen)
   var refusals = List<Refusal>()
   var catalog = all_entries(source, setting, edit refusals)
   spec unflagged = catalog
@@ -74,6 +66,21 @@ pub fn build(source: Source, limits: Limits = Limits {}, may_loosen: Bool = fals
 
   catalog.sort_by(entry => source.names.of(entry.course))
   catalog
+}
+
+pub fn setting_for(
+  source: Source,
+  limits: Limits = Limits {},
+  may_loosen: Bool = false,
+) -> Setting {
+  transfers = source.transfers()
+  Setting {
+    transfers,
+    current: source.current_courses(),
+    safety: safety.with_equivalents(source.safety.keys(), transfers),
+    limits,
+    may_loosen,
+  }
 }
 
 fn all_entries(source: Source, setting: Setting, edit refusals: List<Refusal>) -> List<Entry> {

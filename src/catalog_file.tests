@@ -2,16 +2,18 @@
 import random
 import ./catalog
 import ./fit { Limits }
-import ./model { Equivalence, Standard, Wording, best_grade, course_count, is_met, registers }
+import ./test_helpers/model {
+  Equivalence, Standard, Wording, best_grade, few_courses, is_met, registers,
+}
 import ./source
 
 test "the written catalog decides as the input says" (seed: u64, may_loosen: Bool) {
   var rng = random.new(seed), equivalences = List<Equivalence>()
   for _ in 0..rng.below(3) { equivalences.push(model.draw_equivalence(edit rng)) }
-  ordinary = model.draw_accepted(edit rng, 2, course_count, equivalences)
+  ordinary = model.draw_accepted(edit rng, 2, few_courses, equivalences, few_courses)
   protected: Wording = :one([
     :course(0, Standard { grade: 4, is_concurrent: false }),
-    model.draw_accepted(edit rng, 1, course_count, equivalences),
+    model.draw_accepted(edit rng, 1, few_courses, equivalences, few_courses),
   ])
   whole: Wording = :every_one([ordinary, protected])
   var input = "safety C 0\nTarget requires {model.written(whole)}\n"
@@ -31,7 +33,7 @@ test "the written catalog decides as the input says" (seed: u64, may_loosen: Boo
   if limits.max_lists is some(most) { expect lists.size <= most }
   if limits.max_choices is some(most) { expect lists.all(list => list.size <= most) }
   for _ in 0..30 {
-    student = model.draw_student(edit rng)
+    student = model.draw_student(edit rng, few_courses)
     was_admitted = is_met(whole, student, equivalences)
     is_admitted = registers(lists, student)
     if is_exact { expect is_admitted == was_admitted }

@@ -1,5 +1,5 @@
 import random
-import ./drawn_lists
+import ./test_helpers/sample_lists
 
 const a = Choice { course: 0 }
 const b = Choice { course: 1 }
@@ -39,8 +39,8 @@ test "one way in takes the first alternatives" {
 test "skipping repeats leaves the examples that each list would give by itself" (seed: u64) {
   var rng = random.new(seed)
   courses = 2 + rng.below(7)
-  admitting = drawn_lists.draw(edit rng, rng.below(6), courses, longest: 6)
-  refusing = drawn_lists.draw(edit rng, rng.below(12), courses, longest: 3)
+  admitting = sample_lists.draw(edit rng, rng.below(6), courses, longest: 6)
+  refusing = sample_lists.draw(edit rng, rng.below(12), courses, longest: 3)
   separately = refusing.flat_map(list => admitted_only_by(admitting, [list]))
   expect admitted_only_by(admitting, refusing) == Set.of(separately).keys().first_items(3)
 }

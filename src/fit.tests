@@ -1,12 +1,4 @@
-import ./choices { Course }
-
-fn lists_of(groups: [List<Course>]) -> List<List<Choice>> {
-  groups.map(group => group.map(course => Choice { course }))
-}
-
-const current: Set<Course> = Set.of([0, 1, 2, 3])
-
-fn any_current() -> WaysIn { WaysIn { courses: current } }
+import ./test_helpers/sample_lists { all_current, any_current, lists_of }
 
 test "a long list loses its retired courses first, and then its last ones" {
   expect tightened(lists_of([[9, 0, 1, 2]]), Limits { max_choices: 2 }, any_current())
@@ -15,7 +7,7 @@ test "a long list loses its retired courses first, and then its last ones" {
 
 // Fits the lists of course 0.
 fn fitted(required: [List<Choice>], limits: Limits) -> List<List<Choice>>? {
-  tightened(required, limits, ways_in.to(0, required, current))
+  tightened(required, limits, ways_in.to(0, required, all_current))
 }
 
 test "a long list loses the course itself even before its retired courses" {

@@ -1,6 +1,6 @@
 // Where comments may go, and that none changes what the rest of the file says.
 import random
-import ./source
+import ./test_helpers/inputs { mistakes_in }
 import ./tokens
 
 // A statement of each kind, broken into lines in each way that can continue one.
@@ -17,8 +17,10 @@ fn lines_of(kind: Int, n: Int) -> List<Text> {
 
 const harmless: List<Text> = ["", " \t", "  # or D", "\t#or D"]
 
-fn mistakes_in(lines: [Text]) -> List<tokens.Mistake> {
-  { source.read(lines.join("\n")).unread_approvals } catch invalid { invalid.mistakes }
+// The numbers of the lines that are refused with this word in the message.
+fn refused_for(word: Str, lines: [Text]) -> List<Int> {
+  mistakes = mistakes_in(lines.join("\n")).filter(it => it.contains(word))
+  mistakes.map(it => it.cut(':').0.to_int() else panic("it begins with its line"))
 }
 
 fn statements_in(lines: [Text]) -> List<Text> {
@@ -49,13 +51,12 @@ test "commenting out any lines leaves no other to a statement that it wasn't in"
     }
   }
 
-  expect mistakes_in(lines).filter(it => it.message.contains("comment")).map(it => it.line)
-    == stranded
+  expect refused_for("comment", lines) == stranded
   if stranded.is_empty() { expect statements_in(lines) == statements_in(kept) }
 }
 
 test "a comment before the first statement has nothing to end" {
-  expect mistakes_in(["# Shop rules", "  X requires A", "  or B"]).is_empty()
+  expect mistakes_in("# Shop rules\n  X requires A\n  or B").is_empty()
 }
 
 const valid: List<Text> = [
@@ -77,8 +78,7 @@ test "a # anywhere in any line is part of a name, a clear comment, or refused" {
     lines[index] = line[..at] + inserted + line[at..]
     (before, some(after)) = lines[index].cut('#') else panic("one was inserted")
     stands_apart = before.last_bytes(1) is " " | "\t" and after.first_bytes(1) is " " | "\t" | ""
-    is_refused =
-      mistakes_in(lines).any(it => it.line == index + 1 and it.message.contains("quotes"))
+    is_refused = refused_for("quotes", lines).has(index + 1)
     if before.count("\"") % 2 == 1 {
       expect not is_refused and statements_in(lines).any(it => it.contains("#"))
     } else if before.is_blank() or stands_apart {

@@ -1,11 +1,7 @@
 import random
-import ./drawn_lists
+import ./test_helpers/sample_lists { courses_of }
 
 fn only(course: Size) -> List<List<Choice>> { [[Choice { course }]] }
-
-fn courses_of(lists: [List<Choice>]) -> List<List<Size>> {
-  lists.map(list => list.map(choice => choice.course))
-}
 
 test "any two of three is a list for each pair" {
   expect courses_of(at_least(2, [only(0), only(1), only(2)])) == [[0, 1], [0, 2], [1, 2]]
@@ -44,7 +40,7 @@ test "the lists and their order are those of the plain way" (seed: u64) {
   var rng = random.new(seed)
   courses = 2 + rng.below(20)
   parts = List.filled_by(1 + rng.below(5), _ => {
-    drawn_lists.draw(edit rng, rng.below(4), courses, longest: 3)
+    sample_lists.draw(edit rng, rng.below(4), courses, longest: 3)
   })
 
   for needed in 0..=parts.size {

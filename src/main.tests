@@ -2,10 +2,10 @@
 import csv
 import random
 import server/scenarios { CommandResult, check_all_or_nothing, read_file, run_command }
-import ./catalog_checks
-import ./colleges
-import ./report_checks
-import ./short_name_checks
+import ./test_helpers/catalog_checks
+import ./test_helpers/colleges
+import ./test_helpers/report_checks
+import ./test_helpers/short_name_checks
 
 const header = "course,status,list,choice,minimum_grade,concurrent\n"
 const automotive: Str = embed "../examples/automotive.txt"

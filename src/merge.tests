@@ -1,13 +1,5 @@
 import random
-import ./drawn_lists
-
-fn lists_of(groups: [List<Course>]) -> List<List<Choice>> {
-  groups.map(group => group.map(course => Choice { course }))
-}
-
-const all_current: Set<Course> = Set.of([0, 1, 2, 3, 4, 5])
-
-fn any_current() -> WaysIn { WaysIn { courses: all_current } }
+import ./test_helpers/sample_lists { all_current, any_current, courses_of, lists_of }
 
 test "any two of four becomes one from each of two pairs" {
   required = lists_of([[0, 1, 2], [0, 1, 3], [0, 2, 3], [1, 2, 3]])
@@ -76,7 +68,7 @@ fn plainly_merged(anchors: WaysIn, limit: Size, required: [List<Choice>]) -> Lis
 test "merging keeps just the lists that the plain way does" (seed: u64) {
   var rng = random.new(seed)
   courses = 4 + rng.below(80)
-  required = drawn_lists.draw(edit rng, 2 + rng.below(25), courses, longest: courses)
+  required = sample_lists.draw(edit rng, 2 + rng.below(25), courses, longest: courses)
   current = Set<Course>.of(List.filled_by(courses, _ => rng.below(courses)))
   ways = WaysIn { courses: current, itself: 0 }
   limit = 1 + rng.below(required.size)
@@ -86,9 +78,7 @@ test "merging keeps just the lists that the plain way does" (seed: u64) {
 // The proof only covers saying yes, and a wrong no would just be slow.
 test "a number of courses is too few just when no such pick will do" (seed: u64) {
   var rng = random.new(seed)
-  groups = drawn_lists.draw(edit rng, rng.below(14), 8, longest: 3)
-    .map(list => { list.map(choice => choice.course) })
-
+  groups = courses_of(sample_lists.draw(edit rng, rng.below(14), 8, longest: 3))
   var fewest = 8
   for taken in 0..256 {
     if groups.all(group => group.any(course => ((taken >> course) & 1) == 1)) {

@@ -1,8 +1,6 @@
-fn course(course: Course) -> Rule { :course(Choice { course }) }
+import ./test_helpers/sample_lists { courses_of }
 
-fn courses_of(lists: [List<Choice>]) -> List<List<Course>> {
-  lists.map(list => list.map(choice => choice.course))
-}
+fn course(course: Course) -> Rule { :course(Choice { course }) }
 
 // Course 0 is equivalent to 1 and 2 together.
 const one_for_two: List<Transfer> = [

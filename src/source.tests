@@ -1,10 +1,6 @@
 import random
-import ./model { Record, Standard }
-
-fn mistakes_in(text: Str) -> List<Text> {
-  mistakes = { read(text).unread_approvals } catch invalid { invalid.mistakes }
-  mistakes.map(it => "{it.line}: {it.message}")
-}
+import ./test_helpers/inputs { mistakes_in }
+import ./test_helpers/model { Record, Standard }
 
 test "a split gives credit in both directions, and retires the old course" {
   source = read("A becomes B and C\nD requires\n  A   min C")
@@ -65,11 +61,11 @@ test "items may share a course if one or all of them are needed" {
 test "two listed codes are refused just when each alone is as good as the other" (seed: u64) {
   var rng = random.new(seed)
   equivalences = List.filled_by(rng.below(7), _ => model.draw_equivalence(edit rng))
-  var codes = List.filled_by(model.course_count, course => Int(course))
+  var codes = List.filled_by(model.few_courses, course => Int(course))
   rng.shuffle(edit codes)
   listed = codes[..3]
   gives = listed.map(taken => {
-    var student = List.filled(model.course_count, Record {})
+    var student = List.filled(model.few_courses, Record {})
     student[taken].grade = 0
     listed.map(course => model.is_met(:course(course, Standard {}), student, equivalences))
   })
@@ -90,10 +86,10 @@ test "any wording is refused just when one course that it names would count twic
   var rng = random.new(seed)
   equivalences = List.filled_by(rng.below(5), _ => model.draw_equivalence(edit rng))
   changes = equivalences.map(it => "{model.codes(it.before)} becomes {model.codes(it.after)}\n")
-  items = List.filled_by(2 + rng.below(3), _ => model.draw_wording(edit rng, 2, model.course_count))
+  items = List.filled_by(2 + rng.below(3), _ => model.draw_wording(edit rng, 2, model.few_courses))
   for count in 1..=items.size {
     drawn = model.Wording.some_of(count, items)
-    repeated = model.counted_twice(drawn, equivalences, model.course_count)
+    repeated = model.counted_twice(drawn, equivalences, model.few_courses)
     mistakes = mistakes_in("{changes.join("")}N requires {model.written(drawn)}")
     expect mistakes.size == min(repeated.size, 1)
     for mistake in mistakes {

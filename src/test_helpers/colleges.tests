@@ -2,6 +2,8 @@
 import random
 import ./model { Equivalence, Offer, Record, Standard, Wording, best_grade, courses_in, is_met }
 
+// This leaves room for several requirements that each name only earlier courses. The checks try
+// every set of courses, and take a course's number as one digit, so it can't be much higher.
 pub const course_count = 9
 
 pub data College {

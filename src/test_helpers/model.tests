@@ -2,7 +2,10 @@
 // with. It shares no code with the program.
 import random
 
-pub const course_count = 7
+// The tests of a single requirement draw from so few courses that its items and the equivalences
+// often name the same one. A whole college needs more, and has `colleges.course_count`.
+pub const few_courses = 7
+
 pub const grades: List<Text> = ["D-", "D", "D+", "C-", "C", "C+", "B-", "B", "B+", "A-", "A", "A+"]
 pub const best_grade = 11
 
@@ -50,7 +53,7 @@ pub fn draw_accepted(
   depth: Int,
   named: Int,
   equivalences: [Equivalence],
-  courses: Size = course_count,
+  courses: Size,
 ) -> Wording {
   loop {
     wording = draw_wording(edit rng, depth, named)
@@ -60,13 +63,13 @@ pub fn draw_accepted(
 
 // Courses only become later ones, since the program refuses a code that comes back.
 pub fn draw_equivalence(edit rng: random.Rng) -> Equivalence {
-  middle = 2 + rng.below(course_count - 3)
+  middle = 2 + rng.below(few_courses - 3)
   before = Set.of([rng.below(middle), rng.below(middle)]).keys()
   after = Set.of([middle + rng.below(2), middle + rng.below(2)]).keys()
   Equivalence { before, after }
 }
 
-pub fn draw_student(edit rng: random.Rng, courses: Size = course_count) -> List<Record> {
+pub fn draw_student(edit rng: random.Rng, courses: Size) -> List<Record> {
   var student = List<Record>()
   for _ in 0..courses {
     grade = if rng.below(4) == 0 { -1 } else { min(rng.below(16), best_grade) }
