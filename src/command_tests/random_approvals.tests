@@ -1,15 +1,15 @@
 // Runs the real main on random colleges with approvals, and compares it with the model.
 import random
 import server/scenarios { read_file, run_command, write_file }
-import ./test_helpers/approval_model
-import ./test_helpers/catalog_checks { Flags, Written }
-import ./choices { Choice, Course }
-import ./test_helpers/colleges { College, course_count }
-import ./deadlocks
-import ./entries { Entry }
-import ./main
-import ./test_helpers/model { registers }
-import ./test_helpers/report_checks
+import ../test_helpers/approval_model
+import ../test_helpers/catalog_checks { Flags, Written }
+import ../choices { Choice, Course }
+import ../test_helpers/colleges { College, course_count }
+import ../deadlocks
+import ../entries { Entry }
+import ../main
+import ../test_helpers/model { registers }
+import ../test_helpers/report_checks
 
 test "random approvals are refused or written as the model says" (seed: u64) with scenarios {
   scenarios.run(main.main, autostart: false, () => {

@@ -1,18 +1,6 @@
-// These tests run the real main on approvals that it has to refuse.
-import server/scenarios { read_file, run_command }
-import ./main
-
-// Returns the messages, once it has seen the exit code, and that nothing else was written.
-fn refusals_of(input: Str, flags: Str = "") -> List<Text> {
-  var messages = List<Text>()
-  scenarios.run(main.main, autostart: false, files: [("in", input), ("out.csv", "earlier")], () => {
-    outcome = run_command("in --out out.csv {flags}")
-    expect outcome.exit_code == 2 and outcome.stdout == "" and read_file("out.csv") == "earlier"
-    messages = outcome.stderr.lines().map(line => Text(line))
-  })
-
-  messages
-}
+// Approvals that are refused, and their messages.
+import server/scenarios
+import ../test_helpers/command { refusals_of }
 
 test "a waiver doesn't lower another course's grade" with scenarios {
   expect refusals_of("""

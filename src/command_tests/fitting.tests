@@ -1,0 +1,92 @@
+// Entries that are over --max-lists or --max-choices, and are made stricter or closed.
+import csv
+import server/scenarios { read_file, run_command }
+import ../test_helpers/command { header, with_input }
+
+test "an entry that's over a limit is made stricter, and shows who loses" with scenarios {
+  with_input("N requires any two of (A, B, C, D)", () => {
+    expect run_command("in --out out.csv --max-lists 4 --max-choices 3").exit_code == 0
+    outcome = run_command("in --out out.csv --max-lists 2 --max-choices 2")
+    expect outcome.exit_code == 1
+    expect outcome.stdout.contains("""
+      N needs manual approval.
+        In full it takes 4 lists, and the limit is 2.
+        In full a list has 3 choices, and the limit is 2.
+        The catalog asks for one course from each list:
+          1. A or B
+          2. C or D
+        Original: N requires any two of (A, B, C, D)
+          Admitted before, refused now: C (D-), D (D-)
+          Admitted before, refused now: A (D-), B (D-)
+      """)
+  })
+}
+
+test "an entry that can't fit admits nobody, and not everybody" with scenarios {
+  with_input("N requires A and B", () => {
+    expect run_command("in --out out.csv --max-lists 1").exit_code == 1
+    expect read_file("out.csv") == "{header}N,needs approval,1,MANUAL APPROVAL FOR N,D-,no\n"
+    expect run_command("in --out out.csv --max-lists 0").exit_code == 2
+  })
+}
+
+test "approval for one closed course doesn't open another" with scenarios {
+  with_input("safety S, T\nHybrids requires S and T\nEssay requires A and B", () => {
+    expect run_command("in --out out.csv --max-lists 1").exit_code == 1
+    rows = csv.rows(read_file("out.csv") else "", ',')
+    expect rows[1..].map(row => row[0]) == ["Essay", "Hybrids"]
+    expect rows[1][3] != rows[2][3]
+  })
+}
+
+test "a list isn't shortened to just the course itself" with scenarios {
+  input = """
+    AUTO 120 and AUTO 121 become AUT 125
+    AUTO 121 requires AUTO 120 or WELD 100
+    """
+  with_input(input, () => {
+    outcome = run_command("in --out out.csv --max-choices 1")
+    expect outcome.exit_code == 1
+    expect outcome.stdout == """
+      1 requirement: 0 exact, 1 needing manual approval.
+
+      AUT 125 needs manual approval.
+        It takes on several requirements that differ, and asks for all of them.
+        In full a list has 3 choices, and the limit is 1.
+        The catalog asks for one course from each list:
+          1. WELD 100
+        Original: AUTO 121 requires AUTO 120 or WELD 100
+          Admitted before, refused now: AUTO 120 (D-)
+        Original: AUTO 120 requires nothing
+          Admitted before, refused now: no courses
+
+      In no equivalence, so taken as unchanged: WELD 100
+
+      """
+  })
+}
+
+test "lists aren't merged into just the course itself" with scenarios {
+  input = """
+    AUTO 120 and AUTO 121 become AUT 125
+    AUT 125 requires (AUTO 120 or WELD 100) and (AUTO 120 or MATH 90)
+    """
+  with_input(input, () => {
+    outcome = run_command("in --out out.csv --max-lists 1")
+    expect outcome.exit_code == 1
+    expect outcome.stdout == """
+      1 requirement: 0 exact, 1 needing manual approval.
+
+      AUT 125 needs manual approval.
+        In full it takes 2 lists, and the limit is 1.
+        It can't fit without being weakened, so staff have to admit each student.
+        The catalog asks for one course from each list:
+          1. MANUAL APPROVAL FOR AUT 125
+        Original: AUT 125 requires (AUTO 120 or WELD 100) and (AUTO 120 or MATH 90)
+          Admitted before, refused now: AUTO 120 (D-)
+
+      In no equivalence, so taken as unchanged: MATH 90, WELD 100
+
+      """
+  })
+}
