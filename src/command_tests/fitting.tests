@@ -90,3 +90,56 @@ test "lists aren't merged into just the course itself" with scenarios {
       """
   })
 }
+
+test "a long list drops a retired course, and keeps the newest code first" with scenarios {
+  input = """
+    AUTO 110 becomes AUT 111 and AUT 112
+    AUT 112 becomes AUT 113
+    AUT 215 requires AUTO 110 min C
+    """
+  with_input(input, () => {
+    outcome = run_command("in --out out.csv --max-choices 2")
+    expect outcome.exit_code == 1
+    expect outcome.stdout == """
+      1 requirement: 0 exact, 1 needing manual approval.
+
+      AUT 215 needs manual approval.
+        In full a list has 3 choices, and the limit is 2.
+        The catalog asks for one course from each list:
+          1. AUTO 110 min C or AUT 111 min C
+          2. AUT 113 min C or AUTO 110 min C
+        Original: AUT 215 requires AUTO 110 min C
+          Admitted before, refused now: AUT 111 (C), AUT 112 (C)
+
+      In no equivalence, so taken as unchanged: AUT 215
+
+      """
+  })
+}
+
+test "lists that can't merge by what they share most merge around few enough courses"
+    with scenarios {
+  input = """
+    AUT 290 requires (AUT 110 or AUT 120 or AUT 130) and (AUT 110 or AUT 120 or AUT 140)
+      and (AUT 130 or AUT 150) and (AUT 140 or AUT 160)
+    """
+  with_input(input, () => {
+    outcome = run_command("in --out out.csv --max-lists 2")
+    expect outcome.exit_code == 1
+    expect outcome.stdout == """
+      1 requirement: 0 exact, 1 needing manual approval.
+
+      AUT 290 needs manual approval.
+        In full it takes 4 lists, and the limit is 2.
+        The catalog asks for one course from each list:
+          1. AUT 130
+          2. AUT 140
+        Original: AUT 290 requires (AUT 110 or AUT 120 or AUT 130) and (AUT 110 or AUT 120 or AUT 140) and (AUT 130 or AUT 150) and (AUT 140 or AUT 160)
+          Admitted before, refused now: AUT 110 (D-), AUT 150 (D-), AUT 140 (D-)
+          Admitted before, refused now: AUT 110 (D-), AUT 130 (D-), AUT 160 (D-)
+
+      In no equivalence, so taken as unchanged: AUT 110, AUT 120, AUT 130, AUT 140, AUT 150, AUT 160, AUT 290
+
+      """
+  })
+}

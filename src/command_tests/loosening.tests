@@ -210,3 +210,35 @@ test "--loosen closes a course if the timing rule leaves a safety list no way in
     expect read_file("out.csv") == "{header}N,needs approval,1,MANUAL APPROVAL FOR N,D-,no\n"
   })
 }
+
+test "--loosen takes 'concurrent' from just the course that a left-out list had finished"
+    with scenarios {
+  input = """
+    ENG 200 requires (ELEC 110 or WELD 100) concurrent and MATH 90 and SHOP 100
+      and (ELEC 110 or PHYS 100)
+    """
+  with_input(input, () => {
+    outcome = run_command("in --out out.csv --max-lists 2 --loosen")
+    expect outcome.exit_code == 1
+    expect outcome.stdout == """
+      1 requirement: 0 exact, 1 needing manual approval.
+
+      ENG 200 needs manual approval.
+        In full it takes 4 lists, and the limit is 2.
+        These lists were left out, so staff have to check them:
+          - MATH 90
+          - SHOP 100
+          - ELEC 110 or PHYS 100
+        The catalog asks for one course from each list:
+          1. ELEC 110 or WELD 100 concurrent
+          2. MANUAL APPROVAL FOR ENG 200
+        Original: ENG 200 requires (ELEC 110 or WELD 100) concurrent and MATH 90 and SHOP 100 and (ELEC 110 or PHYS 100)
+          Admitted before, refused now: ELEC 110 (taking it now), MATH 90 (D-), SHOP 100 (D-), PHYS 100 (D-)
+          Refused before, admitted if approved: ELEC 110 (D-)
+          Refused before, admitted if approved: WELD 100 (D-)
+
+      In no equivalence, so taken as unchanged: ELEC 110, ENG 200, MATH 90, PHYS 100, SHOP 100, WELD 100
+
+      """
+  })
+}

@@ -1,6 +1,6 @@
 // What --max-name cuts, and what it refuses.
 import server/scenarios { CommandResult, read_file, run_command }
-import ../test_helpers/command { header, with_input }
+import ../test_helpers/command { header, refusals_of, with_input }
 
 test "long names are cut in the catalog, and listed once in the report" with scenarios {
   input = """
@@ -204,14 +204,14 @@ test "--max-name takes only a whole number of at least 1" with scenarios {
   })
 }
 
+const approvals_clash = `recatalog: --max-name would make "MANUAL APPRO" stand for `
+  + `"MANUAL APPROVAL FOR AUT 280" and "MANUAL APPROVAL FOR AUT 290", `
+  + "which the catalog has to tell apart"
+
 test "cutting names doesn't let one approval open two courses" with scenarios {
   with_input("AUT 280 requires A and B\nAUT 290 requires C and D", () => {
-    expect run_command("in --out out.csv --max-lists 1 --max-name 12") == CommandResult {
-      exit_code: 2,
-      stderr: `recatalog: --max-name would make "MANUAL APPRO" stand for `
-        + `"MANUAL APPROVAL FOR AUT 280" and "MANUAL APPROVAL FOR AUT 290", `
-        + "which the catalog has to tell apart\n",
-    }
+    expect run_command("in --out out.csv --max-lists 1 --max-name 12")
+      == CommandResult { exit_code: 2, stderr: "{approvals_clash}\n" }
 
     expect read_file("out.csv") == "earlier"
     expect run_command("in --out out.csv --max-lists 1 --max-name 26").exit_code == 1
@@ -221,4 +221,39 @@ test "cutting names doesn't let one approval open two courses" with scenarios {
 
       """
   })
+}
+
+test "an old code and its new one may be cut to one name, and each keeps its row" with scenarios {
+  input = """
+    AUT 101 becomes AUT 101A
+    AUT 101 requires MATH 90
+    AUT 215 requires AUT 101
+    """
+  with_input(input, () => {
+    outcome = run_command("in --out out.csv --max-name 7")
+    expect outcome.exit_code == 0
+    expect outcome.stdout == """
+      2 requirements: 2 exact, 0 needing manual approval.
+
+      Exact: AUT 101A, AUT 215
+
+      In no equivalence, so taken as unchanged: AUT 215, MATH 90
+
+      Shortened in the catalog:
+        AUT 101A -> AUT 101
+
+      """
+    expect read_file("out.csv") == header + """
+      AUT 101,exact,1,MATH 90,D-,no
+      AUT 215,exact,1,AUT 101,D-,no
+      AUT 215,exact,1,AUT 101,D-,no
+
+      """
+  })
+}
+
+test "two closed courses can't share a cut approval, though they share a prerequisite"
+    with scenarios {
+  input = "AUT 280 requires MATH 90 and WELD 100\nAUT 290 requires MATH 90 and ELEC 110\n"
+  expect refusals_of(input, "--max-lists 1 --max-name 12") == [approvals_clash]
 }

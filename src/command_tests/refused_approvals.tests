@@ -117,3 +117,20 @@ test "an approval isn't blamed for a loop that a refused one would have mended" 
       + " no courses",
   ]
 }
+
+test "a malformed approval and a faulty one are refused in the same run" with scenarios {
+  input = """
+    ENG 200 requires MATH 90
+    ENG 210 requires MATH 90 and WELD 100
+    approve ENG 200
+      1. MATH 90 or MATH 90
+    approve ENG 210
+      1. MATH 90
+      2. MATH 90 or WELD 100
+    """
+  expect refusals_of(input) == [
+    "in:4: MATH 90 is in this list twice",
+    "in:5: ENG 210 can't be approved: 'MATH 90 or WELD 100' is redundant, since 'MATH 90'"
+      + " implies it",
+  ]
+}
