@@ -5,11 +5,7 @@ pub spec fn is_as_written(entry: Entry, approval: Approval) -> Bool {
   entry.course == approval.course
     and entry.origin is :approved(waived)
     and waived == approval.waived
-    and if approval.is_manual {
-      entry.lists == approval.lists + lists.nobody()
-    } else {
-      entry.lists == approval.lists
-    }
+    and entry.admission == approval.admission
 }
 
 // The history, with an A+ in each waived course.
@@ -35,20 +31,20 @@ pub spec fn skips_only(
 // The approval passes the README's checks, other than for `too large` and for loops.
 spec fn is_acceptable(approval: Approval, originals: [Original], setting: Setting) -> Bool {
   (every course in approval.waived { not setting.safety.has(course) })
-    and ((approval.is_manual and approval.lists.is_empty())
-      or has_acceptable_lists(approval, originals, setting))
+    and (approval.admission is :closed or has_acceptable_lists(approval, originals, setting))
 }
 
 spec fn has_acceptable_lists(approval: Approval, originals: [Original], setting: Setting) -> Bool {
-  fits(approval.lists, setting.limits)
-    and (not approval.is_manual or fit.has_room(approval.lists, setting.limits))
-    and is_lean(approval.lists)
-    and each_is_offered(approval.lists, setting.current)
+  written = approval.admission.kept_lists()
+  is_held = approval.admission is :held(_)
+  fits(written, setting.limits)
+    and (not is_held or fit.has_room(written, setting.limits))
+    and is_lean(written)
+    and each_is_offered(written, setting.current)
     and every original in originals {
-      keeps_safety(approval.lists, original.rule, setting)
-        and keeps_timing(approval.lists, original.rule, setting)
-        and (approval.is_manual
-          or skips_only(approval.waived, approval.lists, original.rule, setting))
+      keeps_safety(written, original.rule, setting)
+        and keeps_timing(written, original.rule, setting)
+        and (is_held or skips_only(approval.waived, written, original.rule, setting))
     }
 }
 

@@ -1,6 +1,6 @@
 // Reads an `approve` statement, in which staff give a course's lists themselves.
+import ./admission { Admission }
 import ./choices { Choice, Course }
-import ./lists
 import ./names { Names }
 import ./tokens { Statement }
 import ./wording
@@ -9,16 +9,8 @@ pub data Approval {
   course: Course,
   line: Int,
   waived: List<Course> = [],
-  lists: List<List<Choice>> = [],  // These are just the lists of courses.
-  is_manual: Bool = false,         // Whether the course's manual approval follows them.
+  admission: Admission = :automatic([]),
 }
-
-// The lists as an entry has them, where the manual approval is an empty one.
-pub fn Approval.all_lists(self) -> List<List<Choice>> {
-  if @is_manual { @lists + lists.nobody() } else { @lists }
-}
-
-pub fn Approval.closes_course(self) -> Bool { @is_manual and @lists.is_empty() }
 
 // "APPROVE 101 requires ..." and "Approve becomes ..." are about a course with that name.
 pub fn is_next(input: Statement) -> Bool {
@@ -29,18 +21,27 @@ pub fn is_next(input: Statement) -> Bool {
 pub fn read(statement: Statement, edit names: Names) -> Approval {
   var lines = statement.lines()
   var approval = read_heading(edit lines[0], edit names)
+  var written = List<List<Choice>>(), has_manual = false
   for edit input in lines[1..] {
-    if approval.is_manual {
+    if has_manual {
       fail input.mistake("the manual approval has to be the last list")
     }
 
     skip_number(edit input)
     if is_manual_next(input) {
       read_manual(edit input, edit names, approval.course)
-      approval.is_manual = true
+      has_manual = true
     } else {
-      approval.lists.push(read_list(edit input, edit names))
+      written.push(read_list(edit input, edit names))
     }
+  }
+
+  approval.admission = if not has_manual {
+    :automatic(written)
+  } else if written.is_empty() {
+    :closed
+  } else {
+    :held(written)
   }
 
   approval

@@ -14,10 +14,10 @@ test "each indented line is one list, whatever its number" {
     course: 0,
     line: 1,
     waived: [1, 2],
-    lists: [
+    admission: :automatic([
       [Choice { course: 3, minimum: 4 }, Choice { course: 1, is_concurrent: true }],
       [Choice { course: 4 }],
-    ],
+    ]),
   }
 }
 
@@ -29,7 +29,7 @@ test "a name that ends a line doesn't take the next list's number" {
 test "the last list may be the course's own manual approval, however it's spelled" {
   name = each("AUT 125", "aut-125", "\"Aut 125\"")
   expect approval_in("APPROVE AUT 125\n  1. MANUAL 101\n  2. Manual approval for {name}")
-    == Approval { course: 0, line: 1, lists: [[Choice { course: 1 }]], is_manual: true }
+    == Approval { course: 0, line: 1, admission: :held([[Choice { course: 1 }]]) }
 }
 
 test "a manual approval anywhere else is refused" {

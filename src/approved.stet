@@ -1,6 +1,7 @@
 // Checks the lists that staff approved for one course, and makes its entry from them.
 part acceptable
 
+import ./admission { Admission }
 import ./approvals { Approval }
 import ./choices { Attempt, Choice, Course, best_grade }
 import ./entries { Comparison, Entry, Original, Setting, is_converted, keeps_safety, keeps_timing }
@@ -39,18 +40,23 @@ pub fn entry(approval: Approval, originals: [Original], setting: Setting) -> Ent
   // hold even for those whom they do.
   claim if succeeds {
     every original in originals {
-      skips_only(approval.waived, result.lists, original.rule, setting)
-        and keeps_safety(result.kept_lists(), original.rule, setting)
-        and keeps_timing(result.kept_lists(), original.rule, setting)
+      skips_only(approval.waived, result.admission.all_lists(), original.rule, setting)
+        and keeps_safety(result.admission.kept_lists(), original.rule, setting)
+        and keeps_timing(result.admission.kept_lists(), original.rule, setting)
     }
   }
 
   claim if succeeds {
-    fits(result.lists, setting.limits) and is_lean(result.kept_lists())
+    fits(result.admission.all_lists(), setting.limits) and is_lean(result.admission.kept_lists())
   }
 
   claim if succeeds {
-    entries.are_right(result.comparisons, result.kept_lists(), originals, setting.transfers)
+    entries.are_right(
+      result.comparisons,
+      result.admission.kept_lists(),
+      originals,
+      setting.transfers,
+    )
   }
 
   // It's refused just when a check says so.
@@ -58,14 +64,14 @@ pub fn entry(approval: Approval, originals: [Original], setting: Setting) -> Ent
     is_acceptable(approval, originals, setting)
   } else {
     not is_acceptable(approval, originals, setting)
-      or (not approval.closes_course() and not entries.are_manageable(originals, setting))
+      or (approval.admission is not :closed and not entries.are_manageable(originals, setting))
   }
 
   if approval.waived.first_where(course => setting.safety.has(course)) is some(course) {
     fail Fault.waives_safety(course)
   }
 
-  comparisons = if approval.closes_course() {
+  comparisons = if approval.admission is :closed {
     compared_with_nobody(originals, setting)
   } else {
     checked_comparisons(approval, originals, setting)
@@ -73,7 +79,7 @@ pub fn entry(approval: Approval, originals: [Original], setting: Setting) -> Ent
 
   Entry {
     course: approval.course,
-    lists: approval.all_lists(),
+    admission: approval.admission,
     comparisons,
     reasons: [],
     origin: :approved(approval.waived),
@@ -94,41 +100,43 @@ fn checked_comparisons(
   originals: [Original],
   setting: Setting,
 ) -> List<Comparison> {
+  proved require approval.admission is not :closed
   claim if succeeds {
-    entries.are_right(result, approval.lists, originals, setting.transfers)
+    entries.are_right(result, approval.admission.kept_lists(), originals, setting.transfers)
   }
 
   claim if succeeds or entries.are_manageable(originals, setting) {
     succeeds == has_acceptable_lists(approval, originals, setting)
   }
 
-  check_limits(approval.all_lists(), setting.limits)
-  check_lean(approval.lists)
+  written = approval.admission.course_lists()
+  check_limits(approval.admission, setting.limits)
+  check_lean(written)
   converted = try_converting(originals, setting) else fail Fault.too_large
   for at, original in originals {
-    invariant every it in originals[..at] { keeps_safety(approval.lists, it.rule, setting) }
+    invariant every it in originals[..at] { keeps_safety(written, it.rule, setting) }
 
-    check_safety(approval.lists, original, setting)
+    check_safety(written, original, setting)
   }
 
   for at, original in originals {
-    invariant every it in originals[..at] { keeps_timing(approval.lists, it.rule, setting) }
+    invariant every it in originals[..at] { keeps_timing(written, it.rule, setting) }
 
-    check_timing(approval.lists, original, converted[at])
+    check_timing(written, original, converted[at])
   }
 
-  if not approval.is_manual {
+  if not approval.admission.needs_staff() {
     for at, original in originals {
       invariant every it in originals[..at] {
-        skips_only(approval.waived, approval.lists, it.rule, setting)
+        skips_only(approval.waived, written, it.rule, setting)
       }
 
-      check_waivers(approval, original, converted[at])
+      check_waivers(written, approval.waived, original, converted[at])
     }
   }
 
-  check_current(approval.lists, setting.current)
-  entries.compared(originals, converted, approval.lists)
+  check_current(written, setting.current)
+  entries.compared(originals, converted, written)
 }
 
 // Returns each original's lists, or none if they're too many to work out.
@@ -144,13 +152,14 @@ fn try_converting(originals: [Original], setting: Setting) -> List<List<List<Cho
   }
 }
 
-fn check_limits(written: [List<Choice>], limits: Limits) {
-  claim succeeds == fits(written, limits)
+fn check_limits(admission: Admission, limits: Limits) {
+  claim succeeds == fits(admission.all_lists(), limits)
 
-  if limits.max_lists is some(limit) and written.size > limit {
-    fail Fault.too_many_lists(written.size, limit)
+  if limits.max_lists is some(limit) and admission.list_count() > limit {
+    fail Fault.too_many_lists(admission.list_count(), limit)
   }
 
+  written = admission.course_lists()
   if limits.max_choices is some(limit) and written.find_where(it => it.size > limit) is some(at) {
     fail Fault.list_too_long(at, limit)
   }
@@ -210,17 +219,22 @@ fn check_timing(written: [List<Choice>], original: Original, required: List<List
   }
 }
 
-fn check_waivers(approval: Approval, original: Original, required: [List<Choice>]) {
-  require approval.lists.size + approval.waived.size <= 1 << 48  // They're both in memory.
+fn check_waivers(
+  written: [List<Choice>],
+  waived: [Course],
+  original: Original,
+  required: [List<Choice>],
+) {
+  require written.size + waived.size <= 1 << 48  // They're both in memory.
   claim every setting: Setting {
     if is_converted(original.rule, required, setting) {
-      succeeds == skips_only(approval.waived, approval.lists, original.rule, setting)
+      succeeds == skips_only(waived, written, original.rule, setting)
     }
   }
 
-  granted = approval.waived.map(course => Attempt { course, standing: :finished(best_grade) })
+  granted = waived.map(course => Attempt { course, standing: :finished(best_grade) })
   remaining = required.filter(list => not choices.is_satisfied(list, granted))
-  if examples.admitted_only_by(approval.lists, remaining).first() is some(example) {
+  if examples.admitted_only_by(written, remaining).first() is some(example) {
     fail Fault.not_waived(original, example)
   }
 }

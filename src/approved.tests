@@ -18,7 +18,8 @@ const manual = "\n  9. MANUAL APPROVAL FOR N"
 
 test "the entry has just the written lists, in order, and isn't exact" {
   written = entry_in("N requires (A or B) and C\nA becomes D\napprove N\n  1. C\n  2. B or A")
-  expect written.lists == [[Choice { course: 3 }], [Choice { course: 2 }, Choice { course: 1 }]]
+  expect written.admission
+    == :automatic([[Choice { course: 3 }], [Choice { course: 2 }, Choice { course: 1 }]])
   expect entry_in("N requires A\napprove N\n  1. A").status() == :approved
 }
 
@@ -44,7 +45,7 @@ test "a list that another implies is refused, after the limits" {
 
 test "the manual approval alone closes the course, whatever it required" {
   closed = entry_in("safety S\nN requires S\napprove N{manual}", Limits { max_lists: 1 })
-  expect closed.lists == [[]]
+  expect closed.admission == :closed
   expect closed.comparisons[0].now_refused == [[Choice { course: 0 }.barely_passed()]]
 }
 

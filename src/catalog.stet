@@ -139,7 +139,7 @@ fn entry_for(
     refusals.push(Refusal { approval, fault })
 
     // This is never written. It's only for finding loops through other approvals.
-    Entry { course, lists: approval.all_lists(), comparisons: [], reasons: [] }
+    Entry { course, admission: approval.admission, comparisons: [], reasons: [] }
   }
 }
 

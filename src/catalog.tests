@@ -4,7 +4,8 @@ import random
 fn summary(text: Str) -> List<Text> {
   input = source.read(text)
   build(input).map(entry => {
-    shown = entry.lists.map(list => list.map(choice => input.names.of(choice.course)).join(" or "))
+    shown = entry.admission.course_lists()
+      .map(list => list.map(choice => input.names.of(choice.course)).join(" or "))
     "{input.names.of(entry.course)}{if entry.is_exact() { ":" } else { "?" }} {shown.join("; ")}"
   })
 }
@@ -73,7 +74,7 @@ test "approving one course of a loop frees the others, and leaves other loops fl
 test "many alternatives are exact if most of their lists are redundant" {
   pairs = List.filled_by(30, n => "(S and X{n})").join(" or ")
   entry = build(source.read("N requires {pairs}"))[0]
-  expect entry.is_exact() and entry.lists.size == 2
+  expect entry.is_exact() and entry.admission.course_lists().size == 2
 }
 
 test "a block of courses that becomes another block is worked out at once" {
@@ -111,7 +112,8 @@ test "a short answer is found, however many routes the equivalences make" (seed:
 
   input = source.read(lines.join("\n"))
   entry = build(input)[0]
-  lists = entry.lists.map(list => list.map(it => Text(input.names.of(it.course))).sorted())
+  lists = entry.admission.course_lists()
+    .map(list => list.map(it => Text(input.names.of(it.course))).sorted())
   expect entry.is_exact()
   expect lists.sorted() == after.map(codes => (before[0] + codes).sorted()).sorted()
 }

@@ -1,7 +1,7 @@
 // The catalog as CSV, with a row for each choice.
 import csv
 import ./entries { Entry }
-import ./choices { any_pass, grade_names }
+import ./choices { grade_names }
 import ./fit { Limit }
 import ./names { Names }
 import ./short_names { cut }
@@ -12,30 +12,15 @@ pub fn text(catalog: [Entry], names: Names, max_name: Limit? = none) -> Text {
   for entry in catalog {
     course = cut(names.of(entry.course), max_name)
     status = entry.status().label
-    for index, list in entry.lists {
-      if list.is_empty() {
-        writer.write_row([
-          course,
-          status,
-          "{index + 1}",
-          cut(names.approval_for(entry.course), max_name),
-          grade_names[any_pass],
-          "no",
-        ])
-      }
-
-      for choice in list {
-        grade = grade_names[choice.minimum]
-        concurrent = if choice.is_concurrent { "yes" } else { "no" }
-        writer.write_row([
-          course,
-          status,
-          "{index + 1}",
-          cut(names.of(choice.course), max_name),
-          grade,
-          concurrent,
-        ])
-      }
+    for row in entry.admission.rows(entry.course) {
+      writer.write_row([
+        course,
+        status,
+        "{row.place.list + 1}",
+        cut(row.choice.name(names), max_name),
+        grade_names[row.place.minimum],
+        if row.place.is_concurrent { "yes" } else { "no" },
+      ])
     }
   }
 

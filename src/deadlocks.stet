@@ -23,7 +23,7 @@ fn blocked_loops(catalog: [Entry], current: Set<Course>) -> List<List<Entry>> {
   reachable = reachable_courses(catalog, current)
   positions = Map.of_pairs(List.filled_by(catalog.size, at => (catalog[at].course, at)))
   waits_for = graph.Graph.of(catalog, (edit edges, entry) => {
-    for list in entry.lists {
+    for list in entry.admission.course_lists() {
       if list.any(choice => reachable.has(choice.course)) { continue }
       edges.add_all(list.filter_map(choice => positions.get(choice.course)))
     }
@@ -37,7 +37,7 @@ fn blocked_loops(catalog: [Entry], current: Set<Course>) -> List<List<Entry>> {
   loops.values()
 }
 
-// Follows a new student who takes all that they can, term after term.
+// Follows a new student who takes all that they can, term after term, with any approval they need.
 fn reachable_courses(catalog: [Entry], current: Set<Course>) -> Set<Course> {
   var finished = current.difference(Set.of(catalog.map(entry => entry.course)))
   loop {
@@ -54,7 +54,8 @@ fn next_term(catalog: [Entry], finished: Set<Course>) -> Set<Course> {
   loop {
     size_before = term.size
     for entry in catalog {
-      if term.has(entry.course) and not entry.lists.all(list => is_open(list, finished, term)) {
+      if term.has(entry.course)
+          and not entry.admission.course_lists().all(list => is_open(list, finished, term)) {
         _ = term.swap_remove(entry.course)
       }
     }
@@ -63,9 +64,8 @@ fn next_term(catalog: [Entry], finished: Set<Course>) -> Set<Course> {
   }
 }
 
-// An empty list is one that staff decide.
 fn is_open(list: [Choice], finished: Set<Course>, term: Set<Course>) -> Bool {
-  list.is_empty() or list.any(choice => {
+  list.any(choice => {
     finished.has(choice.course) or (choice.is_concurrent and term.has(choice.course))
   })
 }

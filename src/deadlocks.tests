@@ -1,4 +1,5 @@
 import random
+import ./test_helpers/sample_lists { admission_of }
 
 const count = 4
 const everything = 15  // A group of courses is a bit for each.
@@ -9,13 +10,12 @@ fn is_in(course: Course, group: Int) -> Bool { ((group >> course) & 1) == 1 }
 fn is_stuck(group: Int, catalog: [Entry]) -> Bool {
   for term in 1..=everything {
     if (term & group) != term { continue }
-    lists = catalog.filter(entry => is_in(entry.course, term)).flat_map(entry => entry.lists)
-    if lists.all(
-      list => list.is_empty()
-        or list.any(
-          it => not is_in(it.course, group) or (it.is_concurrent and is_in(it.course, term))
-        )
-    ) {
+    lists = catalog
+      .filter(entry => is_in(entry.course, term))
+      .flat_map(entry => entry.admission.course_lists())
+    if lists.all(list => list.any(it => {
+      not is_in(it.course, group) or (it.is_concurrent and is_in(it.course, term))
+    })) {
       return false
     }
   }
@@ -29,7 +29,8 @@ fn is_loop(group: Int, catalog: [Entry]) -> Bool {
     var reached = 0
     for _ in 0..count {
       for entry in catalog.filter(it => it.course == start.course or is_in(it.course, reached)) {
-        for list in entry.lists.filter(list => list.all(it => is_in(it.course, group))) {
+        for list in entry.admission.course_lists()
+            .filter(list => list.all(it => is_in(it.course, group))) {
           for choice in list { reached |= 1 << choice.course }
         }
       }
@@ -46,7 +47,7 @@ test "the circular courses are those in a loop that's stuck by itself" (seed: u6
       Choice { course: rng.below(count), is_concurrent: rng.below(2) == 0 }
     }))
 
-    catalog.push(Entry { course, lists, comparisons: [], reasons: [] })
+    catalog.push(Entry { course, admission: admission_of(lists), comparisons: [], reasons: [] })
   }
 
   var expected = 0

@@ -1,6 +1,7 @@
 // Rewrites one course's requirements, and compares the result with each of them.
 part promises, entry_lemmas
 
+import ./admission { Admission }
 import ./choices { Attempt, Choice, Course }
 import ./examples
 import ./fit { Limits, fits }
@@ -14,8 +15,8 @@ import ./ways_in { WaysIn }
 // A requirement that an entry takes the place of.
 pub data Original { course: Course, rule: Rule, wording: Text }
 
-// Histories that the entry treats differently from one original. If its manual approval follows
-// other lists, they're of students who have that approval.
+// Histories that the entry treats differently from one original. If it's held for staff, they're of
+// students who have its approval.
 pub data Comparison {
   original: Original,
   now_refused: List<List<Attempt>>,
@@ -52,7 +53,7 @@ pub table Status | label: Str {
 
 pub data Entry {
   course: Course,
-  lists: List<List<Choice>>,  // An empty one is written as the course's approval.
+  admission: Admission,
   comparisons: List<Comparison>,
   reasons: List<Reason>,
   origin: Origin = :rewritten,
@@ -75,28 +76,37 @@ pub fn rewrite(course: Course, originals: [Original], setting: Setting) -> Entry
   claim if result.is_exact() {
     every original in originals {
       every history: List<Attempt> {
-        admits(result.lists, history) == meets(history, original.rule, setting.transfers)
+        admits(result.admission.all_lists(), history)
+          == meets(history, original.rule, setting.transfers)
       }
     }
   }
 
   // Without staff approval, it admits nobody whom an original refused, whatever the options.
-  claim every original in originals { admits_nobody_new(result.lists, original.rule, setting) }
+  claim every original in originals {
+    admits_nobody_new(result.admission.all_lists(), original.rule, setting)
+  }
 
-  // If it leaves lists out, it ends with its approval, which doesn't stand in for the kept lists.
-  claim if result.is_loosened() { result.lists == result.kept_lists() + lists.nobody() }
-  claim every original in originals { keeps_safety(result.kept_lists(), original.rule, setting) }
-  claim every original in originals { keeps_timing(result.kept_lists(), original.rule, setting) }
+  // It's held just when it leaves lists out, and its approval doesn't stand in for the kept lists.
+  claim result.is_loosened() == (result.admission is :held(_))
+  claim every original in originals {
+    keeps_safety(result.admission.kept_lists(), original.rule, setting)
+  }
+
+  claim every original in originals {
+    keeps_timing(result.admission.kept_lists(), original.rule, setting)
+  }
 
   // Each example is treated as the entry says.
   claim every comparison in result.comparisons {
-    is_truthful(comparison, result.kept_lists(), setting.transfers)
+    is_truthful(comparison, result.admission.kept_lists(), setting.transfers)
   }
 
   // If anyone is newly refused or newly admitted, the original in question has an example of it.
   claim compares_each(result, originals, setting.transfers)
 
-  claim fits(result.lists, setting.limits) and is_lean(result.kept_lists())
+  claim fits(result.admission.all_lists(), setting.limits)
+    and is_lean(result.admission.kept_lists())
 
   // An entry is exact whenever it can be, and otherwise gives reasons that are true.
   claim if are_manageable(originals, setting) and can_be_exact(originals, setting) {
@@ -105,20 +115,21 @@ pub fn rewrite(course: Course, originals: [Original], setting: Setting) -> Entry
 
   claim result.is_exact() == result.reasons.is_empty()
   claim every reason in result.reasons {
-    is_justified(reason, course, result.kept_lists(), originals, setting)
+    is_justified(reason, course, result.admission.kept_lists(), originals, setting)
   }
 
   // Only its size makes it ask for more or less than the originals do together.
   claim if result.reasons.all(reason => reason is :originals_differ) {
-    asks_for_all(result.lists, originals, setting)
+    asks_for_all(result.admission.all_lists(), originals, setting)
   }
 
   // These two reasons close a course to new students, and nothing else does.
   claim if result.reasons.any(reason => reason is :closed | :too_large) {
-    result.lists == lists.nobody()
+    result.admission is :closed
   } else {
-    stays_open(result.kept_lists(), originals, setting)
-      and keeps_a_way_in(course, result.kept_lists(), originals, setting)
+    result.admission is not :closed
+      and stays_open(result.admission.kept_lists(), originals, setting)
+      and keeps_a_way_in(course, result.admission.kept_lists(), originals, setting)
   }
 
   rewrite_in_full(course, originals, setting) catch lists.TooLarge(_) {
@@ -128,14 +139,14 @@ pub fn rewrite(course: Course, originals: [Original], setting: Setting) -> Entry
 
 // The entry for a requirement that's too large to work out.
 fn left_to_staff(course: Course, originals: [Original], setting: Setting) -> Entry {
-  claim result.lists == lists.nobody() and result.reasons == [:too_large]
+  claim result.admission is :closed and result.reasons == [:too_large]
   claim compares_each(result, originals, setting.transfers)
   claim every comparison in result.comparisons {
-    is_truthful(comparison, result.lists, setting.transfers)
+    is_truthful(comparison, lists.nobody(), setting.transfers)
   }
 
   comparisons = compared_by_wording(originals, setting)
-  Entry { course, lists: lists.nobody(), comparisons, reasons: [:too_large] }
+  Entry { course, admission: :closed, comparisons, reasons: [:too_large] }
 }
 
 // Compares a closed course with each original, without making the original's lists.
@@ -175,7 +186,8 @@ inline fn rewrite_in_full(course: Course, originals: [Original], setting: Settin
   prove asks_for_all(required, originals, setting)
   var reasons = obstacles(converted, required, setting.limits)
   proof required_is_best(originals, converted, required, setting)
-  (kept, last_resort) = fitted(course, originals, converted, required, setting)
+  (admission, last_resort) = fitted(course, originals, converted, required, setting)
+  kept = admission.compared_lists()
 
   // The obstacles are facts about the originals, so they're true whatever lists are written.
   prove every reason in reasons { is_justified(reason, course, kept, originals, setting) }
@@ -187,41 +199,52 @@ inline fn rewrite_in_full(course: Course, originals: [Original], setting: Settin
     kept == required and reasons.is_empty() and comparisons.all(it => it.is_same())
   }
 
-  // Students have to wait until staff have checked what was left out.
-  written = if last_resort is some(:left_out(_)) { kept + lists.nobody() } else { kept }
-  Entry { course, lists: written, comparisons, reasons }
+  Entry { course, admission, comparisons, reasons }
 }
 
-// Returns lists that fit, and a reason if making them stricter wasn't enough.
+// Returns an admission that fits, and a reason if making the lists stricter wasn't enough.
 fn fitted(
   course: Course,
   originals: [Original],
   converted: [List<List<Choice>>],
   required: [List<Choice>],
   setting: Setting,
-) -> (List<List<Choice>>, Reason?) {
+) -> (Admission, Reason?) {
   proved require are_converted(originals, converted, setting) and is_lean(required)
   proved require asks_for_all(required, originals, setting)
-  claim if succeeds { fits(result.0, setting.limits) and is_lean(result.0) }
-  claim if succeeds and result.1 is some(:left_out(_)) { fit.has_room(result.0, setting.limits) }
+  claim if succeeds {
+    fits(result.0.all_lists(), setting.limits) and is_lean(result.0.kept_lists())
+  }
+
+  claim if succeeds {
+    match result.0 {
+      :automatic(_) => result.1 is none
+      :held(_) => result.1 is some(:left_out(_))
+      :closed => result.1 is some(:closed)
+    }
+  }
+
   claim if succeeds {
     every original in originals {
-      (result.1 is some(:left_out(_)) or admits_nobody_new(result.0, original.rule, setting))
-        and keeps_safety(result.0, original.rule, setting)
-        and keeps_timing(result.0, original.rule, setting)
+      admits_nobody_new(result.0.all_lists(), original.rule, setting)
+        and keeps_safety(result.0.kept_lists(), original.rule, setting)
+        and keeps_timing(result.0.kept_lists(), original.rule, setting)
     }
   }
 
   claim if are_manageable(originals, setting) { succeeds }
-  claim if fits(required, setting.limits) { succeeds and result.0 == required and result.1 is none }
+  claim if fits(required, setting.limits) {
+    succeeds and result.0 is :automatic(written) and written == required
+  }
+
   claim if succeeds and result.1 is some(reason) {
-    is_justified(reason, course, result.0, originals, setting)
+    is_justified(reason, course, result.0.kept_lists(), originals, setting)
   }
 
   claim if succeeds {
-    result.1 is some(:closed)
-      or (stays_open(result.0, originals, setting)
-        and keeps_a_way_in(course, result.0, originals, setting))
+    result.0 is :closed
+      or (stays_open(result.0.kept_lists(), originals, setting)
+        and keeps_a_way_in(course, result.0.kept_lists(), originals, setting))
   }
 
   ways = ways_in.to(course, required, setting.current)
@@ -232,17 +255,18 @@ fn fitted(
       stricter_is_safe(written, original.rule, setting)
     }
 
-    return (written, none)
+    return (:automatic(written), none)
   }
 
   proof short_histories_are_refused(required, setting.limits.max_lists else 0, ways)
   if setting.may_loosen
       and loosened(course, originals, converted, required, setting) is some(written) {
+    // Students have to wait until staff have checked what was left out.
     omitted = lists.unenforced(required, written)
-    return (written, :left_out(omitted))
+    return (:held(written), :left_out(omitted))
   }
 
-  (lists.nobody(), :closed)
+  (:closed, :closed)
 }
 
 fn loosened(

@@ -70,10 +70,11 @@ spec fn needs_entry(course: Course, source: Source) -> Bool {
 spec fn keeps_the_rules(entry: Entry, source: Source, setting: Setting) -> Bool {
   every earlier, stated in source.requirements {
     if stands_for(entry.course, earlier, source) {
-      (not entry.is_exact() or entries.is_converted(stated.rule, entry.lists, setting))
-        and entries.admits_nobody_new(entry.lists, stated.rule, setting)
-        and entries.keeps_safety(entry.kept_lists(), stated.rule, setting)
-        and entries.keeps_timing(entry.kept_lists(), stated.rule, setting)
+      (not entry.is_exact()
+          or entries.is_converted(stated.rule, entry.admission.all_lists(), setting))
+        and entries.admits_nobody_new(entry.admission.all_lists(), stated.rule, setting)
+        and entries.keeps_safety(entry.admission.kept_lists(), stated.rule, setting)
+        and entries.keeps_timing(entry.admission.kept_lists(), stated.rule, setting)
     }
   }
 }
@@ -88,9 +89,9 @@ spec fn keeps_the_approval(
 ) -> Bool {
   approved.is_as_written(entry, approval) and every earlier, stated in source.requirements {
     if stands_for(entry.course, earlier, source) {
-      approved.skips_only(approval.waived, entry.lists, stated.rule, setting)
-        and entries.keeps_safety(entry.kept_lists(), stated.rule, setting)
-        and entries.keeps_timing(entry.kept_lists(), stated.rule, setting)
+      approved.skips_only(approval.waived, entry.admission.all_lists(), stated.rule, setting)
+        and entries.keeps_safety(entry.admission.kept_lists(), stated.rule, setting)
+        and entries.keeps_timing(entry.admission.kept_lists(), stated.rule, setting)
     }
   }
 }
@@ -105,7 +106,7 @@ spec fn is_sound(entry: Entry, source: Source, setting: Setting) -> Bool {
 spec fn is_same_or_flagged(entry: Entry, rewritten: Entry) -> Bool {
   entry.course == rewritten.course
     and entry.origin == rewritten.origin
-    and entry.lists == rewritten.lists
+    and entry.admission == rewritten.admission
     and entry.comparisons == rewritten.comparisons
     and (entry.reasons == rewritten.reasons or entry.reasons == rewritten.reasons + [:circular])
 }

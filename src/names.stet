@@ -15,9 +15,6 @@ pub fn Names.count(self) -> Size { @spellings.size }
 
 pub fn Names.of(self, course: Course) -> Str { @spellings[course] }
 
-// An empty list admits nobody, but it would have no rows, and so would seem to admit everybody. It
-// gets this as its only choice, which is on no student's history until staff put it there. Each
-// course has its own, so that approval for one doesn't open another.
 pub fn Names.approval_for(self, course: Course) -> Text { "{manual_approval} FOR {@of(course)}" }
 
 const keywords: List<Text> = [

@@ -3,16 +3,6 @@ part of entries
 
 spec fn Entry.is_loosened(self) -> Bool { @reasons.any(reason => reason is :left_out(_)) }
 
-// The entry's lists, less a manual approval that follows others.
-pub spec fn Entry.kept_lists(self) -> [List<Choice>] {
-  is_held = @origin is :approved(_) and @lists.size > 1 and @lists[@lists.size - 1].is_empty()
-  if is_held or (@is_loosened() and not @lists.is_empty()) {
-    @lists[..@lists.size - 1]
-  } else {
-    @lists
-  }
-}
-
 // Each example is treated as the comparison says.
 spec fn is_truthful(
   comparison: Comparison,
@@ -46,7 +36,8 @@ spec fn is_complete(
 
 spec fn compares_each(entry: Entry, originals: [Original], transfers: [Transfer]) -> Bool {
   entry.comparisons.size == originals.size and every at, comparison in entry.comparisons {
-    comparison.original == originals[at] and is_complete(comparison, entry.kept_lists(), transfers)
+    comparison.original == originals[at]
+      and is_complete(comparison, entry.admission.kept_lists(), transfers)
   }
 }
 

@@ -11,7 +11,7 @@ pub fn mistake(refusal: Refusal, names: Names) -> Mistake {
 
 // Each of these has the words that the README gives for its check, and no other check's.
 fn explanation(refusal: Refusal, names: Names) -> Text {
-  lists = refusal.approval.lists
+  lists = refusal.approval.admission.course_lists()
   match refusal.fault {
     :retired => "it's retired, so approve the courses that replaced it"
     :no_entry => "it has no entry, since no requirement applies to it"

@@ -1,6 +1,6 @@
 // The report for the people who approve the catalog.
 import ./entries { Entry, Origin, Reason }
-import ./choices { Attempt, Choice, any_pass, grade_names }
+import ./choices { Attempt, Choice, Grade, any_pass, grade_names }
 import ./lists { max_working_lists }
 import ./names { Names }
 import ./short_names { Shortened }
@@ -33,14 +33,18 @@ pub fn text(catalog: [Entry], source: Source, shortened: [Shortened] = []) -> Te
 fn entry_block(entry: Entry, names: Names) -> Text {
   var text = "\n{names.of(entry.course)} {verdict(entry.origin, names)}.\n"
   for reason in entry.reasons { text.add("  {explanation(reason, names)}\n") }
-  asked = if entry.lists.is_empty() { "nothing." } else { "one course from each list:" }
+  rows = entry.admission.rows(entry.course)
+  asked = if rows.is_empty() { "nothing." } else { "one course from each list:" }
   text.add("  The catalog asks for {asked}\n")
-  for index, list in entry.lists {
-    shown = if list.is_empty() { names.approval_for(entry.course) } else { list_text(list, names) }
-    text.add("    {index + 1}. {shown}\n")
+  for list in rows.chunks_by(row => row.place.list) {
+    shown = list.map(row => {
+      choice_text(row.choice.name(names), row.place.minimum, row.place.is_concurrent)
+    })
+
+    text.add("    {list[0].place.list + 1}. {shown.join(" or ")}\n")
   }
 
-  admitted = if entry.lists.last() is some([]) { "admitted if approved" } else { "admitted now" }
+  admitted = if entry.admission.needs_staff() { "admitted if approved" } else { "admitted now" }
   for comparison in entry.comparisons {
     original = comparison.original
     text.add("  Original: {names.of(original.course)} requires {original.wording}\n")
@@ -81,12 +85,12 @@ fn explanation(reason: Reason, names: Names) -> Text {
 }
 
 pub fn list_text(list: [Choice], names: Names) -> Text {
-  list
-    .map(choice => {
-      minimum = if choice.minimum == any_pass { "" } else { " min {grade_names[choice.minimum]}" }
-      "{names.of(choice.course)}{minimum}{if choice.is_concurrent { " concurrent" } else { "" }}"
-    })
-    .join(" or ")
+  list.map(it => choice_text(names.of(it.course), it.minimum, it.is_concurrent)).join(" or ")
+}
+
+fn choice_text(name: Str, minimum: Grade, is_concurrent: Bool) -> Text {
+  grade = if minimum == any_pass { "" } else { " min {grade_names[minimum]}" }
+  "{name}{grade}{if is_concurrent { " concurrent" } else { "" }}"
 }
 
 pub fn history_text(history: [Attempt], names: Names) -> Text {

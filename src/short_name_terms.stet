@@ -1,25 +1,16 @@
 // The terms that the claims on shortening use.
 part of short_names
 
-spec fn has_row(entry: Entry, row: Row) -> Bool {
-  place = row.place
-  place.course == entry.course and place.list < entry.lists.size and match row.choice {
-    :course(course) => entry.lists[place.list].has(Choice {
-      course,
-      minimum: place.minimum,
-      is_concurrent: place.is_concurrent,
-    })
-    :approval(course) => entry.lists[place.list].size == 0
-      and place == Place { course, list: place.list }
+spec fn is_choice(catalog: [Entry], item: Item, place: Place) -> Bool {
+  any entry in catalog {
+    entry.admission.has_row(entry.course, Row { choice: item, place })
   }
 }
 
-spec fn is_choice(catalog: [Entry], item: Item, place: Place) -> Bool {
-  any entry in catalog { has_row(entry, Row { choice: item, place }) }
-}
-
 spec fn has_rows(catalog: [Entry], item: Item) -> Bool {
-  any entry in catalog { item == :course(entry.course) and entry.lists.size > 0 }
+  any entry in catalog {
+    item == :course(entry.course) and entry.admission.all_lists().size > 0
+  }
 }
 
 // The item is in the `course` column or the `choice` column.

@@ -2,7 +2,7 @@
 part short_name_terms
 
 import unicode
-import ./choices { Choice, Course, Grade, any_pass }
+import ./admission { Item, Place, Row }
 import ./entries { Entry }
 import ./fit { Limit }
 import ./names { Names, key_of }
@@ -13,14 +13,6 @@ pub data Shortened { full: Text, short: Text }
 pub type Problem = nothing_left(full: Text) | clash(short: Text, full: List<Text>)
 
 pub data Refused { problems: List<Problem> }
-
-// A course, or the manual approval for one.
-type Item = course(Course) | approval(Course)
-
-// A row of the catalog, apart from its choice.
-data Place { course: Course, list: Size, minimum: Grade = any_pass, is_concurrent: Bool = false }
-
-data Row { choice: Item, place: Place }
 
 // What an item does in the catalog.
 data Role { name: Text, is_current: Bool, has_rows: Bool, choice_in: List<Place> }
@@ -129,13 +121,6 @@ fn Role.new_name(self, most: Limit) -> Str {
   if @is_in_catalog() { cut(@name, most) } else { @name }
 }
 
-fn Item.name(self, names: Names) -> Text {
-  match self {
-    :course(course) => names.of(course)
-    :approval(course) => names.approval_for(course)
-  }
-}
-
 // Every course in the input, and the manual approval of each.
 fn all_items(names: Names) -> List<Item> {
   claim every course in 0..names.count() {
@@ -154,7 +139,8 @@ fn roles_in(catalog: [Entry], source: Source) -> List<Role> {
   }
 
   current = source.current_courses()
-  with_rows = Set.of(catalog.filter(entry => not entry.lists.is_empty()).map(entry => entry.course))
+  listed = catalog.filter(entry => entry.admission.list_count() > 0)
+  with_rows = Set.of(listed.map(entry => entry.course))
   by_choice = places_by_choice(catalog)
   all_items(source.names).map(item => Role {
     name: item.name(source.names),
@@ -171,7 +157,7 @@ fn places_by_choice(catalog: [Entry]) -> Map<Item, List<Place>> {
     }
   }
 
-  rows = catalog.flat_map(entry => rows_of(entry))
+  rows = catalog.flat_map(entry => entry.admission.rows(entry.course))
   var places = Map<Item, List<Place>>()
   for at, row in rows {
     invariant every item: Item {
@@ -184,26 +170,6 @@ fn places_by_choice(catalog: [Entry]) -> Map<Item, List<Place>> {
   }
 
   places
-}
-
-fn rows_of(entry: Entry) -> List<Row> {
-  claim every row: Row { result.has(row) == has_row(entry, row) }
-
-  var rows = List<Row>()
-  for index, list in entry.lists {
-    invariant every row: Row {
-      rows.has(row) == (row.place.list < index and has_row(entry, row))
-    }
-
-    place = Place { course: entry.course, list: index }
-    if list.is_empty() { rows.push(Row { choice: :approval(entry.course), place }) }
-    rows.append(list.map(it => Row {
-      choice: :course(it.course),
-      place: Place { ..place, minimum: it.minimum, is_concurrent: it.is_concurrent },
-    }))
-  }
-
-  rows
 }
 
 pub fn Problem.message(self) -> Text {

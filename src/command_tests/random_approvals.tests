@@ -10,6 +10,7 @@ import ../entries { Entry }
 import ../main
 import ../test_helpers/model { registers }
 import ../test_helpers/report_checks
+import ../test_helpers/sample_lists { admission_of }
 
 test "random approvals are refused or written as the model says" (seed: u64) with scenarios {
   scenarios.run(main.main, autostart: false, () => {
@@ -73,9 +74,9 @@ fn catalog_of(input: Str, flags: Flags) -> List<Written> {
 fn circular_in(catalog: [Written], college: College) -> List<Int> {
   bare = catalog.map(it => Entry {
     course: it.course,
-    lists: it.lists.map(list => list.map(offer => {
+    admission: admission_of(it.lists.map(list => list.map(offer => {
       Choice { course: offer.course, is_concurrent: offer.standard.is_concurrent }
-    })),
+    }))),
     comparisons: [],
     reasons: [],
   })

@@ -1,5 +1,6 @@
 // Lists for the tests of one module, written by hand or drawn at random.
 import random
+import ../admission { Admission }
 import ../choices { Choice, Course }
 import ../lists
 import ../ways_in { WaysIn }
@@ -16,6 +17,12 @@ pub fn lists_of(courses: [List<Course>]) -> List<List<Choice>> {
 
 pub fn courses_of(required: [List<Choice>]) -> List<List<Course>> {
   required.map(list => list.map(choice => choice.course))
+}
+
+// In the models, an empty list stands for the manual approval.
+pub fn admission_of(required: [List<Choice>]) -> Admission {
+  kept = required.filter(list => not list.is_empty())
+  if kept == required { :automatic(kept) } else if kept.is_empty() { :closed } else { :held(kept) }
 }
 
 // Draws `count` lists from the first `courses` courses, and keeps those that aren't redundant.

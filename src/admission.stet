@@ -1,0 +1,88 @@
+// What an entry asks of a student, and the rows that say so in the catalog.
+//
+// A course's manual approval is a choice that's on no student's history until staff put it there.
+// It's always alone in the last list. Each course has its own, so that one doesn't open another.
+part admission_terms
+
+import ./choices { Choice, Course, Grade, any_pass }
+import ./lists
+import ./names { Names }
+
+// A list with no choices would have no rows, and so would seem to admit everybody.
+pub type CourseLists = List<List<Choice>> where it.all(list => not list.is_empty())
+
+pub type Admission =
+  | automatic(CourseLists)  // One course from each list is enough.
+  | held(CourseLists)       // It takes those, and the manual approval too.
+  | closed                  // It takes the manual approval alone, so staff check everything.
+
+// What a row can ask for: a course, or the manual approval for one.
+pub type Item = course(Course) | approval(Course)
+
+// A row of the catalog, apart from its choice.
+pub data Place {
+  course: Course,
+  list: Size,
+  minimum: Grade = any_pass,
+  is_concurrent: Bool = false,
+}
+
+pub data Row { choice: Item, place: Place }
+
+const no_lists: List<List<Choice>> = lists.everyone()
+const unsatisfiable: List<List<Choice>> = lists.nobody()
+
+pub fn Admission.needs_staff(self) -> Bool { self is not :automatic(_) }
+
+pub fn Admission.course_lists(self) -> [List<Choice>] {
+  match self {
+    :automatic(written) | :held(written) => written
+    :closed => no_lists
+  }
+}
+
+// This counts the manual approval's list, as --max-lists does.
+pub fn Admission.list_count(self) -> Int {
+  claim result == @all_lists().size
+
+  @course_lists().size + if @needs_staff() { 1 } else { 0 }
+}
+
+// The lists to compare with an original. A held course is compared for students who have its
+// approval, and a closed one for those who don't.
+pub fn Admission.compared_lists(self) -> [List<Choice>] {
+  claim result == @kept_lists()
+
+  if self is :closed { unsatisfiable } else { @course_lists() }
+}
+
+// The course's rows, in the catalog's order.
+pub fn Admission.rows(self, course: Course) -> List<Row> {
+  claim every row: Row { result.has(row) == @has_row(course, row) }
+
+  written = @course_lists()
+  var rows = List<Row>()
+  for index, list in written {
+    invariant every row: Row {
+      rows.has(row) == (row.place.list < index and @has_row(course, row))
+    }
+
+    rows.append(list.map(it => Row {
+      choice: :course(it.course),
+      place: Place { course, list: index, minimum: it.minimum, is_concurrent: it.is_concurrent },
+    }))
+  }
+
+  if @needs_staff() {
+    rows.push(Row { choice: :approval(course), place: Place { course, list: written.size } })
+  }
+
+  rows
+}
+
+pub fn Item.name(self, names: Names) -> Text {
+  match self {
+    :course(course) => names.of(course)
+    :approval(course) => names.approval_for(course)
+  }
+}
