@@ -56,25 +56,31 @@ pub fn Admission.compared_lists(self) -> [List<Choice>] {
   if self is :closed { unsatisfiable } else { @course_lists() }
 }
 
-// The course's rows, in the catalog's order.
-pub fn Admission.rows(self, course: Course) -> List<Row> {
-  claim every row: Row { result.has(row) == @has_row(course, row) }
-
-  written = @course_lists()
-  var rows = List<Row>()
-  for index, list in written {
-    invariant every row: Row {
-      rows.has(row) == (row.place.list < index and @has_row(course, row))
-    }
-
-    rows.append(list.map(it => Row {
-      choice: :course(it.course),
-      place: Place { course, list: index, minimum: it.minimum, is_concurrent: it.is_concurrent },
-    }))
+// The rows of one of the course's lists, in the catalog's order.
+pub fn Admission.rows(self, course: Course, list: Size) -> List<Row> {
+  require list < @list_count()
+  claim every row: Row {
+    result.has(row) == (row.place.list == list and @has_row(course, row))
   }
 
-  if @needs_staff() {
-    rows.push(Row { choice: :approval(course), place: Place { course, list: written.size } })
+  place = Place { course, list }
+  chosen = @course_lists().get(list) else return [Row { choice: :approval(course), place }]
+  chosen.map(it => Row {
+    choice: :course(it.course),
+    place: Place { ..place, minimum: it.minimum, is_concurrent: it.is_concurrent },
+  })
+}
+
+pub fn Admission.all_rows(self, course: Course) -> List<Row> {
+  claim every row: Row { result.has(row) == @has_row(course, row) }
+
+  var rows = List<Row>()
+  for list in 0..@list_count() {
+    invariant every row: Row {
+      rows.has(row) == (row.place.list < list and @has_row(course, row))
+    }
+
+    rows.append(@rows(course, list))
   }
 
   rows

@@ -9,13 +9,17 @@ fn approval_in(list: Size) -> Row {
   Row { choice: :approval(0), place: Place { course: 0, list } }
 }
 
+fn rows_of(admission: Admission) -> List<List<Row>> {
+  List.filled_by(admission.list_count(), list => admission.rows(0, list))
+}
+
 test "the manual approval is alone in the last list, if staff are needed" {
-  expect Admission.automatic([a_or_b]).rows(0) == course_rows
-  expect Admission.held([a_or_b]).rows(0) == course_rows + [approval_in(1)]
-  expect Admission.closed.rows(0) == [approval_in(0)]
+  expect rows_of(:automatic([a_or_b])) == [course_rows]
+  expect rows_of(:held([a_or_b])) == [course_rows, [approval_in(1)]]
+  expect rows_of(:closed) == [[approval_in(0)]]
 }
 
 test "only a course that's open to everyone has no rows" {
-  expect Admission.automatic([]).rows(0).is_empty()
+  expect rows_of(:automatic([])).is_empty()
   expect CourseLists.of([a_or_b, []]) is none
 }

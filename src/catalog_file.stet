@@ -12,15 +12,14 @@ pub fn text(catalog: [Entry], names: Names, max_name: Limit? = none) -> Text {
   for entry in catalog {
     course = cut(names.of(entry.course), max_name)
     status = entry.status().label
-    for row in entry.admission.rows(entry.course) {
-      writer.write_row([
-        course,
-        status,
-        "{row.place.list + 1}",
-        cut(row.choice.name(names), max_name),
-        grade_names[row.place.minimum],
-        if row.place.is_concurrent { "yes" } else { "no" },
-      ])
+    for list in 0..entry.admission.list_count() {
+      number = "{list + 1}"
+      for row in entry.admission.rows(entry.course, list) {
+        choice = row.choice.name(names)
+        grade = grade_names[row.place.minimum]
+        concurrent = if row.place.is_concurrent { "yes" } else { "no" }
+        writer.write_row([course, status, number, cut(choice, max_name), grade, concurrent])
+      }
     }
   }
 

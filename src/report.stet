@@ -33,15 +33,15 @@ pub fn text(catalog: [Entry], source: Source, shortened: [Shortened] = []) -> Te
 fn entry_block(entry: Entry, names: Names) -> Text {
   var text = "\n{names.of(entry.course)} {verdict(entry.origin, names)}.\n"
   for reason in entry.reasons { text.add("  {explanation(reason, names)}\n") }
-  rows = entry.admission.rows(entry.course)
-  asked = if rows.is_empty() { "nothing." } else { "one course from each list:" }
+  list_count = entry.admission.list_count()
+  asked = if list_count == 0 { "nothing." } else { "one course from each list:" }
   text.add("  The catalog asks for {asked}\n")
-  for list in rows.chunks_by(row => row.place.list) {
-    shown = list.map(row => {
+  for list in 0..list_count {
+    shown = entry.admission.rows(entry.course, list).map(row => {
       choice_text(row.choice.name(names), row.place.minimum, row.place.is_concurrent)
     })
 
-    text.add("    {list[0].place.list + 1}. {shown.join(" or ")}\n")
+    text.add("    {list + 1}. {shown.join(" or ")}\n")
   }
 
   admitted = if entry.admission.needs_staff() { "admitted if approved" } else { "admitted now" }

@@ -157,7 +157,7 @@ fn places_by_choice(catalog: [Entry]) -> Map<Item, List<Place>> {
     }
   }
 
-  rows = catalog.flat_map(entry => entry.admission.rows(entry.course))
+  rows = catalog.flat_map(entry => entry.admission.all_rows(entry.course))
   var places = Map<Item, List<Place>>()
   for at, row in rows {
     invariant every item: Item {
