@@ -1,16 +1,9 @@
 // Reads an `approve` statement, in which staff give a course's lists themselves.
-import ./admission { Admission }
 import ./choices { Choice, Course }
 import ./names { Names }
+import ./source { Approval }
 import ./tokens { Statement }
 import ./wording
-
-pub data Approval {
-  course: Course,
-  line: Int,
-  waived: List<Course> = [],
-  admission: Admission = :automatic([]),
-}
 
 // "APPROVE 101 requires ..." and "Approve becomes ..." are about a course with that name.
 pub fn is_next(input: Statement) -> Bool {

@@ -2,7 +2,6 @@
 part acceptable
 
 import ./admission { Admission }
-import ./approvals { Approval }
 import ./choices { Attempt, Choice, Course, best_grade }
 import ./entries { Comparison, Entry, Original, Setting, is_converted, keeps_safety, keeps_timing }
 import ./examples
@@ -11,6 +10,7 @@ import ./lists { admits, is_lean }
 import ./loosen
 import ./requirements { Rule, meets }
 import ./safety
+import ./source { Approval }
 
 // Why an approval is refused. A list is given by its position. It takes the whole catalog to find
 // the first two and the last.

@@ -1,10 +1,10 @@
 import ./catalog
-import ./source
+import ./reader
 import ./test_helpers/inputs { originals_in }
 
 // The entry for the file's one approval. All of the file's requirements are its originals.
 fn entry_in(text: Str, limits: Limits = Limits {}) -> Entry {
-  input = source.read(text) catch _ { panic("the test's input is well formed") }
+  input = reader.read(text) catch _ { panic("the test's input is well formed") }
   entry(input.approvals.values()[0], originals_in(input), catalog.setting_for(input, limits))
 }
 

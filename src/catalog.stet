@@ -1,14 +1,13 @@
 // The new catalog: an entry for each current course that has a requirement.
 part lineage
 
-import ./approvals { Approval }
 import ./approved { Refusal }
 import ./choices { Course }
 import ./deadlocks
 import ./entries { Entry, Original, Setting }
 import ./fit { Limits }
 import ./safety
-import ./source { Source }
+import ./source { Approval, Source }
 
 pub data Refused { refusals: List<Refusal> }
 

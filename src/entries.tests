@@ -1,9 +1,9 @@
 import ./catalog
-import ./source
+import ./reader
 import ./test_helpers/inputs { originals_in }
 
 test "the example for a requirement that's too large has no needless course" {
-  input = source.read("N requires (P or Q) and Q and Old min C and New\nOld becomes New")
+  input = reader.read("N requires (P or Q) and Q and Old min C and New\nOld becomes New")
   closed = left_to_staff(0, originals_in(input), catalog.setting_for(input))
   example = closed.comparisons[0].now_refused[0]
   expect example.map(it => "{input.names.of(it.course)} {it.standing}")

@@ -4,10 +4,10 @@ import system
 import ./catalog
 import ./catalog_file
 import ./fit
+import ./reader
 import ./refusals
 import ./report
 import ./short_names
-import ./source
 import ./tokens { Mistake }
 
 // Rewrites nested entry requirements as choice lists, and reports those that need manual approval.
@@ -30,7 +30,7 @@ const write_failed: u8 = 3
 fn main() -> u8 {
   options = cli.read<Options>("recatalog") catch e { return cli.report(e) }
   text = read_input(options) catch e { return complain(bad_input, "{e}") }
-  input = source.read(text) catch invalid { return refuse(invalid.mistakes, options) }
+  input = reader.read(text) catch invalid { return refuse(invalid.mistakes, options) }
 
   limits = fit.Limits { max_lists: options.max_lists, max_choices: options.max_choices }
   entries = catalog.build(input, limits, may_loosen: options.loosen) catch refused {

@@ -1,7 +1,8 @@
 import ./catalog
+import ./reader
 
 fn report_of(input: Str) -> Text {
-  parsed = source.read(input)
+  parsed = reader.read(input)
   text(catalog.build(parsed), parsed)
 }
 

@@ -11,6 +11,14 @@ pub type Rule = course(Choice) | at_least(needed: Size, parts: List<Rule>)
 // courses from those on its other side.
 pub data Transfer { needs: List<Course>, gives: Course }
 
+// Each course that the rule names, in order.
+pub fn Rule.courses(self) -> List<Course> {
+  match self {
+    :course(choice) => [choice.course]
+    :at_least(_, parts) => parts.flat_map(part => part.courses())
+  }
+}
+
 // Says whom the original requirement admits, under the equivalences.
 pub spec fn meets(history: [Attempt], rule: Rule, transfers: [Transfer]) -> Bool {
   match rule {

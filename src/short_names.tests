@@ -1,7 +1,8 @@
 import ./catalog
+import ./reader
 
 fn shortened_in(input: Str, most: Limit) -> List<Text> {
-  parsed = source.read(input)
+  parsed = reader.read(input)
   shortened(catalog.build(parsed), parsed, most).map(it => "{it.full} -> {it.short}")
 }
 

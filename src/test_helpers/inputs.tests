@@ -1,10 +1,11 @@
 // Reads an input's text, for the tests that don't run the whole command.
 import ../entries { Original }
+import ../reader
 import ../source { Source }
 
 // Each mistake that reading finds, as "LINE: MESSAGE".
 pub fn mistakes_in(text: Str) -> List<Text> {
-  mistakes = { source.read(text).unread_approvals } catch invalid { invalid.mistakes }
+  mistakes = { reader.read(text).unread_approvals } catch invalid { invalid.mistakes }
   mistakes.map(it => "{it.line}: {it.message}")
 }
 
