@@ -1,15 +1,18 @@
 // The new catalog: an entry for each current course that has a requirement.
 part lineage
 
-import ./approved { Refusal }
+import ./approved { Fault, Refusal }
 import ./choices { Course }
-import ./deadlocks
+import ./deadlocks { Prerequisites }
 import ./entries { Entry, Original, Setting }
 import ./fit { Limits }
 import ./safety
 import ./source { Approval, Source }
 
 pub data Refused { refusals: List<Refusal> }
+
+// The originals of each course that needs an entry.
+type Inherited = Map<Course, List<Original>>
 
 // Fails with the first fault of each approval that has one, or if any couldn't be read.
 pub fn build(source: Source, limits: Limits = Limits {}, may_loosen: Bool = false) -> List<Entry> {
@@ -53,16 +56,17 @@ pub fn build(source: Source, limits: Limits = Limits {}, may_loosen: Bool = fals
   }
 
   setting = setting_for(source, limits, may_loosen)
-  var refusals = List<Refusal>()
-  var catalog = all_entries(source, setting, edit refusals)
+  inherited = originals_by_course(source, setting.current)
+  var catalog = rewritten_entries(inherited, source, setting)
+  circular = circular_courses(catalog, inherited, source, setting.current)
   spec unflagged = catalog
-  flag_circular(edit catalog, setting.current)
-  refusals.append(misplaced_approvals(catalog, source, setting.current))
-  if not refusals.is_empty() or not source.unread_approvals.is_empty() { fail Refused { refusals } }
+  flag_circular(edit catalog, circular)
   prove every at, entry in catalog { is_sound(entry, source, setting) } by {
     flagging_is_harmless(entry, unflagged[at], source, setting)
   }
 
+  catalog.append(approved_entries(inherited, circular, source, setting))
+  if not source.unread_approvals.is_empty() { fail Refused { refusals: [] } }
   catalog.sort_by(entry => source.names.of(entry.course))
   catalog
 }
@@ -82,99 +86,152 @@ pub fn setting_for(
   }
 }
 
-fn all_entries(source: Source, setting: Setting, edit refusals: List<Refusal>) -> List<Entry> {
-  proved require every course: Course { setting.current.has(course) == source.is_current(course) }
-  claim every course: Course {
-    result.count(it => it.course == course) == if needs_entry(course, source) { 1 } else { 0 }
+fn originals_by_course(source: Source, current: Set<Course>) -> Inherited {
+  proved require every course: Course { current.has(course) == source.is_current(course) }
+  claim every course: Course { result.has(course) == needs_entry(course, source) }
+  claim every course, originals in result {
+    originals == originals_of(course, source) and has_all_stated(originals, course, source)
   }
 
-  claim if source.approvals.is_empty() { refusals.size == old refusals.size }
-  claim every entry in result { is_sound(entry, source, setting) or not refusals.is_empty() }
+  var inherited = Inherited()
+  for course in current {
+    invariant every it: Course {
+      inherited.has(it) == (needs_entry(it, source) and not _rest.has(it))
+    }
+
+    originals = originals_of(course, source)
+    prove has_all_stated(originals, course, source)
+    if originals.any(it => source.requirements.has(it.course)) { inherited[course] = originals }
+  }
+
+  inherited
+}
+
+// The entries of the courses that have no approval.
+fn rewritten_entries(inherited: Inherited, source: Source, setting: Setting) -> List<Entry> {
+  proved require every course, originals in inherited { has_all_stated(originals, course, source) }
+  claim every course: Course {
+    result.count(it => it.course == course)
+      == if inherited.has(course) and not source.approvals.has(course) { 1 } else { 0 }
+  }
+
   claim every entry in result {
-    source.approvals.has(entry.course)
-      or entry == entries.rewrite(entry.course, originals_of(entry.course, source), setting)
+    is_sound(entry, source, setting)
+      and inherited.get(entry.course) is some(originals)
+      and entry == entries.rewrite(entry.course, originals, setting)
   }
 
   var catalog = List<Entry>()
-  for course in setting.current {
+  for course, originals in inherited {
     // The courses so far have their entries, and no other does.
     invariant every it: Course {
       catalog.count(entry => entry.course == it)
-        == if needs_entry(it, source) and not _rest.has(it) { 1 } else { 0 }
+        == if inherited.has(it) and not source.approvals.has(it) and not _rest.has(it) {
+          1
+        } else {
+          0
+        }
     }
 
-    if entry_for(course, source, setting, edit refusals) is some(entry) { catalog.push(entry) }
+    if not source.approvals.has(course) {
+      catalog.push(entries.rewrite(course, originals, setting))
+    }
   }
 
   catalog
 }
 
-fn entry_for(
-  course: Course,
+// Loops are found before the approvals are checked, so each counts as written. That way one isn't
+// blamed for a loop that another, which is refused, would have mended.
+fn circular_courses(
+  rewritten: [Entry],
+  inherited: Inherited,
+  source: Source,
+  current: Set<Course>,
+) -> Set<Course> {
+  var catalog = rewritten.map(it => Prerequisites.of(it.course, it.admission))
+  for course, approval in source.approvals {
+    if inherited.has(course) { catalog.push(Prerequisites.of(course, approval.admission)) }
+  }
+
+  // The search is quickest in the file's order, where a course mostly follows its prerequisites.
+  catalog.sort_by_int(it => it.course)
+  deadlocks.circular_courses(catalog, current)
+}
+
+// Has an entry for each approval, or else fails with all that are refused.
+fn approved_entries(
+  inherited: Inherited,
+  circular: Set<Course>,
   source: Source,
   setting: Setting,
-  edit refusals: List<Refusal>,
-) -> Entry? {
-  claim (result is not none) == has_requirement(course, source)
-  claim refusals.size >= old refusals.size
-  claim source.approvals.has(course) or refusals.size == old refusals.size
-  claim if result is some(entry) {
-    entry.course == course
-      and (is_sound(entry, source, setting) or not refusals.is_empty())
-      and (source.approvals.has(course)
-        or entry == entries.rewrite(course, originals_of(course, source), setting))
-  }
-
-  originals = originals_of(course, source)
-  prove every earlier, stated in source.requirements {
-    if stands_for(course, earlier, source) {
-      originals.has(Original { course: earlier, rule: stated.rule, wording: stated.wording })
+) -> List<Entry> {
+  proved require every course, originals in inherited { has_all_stated(originals, course, source) }
+  claim if source.approvals.is_empty() { succeeds }
+  claim if succeeds {
+    every course: Course {
+      result.count(it => it.course == course) == if source.approvals.has(course) { 1 } else { 0 }
     }
   }
 
-  if not originals.any(original => source.requirements.has(original.course)) { return none }
-  approval = source.approvals.get(course) else return entries.rewrite(course, originals, setting)
-  approved.entry(approval, originals, setting) catch fault {
-    refusals.push(Refusal { approval, fault })
-
-    // This is never written. It's only for finding loops through other approvals.
-    Entry { course, admission: approval.admission, comparisons: [], reasons: [] }
-  }
-}
-
-// Refuses the approvals that have no entry, or a circular one.
-fn misplaced_approvals(catalog: [Entry], source: Source, current: Set<Course>) -> List<Refusal> {
-  claim if source.approvals.is_empty() { result.is_empty() }
-  claim if result.is_empty() {
-    every course, _ in source.approvals { catalog.any(entry => entry.course == course) }
+  claim if succeeds {
+    every course, _ in source.approvals { inherited.has(course) and not circular.has(course) }
   }
 
-  claim if result.is_empty() {
-    every entry in catalog {
-      if source.approvals.has(entry.course) and entry.origin is :approved(_) {
-        not entry.reasons.has(:circular)
+  claim if succeeds {
+    every entry in result {
+      source.approvals.has(entry.course)
+        and is_sound(entry, source, setting)
+        and entry.reasons.is_empty()
+    }
+  }
+
+  var catalog = List<Entry>(), refusals = List<Refusal>()
+  for _, approval in source.approvals {
+    invariant refusals.is_empty() or not source.approvals.is_empty()
+    invariant if refusals.is_empty() {
+      every it: Course {
+        catalog.count(entry => entry.course == it)
+          == if source.approvals.has(it) and not _rest.has(it) { 1 } else { 0 }
       }
     }
+
+    invariant if refusals.is_empty() {
+      every it, _ in source.approvals {
+        _rest.has(it) or (inherited.has(it) and not circular.has(it))
+      }
+    }
+
+    catalog.push(approved_entry(approval, inherited, circular, setting)) catch fault {
+      refusals.push(Refusal { approval, fault })
+    }
   }
 
-  listed = Set.of(catalog.map(entry => entry.course))
-  flagged = catalog.filter(entry => entry.status() == :approved and entry.reasons.has(:circular))
-  circular = Set.of(flagged.map(entry => entry.course))
-  source.approvals.filter_map((course, approval) => {
-    if not current.has(course) { return Refusal { approval, fault: :retired } }
-    if not listed.has(course) { return Refusal { approval, fault: :no_entry } }
-    if circular.has(course) { Refusal { approval, fault: :circular } } else { none }
-  })
+  if not refusals.is_empty() { fail Refused { refusals } }
+  catalog
 }
 
-fn flag_circular(edit catalog: List<Entry>, current: Set<Course>) {
+// Fails with the approval's first fault, in the README's order.
+fn approved_entry(
+  approval: Approval,
+  inherited: Inherited,
+  circular: Set<Course>,
+  setting: Setting,
+) -> Entry {
+  if not setting.current.has(approval.course) { fail Fault.retired }
+  originals = inherited.get(approval.course) else fail Fault.no_entry
+  entry = approved.entry(approval, originals, setting)
+  if circular.has(approval.course) { fail Fault.circular }
+  entry
+}
+
+fn flag_circular(edit catalog: List<Entry>, circular: Set<Course>) {
   claim catalog.size == old catalog.size
   claim every at, entry in catalog { is_same_or_flagged(entry, (old catalog)[at]) }
   claim every it: Course {
     catalog.count(entry => entry.course == it) == (old catalog).count(entry => entry.course == it)
   }
 
-  circular = deadlocks.circular_courses(catalog, current)
   for edit entry in catalog {
     if circular.has(entry.course) { entry.reasons.push(:circular) }
   }

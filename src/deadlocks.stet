@@ -1,11 +1,18 @@
 // Finds courses that no new student can ever enter, because their prerequisites lead back to them.
 // That happens when a course is combined with its own prerequisite.
 import graph
+import ./admission { Admission }
 import ./choices { Choice, Course }
-import ./entries { Entry }
+
+// An entry's lists of courses. A manual approval never makes a loop, since staff can grant it.
+pub data Prerequisites { course: Course, lists: [List<Choice>] }
+
+pub fn Prerequisites.of(course: Course, admission: Admission) -> Prerequisites {
+  Prerequisites { course, lists: admission.course_lists() }
+}
 
 // Leaves out the courses that merely come after such a loop, since mending the loop frees them.
-pub fn circular_courses(catalog: [Entry], current: Set<Course>) -> Set<Course> {
+pub fn circular_courses(catalog: [Prerequisites], current: Set<Course>) -> Set<Course> {
   var circular = Set<Course>()
   for members in blocked_loops(catalog, current) {
     if members.size == catalog.size { return Set.of(members.map(entry => entry.course)) }
@@ -19,17 +26,17 @@ pub fn circular_courses(catalog: [Entry], current: Set<Course>) -> Set<Course> {
 }
 
 // Groups of entries that a new student can't reach, and that all wait for each other.
-fn blocked_loops(catalog: [Entry], current: Set<Course>) -> List<List<Entry>> {
+fn blocked_loops(catalog: [Prerequisites], current: Set<Course>) -> List<List<Prerequisites>> {
   reachable = reachable_courses(catalog, current)
   positions = Map.of_pairs(List.filled_by(catalog.size, at => (catalog[at].course, at)))
   waits_for = graph.Graph.of(catalog, (edit edges, entry) => {
-    for list in entry.admission.course_lists() {
+    for list in entry.lists {
       if list.any(choice => reachable.has(choice.course)) { continue }
       edges.add_all(list.filter_map(choice => positions.get(choice.course)))
     }
   })
 
-  var loops = Map<Int, List<Entry>>()
+  var loops = Map<Int, List<Prerequisites>>()
   for at, cycle in waits_for.cycles() {
     if cycle is some(number) { loops.get_or_insert(number, []).push(catalog[at]) }
   }
@@ -37,8 +44,8 @@ fn blocked_loops(catalog: [Entry], current: Set<Course>) -> List<List<Entry>> {
   loops.values()
 }
 
-// Follows a new student who takes all that they can, term after term, with any approval they need.
-fn reachable_courses(catalog: [Entry], current: Set<Course>) -> Set<Course> {
+// Follows a new student who takes all that they can, term after term.
+fn reachable_courses(catalog: [Prerequisites], current: Set<Course>) -> Set<Course> {
   var finished = current.difference(Set.of(catalog.map(entry => entry.course)))
   loop {
     term = next_term(catalog, finished)
@@ -49,13 +56,12 @@ fn reachable_courses(catalog: [Entry], current: Set<Course>) -> Set<Course> {
 
 // This starts from every course and drops those that are refused, so that a lecture and a lab that
 // need each other alongside both stay.
-fn next_term(catalog: [Entry], finished: Set<Course>) -> Set<Course> {
+fn next_term(catalog: [Prerequisites], finished: Set<Course>) -> Set<Course> {
   var term = Set.of(catalog.map(entry => entry.course)).difference(finished)
   loop {
     size_before = term.size
     for entry in catalog {
-      if term.has(entry.course)
-          and not entry.admission.course_lists().all(list => is_open(list, finished, term)) {
+      if term.has(entry.course) and not entry.lists.all(list => is_open(list, finished, term)) {
         _ = term.swap_remove(entry.course)
       }
     }

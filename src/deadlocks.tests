@@ -7,12 +7,10 @@ const everything = 15  // A group of courses is a bit for each.
 fn is_in(course: Course, group: Int) -> Bool { ((group >> course) & 1) == 1 }
 
 // No term can start on the group, even for a student who has finished every other course.
-fn is_stuck(group: Int, catalog: [Entry]) -> Bool {
+fn is_stuck(group: Int, catalog: [Prerequisites]) -> Bool {
   for term in 1..=everything {
     if (term & group) != term { continue }
-    lists = catalog
-      .filter(entry => is_in(entry.course, term))
-      .flat_map(entry => entry.admission.course_lists())
+    lists = catalog.filter(entry => is_in(entry.course, term)).flat_map(entry => entry.lists)
     if lists.all(list => list.any(it => {
       not is_in(it.course, group) or (it.is_concurrent and is_in(it.course, term))
     })) {
@@ -24,13 +22,12 @@ fn is_stuck(group: Int, catalog: [Entry]) -> Bool {
 }
 
 // Each member leads to every member, by lists that have no choice outside the group.
-fn is_loop(group: Int, catalog: [Entry]) -> Bool {
+fn is_loop(group: Int, catalog: [Prerequisites]) -> Bool {
   catalog.filter(entry => is_in(entry.course, group)).all(start => {
     var reached = 0
     for _ in 0..count {
       for entry in catalog.filter(it => it.course == start.course or is_in(it.course, reached)) {
-        for list in entry.admission.course_lists()
-            .filter(list => list.all(it => is_in(it.course, group))) {
+        for list in entry.lists.filter(list => list.all(it => is_in(it.course, group))) {
           for choice in list { reached |= 1 << choice.course }
         }
       }
@@ -41,15 +38,14 @@ fn is_loop(group: Int, catalog: [Entry]) -> Bool {
 }
 
 test "the circular courses are those in a loop that's stuck by itself" (seed: u64) {
-  var rng = random.new(seed), catalog = List<Entry>()
-  for course in 0..count {
-    lists = List.filled_by(rng.below(3), _ => List.filled_by((rng.below(6) + 2) / 3, _ => {
+  var rng = random.new(seed)
+  admissions = List.filled_by(count, _ => {
+    admission_of(List.filled_by(rng.below(3), _ => List.filled_by((rng.below(6) + 2) / 3, _ => {
       Choice { course: rng.below(count), is_concurrent: rng.below(2) == 0 }
-    }))
+    })))
+  })
 
-    catalog.push(Entry { course, admission: admission_of(lists), comparisons: [], reasons: [] })
-  }
-
+  catalog = List.filled_by(count, course => Prerequisites.of(course, admissions[course]))
   var expected = 0
   for group in 1..=everything {
     if is_loop(group, catalog) and is_stuck(group, catalog) { expected |= group }

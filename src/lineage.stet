@@ -57,6 +57,14 @@ spec fn is_open_half_of(course: Course, original: Original, source: Source) -> B
     and was_open(course, original.course, source)
 }
 
+spec fn has_all_stated(originals: [Original], course: Course, source: Source) -> Bool {
+  every earlier, stated in source.requirements {
+    if stands_for(course, earlier, source) {
+      originals.has(Original { course: earlier, rule: stated.rule, wording: stated.wording })
+    }
+  }
+}
+
 spec fn has_requirement(course: Course, source: Source) -> Bool {
   any earlier, _ in source.requirements { stands_for(course, earlier, source) }
 }

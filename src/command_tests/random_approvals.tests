@@ -5,8 +5,7 @@ import ../test_helpers/approval_model
 import ../test_helpers/catalog_checks { Flags, Written }
 import ../choices { Choice, Course }
 import ../test_helpers/colleges { College, course_count }
-import ../deadlocks
-import ../entries { Entry }
+import ../deadlocks { Prerequisites }
 import ../main
 import ../test_helpers/model { registers }
 import ../test_helpers/report_checks
@@ -72,15 +71,11 @@ fn catalog_of(input: Str, flags: Flags) -> List<Written> {
 
 // This borrows the program's search for loops, which has a model of its own in deadlocks.tests.
 fn circular_in(catalog: [Written], college: College) -> List<Int> {
-  bare = catalog.map(it => Entry {
-    course: it.course,
-    admission: admission_of(it.lists.map(list => list.map(offer => {
-      Choice { course: offer.course, is_concurrent: offer.standard.is_concurrent }
-    }))),
-    comparisons: [],
-    reasons: [],
-  })
+  admissions = catalog.map(it => admission_of(it.lists.map(list => list.map(offer => {
+    Choice { course: offer.course, is_concurrent: offer.standard.is_concurrent }
+  }))))
 
+  bare = List.filled_by(catalog.size, at => Prerequisites.of(catalog[at].course, admissions[at]))
   current = Set.of(college.current().map(it => Course(it)))
   deadlocks.circular_courses(bare, current).map(it => Int(it))
 }
