@@ -1,6 +1,6 @@
-import ./reader
+import ./test_helpers/inputs { source_of }
 
-fn approval_in(text: Str) -> Approval { reader.read("{text}\nZ requires Y").approvals.values()[0] }
+fn approval_in(text: Str) -> Approval { source_of("{text}\nZ requires Y").approvals.values()[0] }
 
 fn mistake_in(text: Str) -> Text {
   var known = Names.new()
@@ -22,7 +22,7 @@ test "each indented line is one list, whatever its number" {
 }
 
 test "a name that ends a line doesn't take the next list's number" {
-  input = reader.read("approve N\n  1. A\n  2. B\nN requires A and B")
+  input = source_of("approve N\n  1. A\n  2. B\nN requires A and B")
   expect input.unchanged_courses().map(it => input.names.of(it)) == ["N", "A", "B"]
 }
 
@@ -74,7 +74,7 @@ test "a course may still be named 'approve' or 'waiving'" {
     "approve and waiving become A",
   )
 
-  expect reader.read("{statement}\nZ requires approve").approvals.is_empty()
+  expect source_of("{statement}\nZ requires approve").approvals.is_empty()
   expect approval_in("approve approve waiving waiving")
     == Approval { course: 0, line: 1, waived: [1] }
 }

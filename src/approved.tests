@@ -1,10 +1,9 @@
 import ./catalog
-import ./reader
-import ./test_helpers/inputs { originals_in }
+import ./test_helpers/inputs { originals_in, source_of }
 
 // The entry for the file's one approval. All of the file's requirements are its originals.
 fn entry_in(text: Str, limits: Limits = Limits {}) -> Entry {
-  input = reader.read(text) catch _ { panic("the test's input is well formed") }
+  input = source_of(text)
   entry(input.approvals.values()[0], originals_in(input), catalog.setting_for(input, limits))
 }
 

@@ -9,12 +9,12 @@ import ./fit { Limits }
 import ./safety
 import ./source { Approval, Source }
 
-pub data Refused { refusals: List<Refusal> }
+pub data Refused { refusals: List<Refusal> } where not refusals.is_empty()
 
 // The originals of each course that needs an entry.
 type Inherited = Map<Course, List<Original>>
 
-// Fails with the first fault of each approval that has one, or if any couldn't be read.
+// Fails with the first fault of each approval that has one.
 pub fn build(source: Source, limits: Limits = Limits {}, may_loosen: Bool = false) -> List<Entry> {
   spec given = Setting {
     transfers: source.transfers(),
@@ -24,7 +24,7 @@ pub fn build(source: Source, limits: Limits = Limits {}, may_loosen: Bool = fals
     may_loosen,
   }
 
-  claim if source.approvals.is_empty() and source.unread_approvals.is_empty() { succeeds }
+  claim if source.approvals.is_empty() { succeeds }
 
   // A current course has one entry if it or a course that it replaced has a requirement.
   claim if succeeds {
@@ -51,8 +51,7 @@ pub fn build(source: Source, limits: Limits = Limits {}, may_loosen: Bool = fals
 
   // No approval is ignored.
   claim if succeeds {
-    source.unread_approvals.is_empty()
-      and every course, _ in source.approvals { needs_entry(course, source) }
+    every course, _ in source.approvals { needs_entry(course, source) }
   }
 
   setting = setting_for(source, limits, may_loosen)
@@ -66,7 +65,6 @@ pub fn build(source: Source, limits: Limits = Limits {}, may_loosen: Bool = fals
   }
 
   catalog.append(approved_entries(inherited, circular, source, setting))
-  if not source.unread_approvals.is_empty() { fail Refused { refusals: [] } }
   catalog.sort_by(entry => source.names.of(entry.course))
   catalog
 }

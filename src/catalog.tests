@@ -1,9 +1,9 @@
 import random
-import ./reader
+import ./test_helpers/inputs { source_of }
 
 // Each entry on one line, such as "C: A or B; D", with "?" for one that needs approval.
 fn summary(text: Str) -> List<Text> {
-  input = reader.read(text)
+  input = source_of(text)
   build(input).map(entry => {
     shown = entry.admission.course_lists()
       .map(list => list.map(choice => input.names.of(choice.course)).join(" or "))
@@ -26,7 +26,7 @@ test "a combined course is exact only if its halves required the same" {
 }
 
 test "a half with no requirement was open to everyone" {
-  entry = build(reader.read("A and B become N\nA requires X"))[0]
+  entry = build(source_of("A and B become N\nA requires X"))[0]
   expect not entry.is_exact()
   expect entry.comparisons[1].now_refused == [[]]
 }
@@ -37,7 +37,7 @@ test "a requirement under the new code is exact, and doesn't displace an old one
 }
 
 fn circular_in(text: Str) -> List<Text> {
-  input = reader.read(text)
+  input = source_of(text)
   build(input)
     .filter(entry => entry.reasons.has(:circular))
     .map(entry => Text(input.names.of(entry.course)))
@@ -74,7 +74,7 @@ test "approving one course of a loop frees the others, and leaves other loops fl
 
 test "many alternatives are exact if most of their lists are redundant" {
   pairs = List.filled_by(30, n => "(S and X{n})").join(" or ")
-  entry = build(reader.read("N requires {pairs}"))[0]
+  entry = build(source_of("N requires {pairs}"))[0]
   expect entry.is_exact() and entry.admission.course_lists().size == 2
 }
 
@@ -111,7 +111,7 @@ test "a short answer is found, however many routes the equivalences make" (seed:
   lines.push("N requires {one_of(before[0], edit rng)}")
   rng.shuffle(edit lines)
 
-  input = reader.read(lines.join("\n"))
+  input = source_of(lines.join("\n"))
   entry = build(input)[0]
   lists = entry.admission.course_lists()
     .map(list => list.map(it => Text(input.names.of(it.course))).sorted())
@@ -148,7 +148,7 @@ test "every earlier requirement is found, however many routes lead back to it" (
   }
 
   rng.shuffle(edit lines)
-  input = reader.read(lines.join("\n"))
+  input = source_of(lines.join("\n"))
   built = build(input)
   expect built.map(entry => Text(input.names.of(entry.course))) == last
   for entry in built {

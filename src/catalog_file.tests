@@ -5,7 +5,7 @@ import ./fit { Limits }
 import ./test_helpers/model {
   Equivalence, Standard, Wording, best_grade, few_courses, is_met, registers,
 }
-import ./reader
+import ./test_helpers/inputs { source_of }
 
 test "the written catalog decides as the input says" (seed: u64, may_loosen: Bool) {
   var rng = random.new(seed), equivalences = List<Equivalence>()
@@ -23,7 +23,7 @@ test "the written catalog decides as the input says" (seed: u64, may_loosen: Boo
 
   limits = Limits { max_lists: fit.Limit.of(rng.below(6)), max_choices: fit.Limit.of(rng.below(6)) }
 
-  parsed = reader.read(input)
+  parsed = source_of(input)
   table = csv.rows(text(catalog.build(parsed, limits, may_loosen), parsed.names), ',')
   rows = table[1..]
   is_exact = rows[0][1] == "exact"

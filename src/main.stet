@@ -1,11 +1,9 @@
 import cli
 import io
 import system
-import ./catalog
 import ./catalog_file
+import ./conversion { Conversion }
 import ./fit
-import ./reader
-import ./refusals
 import ./report
 import ./short_names
 import ./tokens { Mistake }
@@ -30,27 +28,24 @@ const write_failed: u8 = 3
 fn main() -> u8 {
   options = cli.read<Options>("recatalog") catch e { return cli.report(e) }
   text = read_input(options) catch e { return complain(bad_input, "{e}") }
-  input = reader.read(text) catch invalid { return refuse(invalid.mistakes, options) }
-
   limits = fit.Limits { max_lists: options.max_lists, max_choices: options.max_choices }
-  entries = catalog.build(input, limits, may_loosen: options.loosen) catch refused {
-    faulty = refused.refusals.map(it => refusals.mistake(it, input.names))
-    return refuse(input.unread_approvals + faulty, options)
+  Conversion { source, entries } = conversion.convert(text, limits, options.loosen) catch invalid {
+    return refuse(invalid.mistakes, options)
   }
 
-  shortened = short_names.shortened(entries, input, options.max_name) catch refused {
+  shortened = short_names.shortened(entries, source, options.max_name) catch refused {
     for problem in refused.problems { io.print_error("recatalog: {problem.message()}") }
     return bad_input
   }
 
   io.save_or_print(
     options.out.path(),
-    add => add(catalog_file.text(entries, input.names, options.max_name)),
+    add => add(catalog_file.text(entries, source.names, options.max_name)),
   ) catch e {
     return complain(write_failed, "can't write the catalog: {e}")
   }
 
-  io.write_stdout(report.text(entries, input, shortened)) catch e {
+  io.write_stdout(report.text(entries, source, shortened)) catch e {
     return complain(write_failed, "the catalog was written, but the report is incomplete: {e}")
   }
 

@@ -7,14 +7,22 @@ import ./source { Change, Requirement, Source }
 import ./tokens { Mistake, Statement }
 import ./wording
 
+// What the input says, less the approvals that are malformed or are a course's second.
+pub data Reading { source: Source, malformed_approvals: List<Mistake> }
+
 pub data Invalid { mistakes: List<Mistake> }
 
-// Fails with the first mistake of each statement that has one. Mistakes in approvals alone are left
-// for `catalog.build` to refuse, so that the other approvals are checked in the same run.
-pub fn read(text: Str) -> Source {
-  var source = Source.new(), mistakes = List<Mistake>()
+// Finds the first mistake of each statement that has one. It fails with them all, unless they're
+// only in approvals, which the rest of the input doesn't depend on.
+pub fn read(text: Str) -> Reading {
+  var source = Source.new(), mistakes = List<Mistake>(), malformed_approvals = List<Mistake>()
   var statements = tokens.statements(text)
   for edit statement in statements {
+    if approvals.is_next(statement) {
+      read_approval(edit source, statement) catch mistake { malformed_approvals.push(mistake) }
+      continue
+    }
+
     read_statement(edit source, edit statement) catch e {
       mistakes.push(match e {
         Mistake(mistake) => mistake
@@ -32,15 +40,11 @@ pub fn read(text: Str) -> Source {
     mistakes.push(Mistake { line: 1, message: "the file has no requirements" })
   }
 
-  if mistakes.is_empty() { return source }
-  fail Invalid { mistakes: (mistakes + source.unread_approvals).sorted_by(it => it.line) }
+  if mistakes.is_empty() { return Reading { source, malformed_approvals } }
+  fail Invalid { mistakes: (mistakes + malformed_approvals).sorted_by(it => it.line) }
 }
 
 fn read_statement(edit source: Source, edit input: Statement) {
-  if approvals.is_next(input) {
-    return read_approval(edit source, input) catch mistake { source.unread_approvals.push(mistake) }
-  }
-
   input.check_comments()
   if input.eat("safety") { return read_safety(edit source, edit input) }
   subjects = source.names.read_courses(edit input, "and")

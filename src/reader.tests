@@ -1,4 +1,4 @@
-import ./test_helpers/inputs { mistakes_in }
+import ./test_helpers/inputs { mistakes_in, source_of }
 
 test "every statement's mistake is reported" {
   expect mistakes_in("A requires B C\nA needs B\nA becomes B or C\nD requires B\nand C") == [
@@ -10,7 +10,8 @@ test "every statement's mistake is reported" {
 }
 
 test "a comment doesn't swallow the requirements after an old Mac line ending" {
-  expect read("safety S\nN requires A # note\rM requires S\r\nS becomes T").requirements.size == 2
+  expect source_of("safety S\nN requires A # note\rM requires S\r\nS becomes T").requirements.size
+    == 2
 }
 
 test "a second requirement doesn't silently replace the first" {

@@ -1,8 +1,8 @@
 import ./catalog
-import ./reader
+import ./test_helpers/inputs { source_of }
 
 fn report_of(input: Str) -> Text {
-  parsed = reader.read(input)
+  parsed = source_of(input)
   text(catalog.build(parsed), parsed)
 }
 

@@ -1,8 +1,8 @@
-import ./reader
+import ./test_helpers/inputs { source_of }
 
 // The safety lists of the file's one requirement.
 fn protected(text: Str) -> List<Text> {
-  input = reader.read(text)
+  input = source_of(text)
   safety = with_equivalents(input.safety.keys(), input.transfers())
   to_lists(input.requirements.values()[0].rule, input.transfers(), safety).map(list => {
     list.map(choice => input.names.of(choice.course)).join(" or ")

@@ -1,8 +1,8 @@
 import ./catalog
-import ./reader
+import ./test_helpers/inputs { source_of }
 
 fn shortened_in(input: Str, most: Limit) -> List<Text> {
-  parsed = reader.read(input)
+  parsed = source_of(input)
   shortened(catalog.build(parsed), parsed, most).map(it => "{it.full} -> {it.short}")
 }
 

@@ -5,7 +5,6 @@ import ./admission { Admission }
 import ./choices { Course }
 import ./names { Names }
 import ./requirements { Rule, Transfer }
-import ./tokens { Mistake }
 
 pub data Requirement { course: Course, rule: Rule, wording: Text, line: Int }
 
@@ -26,7 +25,6 @@ pub type Source {
   pub changes: List<Change> = [],
   pub safety: Map<Course, Int> = Map(),  // Each safety course, and the line that declares it.
   pub readonly approvals: Map<Course, Approval> = Map(),
-  pub unread_approvals: List<Mistake> = [],  // These were malformed, or a course's second.
 }
   claim every course, approval in @approvals { approval.course == course }
 

@@ -1,7 +1,7 @@
-import ./reader
+import ./test_helpers/inputs { source_of }
 
 test "a split gives credit in both directions, and retires the old course" {
-  source = reader.read("A becomes B and C\nD requires\n  A   min C")
+  source = source_of("A becomes B and C\nD requires\n  A   min C")
   expect source.transfers() == [
     Transfer { needs: [1, 2], gives: 0 },
     Transfer { needs: [0], gives: 1 },

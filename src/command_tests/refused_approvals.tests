@@ -111,13 +111,6 @@ test "a malformed approval is refused, and hides no other mistake" with scenario
   ]
 }
 
-test "an approval isn't blamed for a loop that a refused one would have mended" with scenarios {
-  expect refusals_of("A requires B\nB requires A\napprove A\napprove B\n  1. A") == [
-    "in:3: A can't be approved: it admits someone without a prerequisite of A that's not waived:"
-      + " no courses",
-  ]
-}
-
 test "a malformed approval and a faulty one are refused in the same run" with scenarios {
   input = """
     ENG 200 requires MATH 90
@@ -133,4 +126,16 @@ test "a malformed approval and a faulty one are refused in the same run" with sc
     "in:5: ENG 210 can't be approved: 'MATH 90 or WELD 100' is redundant, since 'MATH 90'"
       + " implies it",
   ]
+}
+
+test "an approval isn't blamed for a loop that a refused one would have mended" with scenarios {
+  expect refusals_of("A requires B\nB requires A\napprove A\napprove B\n  1. A") == [
+    "in:3: A can't be approved: it admits someone without a prerequisite of A that's not waived:"
+      + " no courses",
+  ]
+}
+
+test "nor is it blamed for a loop through an approval that has no entry" with scenarios {
+  expect refusals_of("A requires X\napprove A\n  1. X\napprove X\n  1. A")
+    == ["in:4: X can't be approved: it has no entry, since no requirement applies to it"]
 }

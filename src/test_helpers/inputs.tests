@@ -3,9 +3,15 @@ import ../entries { Original }
 import ../reader
 import ../source { Source }
 
+pub fn source_of(text: Str) -> Source {
+  reading = reader.read(text) catch _ { panic("the test's input is well formed") }
+  expect reading.malformed_approvals.is_empty()
+  reading.source
+}
+
 // Each mistake that reading finds, as "LINE: MESSAGE".
 pub fn mistakes_in(text: Str) -> List<Text> {
-  mistakes = { reader.read(text).unread_approvals } catch invalid { invalid.mistakes }
+  mistakes = { reader.read(text).malformed_approvals } catch invalid { invalid.mistakes }
   mistakes.map(it => "{it.line}: {it.message}")
 }
 
