@@ -1,8 +1,9 @@
 // Reduces the number of lists without admitting anyone new. Two lists merge into the choices that
 // they share, since any of those satisfies both.
-part fewest, merge_lemmas
+part merge_lemmas
 
 import ./choices { Attempt, Choice, Course }
+import ./course_search
 import ./lists { Index, admits, is_lean }
 import ./ways_in { WaysIn, each_offers }
 
@@ -34,7 +35,7 @@ pub fn down_to(max_lists: Size, required: [List<Choice>], ways: WaysIn) -> List<
   // Merging freely can reach a dead end. It can't if every list keeps one of a few courses that
   // satisfy them all, because with a list too many, two lists have the same one.
   offered = required.map(list => list.filter(it => ways.has(it)).map(choice => choice.course))
-  picked = Set.of(try one_from_each(offered, max_lists))
+  picked = Set.of(try course_search.one_from_each(offered, max_lists))
   merged_around(WaysIn { ..ways, courses: picked }, max_lists, required)
 }
 
@@ -128,79 +129,4 @@ fn largest_with_earlier(held: Index, at: Size, anchors: WaysIn) -> List<Choice> 
   }
 
   largest
-}
-
-// Returns at most `budget` courses that include one from each group, if there are any such.
-fn one_from_each(take groups: List<List<Course>>, budget: Int) -> List<Course>? {
-  proved require budget >= 0
-  claim if result is some(picked) {
-    picked.size <= budget
-      and hits_each(picked, old groups)
-      and every course in picked { is_in_any(course, old groups) }
-  }
-
-  claim if result is none {
-    every picked: List<Course> {
-      if hits_each(picked, old groups) { picked.size > budget }
-    }
-  }
-
-  if groups.is_empty() { return [] }
-  groups.sort_by(group => group.size)
-  if disjoint_count(groups) > budget { return none }
-  first = copy groups[0]
-  for at, course in first {
-    invariant every picked: List<Course> {
-      if hits_each(picked, groups) { hits_each(picked, old groups) }
-    }
-
-    invariant every picked: List<Course> {
-      if picked.size <= budget and hits_each(picked, old groups) { hits_each(picked, groups) }
-    }
-
-    invariant every group in groups {
-      every it in group { is_in_any(it, old groups) }
-    }
-
-    invariant groups.size > 0 and every it in groups[0] { first[at..].has(it) }
-
-    others = groups.filter(group => not group.has(course))
-    spec without_course = others
-    if one_from_each(others, budget - 1) is some(rest) { return rest + [course] }
-
-    // No answer has this course, so later tries can do without it.
-    prove every picked: List<Course> {
-      if picked.size <= budget and hits_each(picked, groups) { not picked.has(course) }
-    } by {
-      prove hits_each(picked.filter(it => it != course), without_course)
-    }
-
-    for edit group in groups { group.retain(it => it != course) }
-    if is_too_few(budget, groups) { return none }
-  }
-
-  none
-}
-
-// Groups that share nothing each need a course of their own.
-fn disjoint_count(groups: [List<Course>]) -> Int {
-  claim every picked: List<Course> {
-    if hits_each(picked, groups) { picked.size >= result }
-  }
-
-  claim groups.is_empty() or result >= 1
-
-  var used = Set<Course>(), count = 0
-  for at, group in groups {
-    invariant if at == 0 { used.is_empty() } else { count >= 1 }
-    invariant every picked: List<Course> {
-      if hits_each(picked, groups) { picked.count(course => used.has(course)) >= count }
-    }
-
-    if group.any(course => used.has(course)) { continue }
-    used.extend(group)
-    count += 1
-  }
-
-  count
 }

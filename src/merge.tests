@@ -1,5 +1,5 @@
 import random
-import ./test_helpers/sample_lists { all_current, any_current, courses_of, lists_of }
+import ./test_helpers/sample_lists { all_current, any_current, lists_of }
 
 test "any two of four becomes one from each of two pairs" {
   required = lists_of([[0, 1, 2], [0, 1, 3], [0, 2, 3], [1, 2, 3]])
@@ -73,18 +73,4 @@ test "merging keeps just the lists that the plain way does" (seed: u64) {
   ways = WaysIn { courses: current, itself: 0 }
   limit = 1 + rng.below(required.size)
   expect merged_around(ways, limit, required) == plainly_merged(ways, limit, required)
-}
-
-// The proof only covers saying yes, and a wrong no would just be slow.
-test "a number of courses is too few just when no such pick will do" (seed: u64) {
-  var rng = random.new(seed)
-  groups = courses_of(sample_lists.draw(edit rng, rng.below(14), 8, longest: 3))
-  var fewest = 8
-  for taken in 0..256 {
-    if groups.all(group => group.any(course => ((taken >> course) & 1) == 1)) {
-      fewest = min(fewest, Int(u8(taken).count_ones()))
-    }
-  }
-
-  for budget in 0..=8 { expect is_too_few(budget, groups) == (budget < fewest) }
 }
