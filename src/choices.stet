@@ -43,7 +43,7 @@ pub spec fn lies_within(narrow: [Choice], wide: [Choice]) -> Bool {
   }
 }
 
-pub spec fn are_apart(first: [Choice], second: [Choice]) -> Bool {
+pub spec fn share_no_course(first: [Choice], second: [Choice]) -> Bool {
   every choice in first {
     every other in second { choice.course != other.course }
   }

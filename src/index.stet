@@ -1,16 +1,15 @@
 // Compares one list with thousands of others. Those of "any 4 of" 40 courses differ in just a few
 // of their choices, so each is kept with a bit for each course, which rules out most pairs at once.
+// It gives the same answers as the plain `add` and `is_enforced`. lists.stet says which to use.
 part of lists
 
 pub type Index {
   pub readonly items: List<Indexed> = [],
   bits: Map<Course, Size> = Map(),  // Courses are numbered afresh, to keep the sets short.
-  last_id: Size = 0,
 }
   claim every item in @items { are_bits_of(item.list, item.courses, @bits) }
 
-// An index never uses an `id` twice.
-pub data Indexed { list: List<Choice>, courses: BitSet, id: Size }
+pub data Indexed { list: List<Choice>, courses: BitSet }
 
 spec fn are_bits_of(list: [Choice], courses: BitSet, bits: Map<Course, Size>) -> Bool {
   (every choice in list { bits.get(choice.course) is some(bit) and courses.has(bit) })
@@ -50,8 +49,7 @@ fn Index.numbered(edit self, list: [Choice]) -> Indexed {
     courses.add(@bits.get_or_insert(choice.course, @bits.size))
   }
 
-  @last_id += 1
-  Indexed { list: copy list, courses, id: @last_id }
+  Indexed { list: copy list, courses }
 }
 
 pub fn Index.enforces(self, wide: [Choice]) -> Bool {
@@ -67,8 +65,8 @@ pub fn Index.enforces(self, wide: [Choice]) -> Bool {
   @items.any(item => courses.has_all(item.courses) and is_within(item.list, wide))
 }
 
-// Does just what `lists.add` does.
-pub fn Index.add(edit self, list: [Choice]) {
+// Does just what `lists.add` does. Returns the positions that the dropped lists had, last first.
+pub fn Index.add(edit self, list: [Choice]) -> ignorable List<Size> {
   spec before = (old self).lists()
   claim every history: List<Attempt> {
     admits(@lists(), history) == (admits(before, history) and satisfies(history, list))
@@ -79,29 +77,34 @@ pub fn Index.add(edit self, list: [Choice]) {
   claim every it in @lists() { it == list or before.has(it) }
 
   added = @numbered(list)
-  prove @lists() == before
-  if @items.any(item => item.is_within(added, @bits)) { return }
-  prove not enforce(before, list)
-  prove is_lean(before) == have_no_redundant(@items)
-  spec items = @items
-  @items.retain(item => not added.is_within(item, @bits))
-  prove identical(@items, items.filter(item => not lies_within(list, item.list)))
-  prove if is_lean(before) { have_no_redundant(@items) }
-  spec kept = @items
+  if @items.any(item => item.is_within(added, @bits)) { return [] }
+  proof replacing_is_right(@items, added)
+  dropped = drop_wider(edit @items, added, @bits)
   @items.push(added)
-  prove every item in @items { are_bits_of(item.list, item.courses, @bits) }
-  prove if is_lean(before) { have_no_redundant(@items) }
-  prove @lists().size == kept.size + 1 and @lists()[kept.size] == list
-  prove every at, item in kept { @lists()[at] == item.list }
-  prove every item in kept { before.has(item.list) and @lists().has(item.list) }
-  prove every item in items { lies_within(list, item.list) or @lists().has(item.list) }
-  prove every it in before { lies_within(list, it) or @lists().has(it) }
+  dropped
 }
 
-spec fn have_no_redundant(items: [Indexed]) -> Bool {
-  every j in 0..items.size {
-    every i in 0..j { are_unrelated(items[i].list, items[j].list) }
+// Drops the items that `narrow` makes redundant, and returns their positions.
+fn drop_wider(edit items: List<Indexed>, narrow: Indexed, bits: Map<Course, Size>) -> List<Size> {
+  proved require are_bits_of(narrow.list, narrow.courses, bits)
+  proved require every item in items { are_bits_of(item.list, item.courses, bits) }
+  claim identical(items, without_wider(narrow, old items))
+
+  var dropped = List<Size>()
+  for at in reverse 0..items.size {
+    invariant identical(items, (old items)[..at] + without_wider(narrow, (old items)[at..]))
+
+    if narrow.is_within(items[at], bits) {
+      items.remove(at)
+      dropped.push(at)
+    }
   }
+
+  dropped
+}
+
+spec fn without_wider(narrow: Indexed, items: [Indexed]) -> [Indexed] {
+  items.filter(item => not lies_within(narrow.list, item.list))
 }
 
 fn Indexed.is_within(self, wide: Indexed, bits: Map<Course, Size>) -> Bool {
@@ -110,14 +113,4 @@ fn Indexed.is_within(self, wide: Indexed, bits: Map<Course, Size>) -> Bool {
 
   proof within_has_no_other_course(@list, wide.list)
   wide.courses.has_all(@courses) and is_within(@list, wide.list)
-}
-
-proof fn within_has_no_other_course(narrow: [Choice], wide: [Choice]) {
-  claim if lies_within(narrow, wide) {
-    every choice in narrow {
-      any other in wide { other.course == choice.course }
-    }
-  }
-
-  prove every choice in narrow { counts_in(choice.barely_passed(), narrow) }
 }

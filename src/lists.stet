@@ -1,5 +1,12 @@
 // A requirement in the new system's form: one course is needed from each list.
-part index, smallest
+//
+// There are two ways to add a list, and to ask whether one is enforced, with the same answers:
+// - `add` and `is_enforced` are plain, and compare choice by choice. Use them for a few lists, such
+//   as one course's equivalents. Keep them plain, since the tests' models rely on them to check the
+//   other way.
+// - `Index.add` and `Index.enforces` are quick, once an index has been built. Use them wherever
+//   there can be thousands of lists, as when alternatives multiply.
+part index, index_lemmas, lists_lemmas
 
 import bitset { BitSet }
 import ./choices {
@@ -98,7 +105,7 @@ pub fn either(first: [List<Choice>], second: [List<Choice>]) -> List<List<Choice
     first.size * second.size > max_working_lists
   }
 
-  if are_apart(first, second) {
+  if name_different_courses(first, second) {
     if first.size * second.size > max_working_lists { fail TooLarge {} }
     return all_unions(first, second)
   }
@@ -109,14 +116,14 @@ pub fn either(first: [List<Choice>], second: [List<Choice>]) -> List<List<Choice
   index.to_lists()
 }
 
-spec fn share_no_course(first: [List<Choice>], second: [List<Choice>]) -> Bool {
+spec fn sides_share_no_course(first: [List<Choice>], second: [List<Choice>]) -> Bool {
   every list in first {
-    every other in second { choices.are_apart(list, other) }
+    every other in second { choices.share_no_course(list, other) }
   }
 }
 
-fn are_apart(first: [List<Choice>], second: [List<Choice>]) -> Bool {
-  claim if result { share_no_course(first, second) }
+fn name_different_courses(first: [List<Choice>], second: [List<Choice>]) -> Bool {
+  claim if result { sides_share_no_course(first, second) }
 
   named = BitSet.of(second.flat_map(list => list.map(choice => choice.course)))
   first.all(list => list.all(choice => not named.has(choice.course)))
@@ -124,7 +131,7 @@ fn are_apart(first: [List<Choice>], second: [List<Choice>]) -> Bool {
 
 // If the two sides share no course, no union is redundant, so none has to be compared.
 fn all_unions(first: [List<Choice>], second: [List<Choice>]) -> List<List<Choice>> {
-  proved require is_lean(first) and is_lean(second) and share_no_course(first, second)
+  proved require is_lean(first) and is_lean(second) and sides_share_no_course(first, second)
   claim every history: List<Attempt> {
     admits(result, history) == (admits(first, history) or admits(second, history))
   }

@@ -47,3 +47,17 @@ test "the lists and their order are those of the plain way" (seed: u64) {
     expect at_least(needed, parts) == plain_at_least(needed, parts)
   }
 }
+
+test "an index adds as the plain way does, and says which lists it dropped" (seed: u64) {
+  var rng = random.new(seed), plain = everyone(), index = Index.of([])
+  courses = 2 + rng.below(8)
+  for _ in 0..20 {
+    list = copy sample_lists.draw(edit rng, 1, courses, longest: 4)[0]
+    expect index.enforces(list) == is_enforced(list, plain)
+    var kept = copy plain
+    for at in index.add(list) { kept.remove(at) }
+    if not is_enforced(list, plain) { kept.push(list) }
+    add(edit plain, list)
+    expect index.to_lists() == plain and kept == plain
+  }
+}

@@ -59,21 +59,28 @@ fn merged_around(
     }
   }
 
-  var held = Index.of([]), known = Map<Size, Size>()
+  var held = Index.of([]), known = List<Size?>()
   for list in required {
-    held.add(list)
+    hold(list, edit held, edit known)
     while held.items.size > max_lists {
       // This makes the two lists that it came from redundant, so they go.
-      held.add(try largest_overlap(held, anchors, edit known))
+      overlap = try largest_overlap(held, anchors, edit known)
+      hold(overlap, edit held, edit known)
     }
   }
 
   held.to_lists()
 }
 
-// `known` has the most that each list, by its id, last shared with an earlier one. That can't grow,
-// since lists are only added at the end, so most needn't be looked at again.
-fn largest_overlap(held: Index, anchors: WaysIn, edit known: Map<Size, Size>) -> List<Choice>? {
+// Adds a list, and keeps `known` in step, with a place for each list that's held.
+fn hold(list: [Choice], edit held: Index, edit known: List<Size?>) {
+  for at in held.add(list) { known.remove(at) }
+  known.grow_to(held.items.size, none)
+}
+
+// `known` has the most that each list last shared with an earlier one, once that's been worked out.
+// That can't grow, since lists are only added at the end, so most needn't be looked at again.
+fn largest_overlap(held: Index, anchors: WaysIn, edit known: List<Size?>) -> List<Choice>? {
   claim if result is some(overlap) {
     any choice in overlap { anchors.has(choice) }
   }
@@ -83,15 +90,13 @@ fn largest_overlap(held: Index, anchors: WaysIn, edit known: Map<Size, Size>) ->
   }
 
   var largest = List<Choice>()
-  for at, item in held.items {
+  for at in 0..held.items.size {
     invariant if largest.is_empty() { share_no_anchor(held.lists()[..at], anchors) }
 
-    if not largest.is_empty() and known.get(item.id) is some(most) and most <= largest.size {
-      continue
-    }
+    if not largest.is_empty() and known[at] is some(most) and most <= largest.size { continue }
 
     overlap = largest_with_earlier(held, at, anchors)
-    known[item.id] = overlap.size
+    known[at] = overlap.size
     if overlap.size > largest.size { largest = overlap }
   }
 
