@@ -153,7 +153,7 @@ differently. If a manual approval follows other lists, the examples are of stude
 
 The proofs start at the parsed input and stop at the finished entries, before their names are cut
 and they're written out (`build` in src/catalog.stet, `rewrite` in src/entries.stet and `entry` in
-src/approved.stet). They cover every course history.
+src/approval_checks.stet). They cover every course history.
 
 - An equivalence gives credit in both directions, equivalences chain, and nothing else gives credit
   for a course that wasn't taken. The safety courses are the declared ones and all that equivalences

@@ -1,7 +1,7 @@
 // The new catalog: an entry for each current course that has a requirement.
-part lineage
+part catalog_terms, catalog_lemmas
 
-import ./approved { Fault, Refusal }
+import ./approval_checks { Fault, Refusal }
 import ./choices { Course }
 import ./deadlocks { Prerequisites }
 import ./entries { Entry, Original, Setting }
@@ -218,7 +218,7 @@ fn approved_entry(
 ) -> Entry {
   if not setting.current.has(approval.course) { fail Fault.retired }
   originals = inherited.get(approval.course) else fail Fault.no_entry
-  entry = approved.entry(approval, originals, setting)
+  entry = approval_checks.entry(approval, originals, setting)
   if circular.has(approval.course) { fail Fault.circular }
   entry
 }

@@ -3,7 +3,7 @@ import ./catalog
 import ./entries { Entry }
 import ./fit { Limits }
 import ./reader { Invalid, Reading }
-import ./refusals
+import ./approval_messages
 import ./source { Source }
 
 pub data Conversion { source: Source, entries: List<Entry> }
@@ -24,7 +24,7 @@ fn entries_for(reading: Reading, limits: Limits, may_loosen: Bool) -> List<Entry
 
   var mistakes = copy reading.malformed_approvals
   entries = catalog.build(reading.source, limits, may_loosen) catch refused {
-    mistakes.append(refused.refusals.map(it => refusals.mistake(it, reading.source.names)))
+    mistakes.append(refused.refusals.map(it => approval_messages.mistake(it, reading.source.names)))
     fail Invalid { mistakes }
   }
 

@@ -1,5 +1,5 @@
 // Rewrites one course's requirements, and compares the result with each of them.
-part promises, entry_lemmas
+part entries_terms, entries_lemmas
 
 import ./admission { Admission }
 import ./choices { Attempt, Choice, Course }

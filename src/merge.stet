@@ -1,22 +1,11 @@
 // Reduces the number of lists without admitting anyone new. Two lists merge into the choices that
 // they share, since any of those satisfies both.
-part merge_lemmas
+part merge_terms, merge_lemmas
 
 import ./choices { Attempt, Choice, Course }
 import ./course_search
 import ./lists { Index, admits, is_lean }
 import ./ways_in { WaysIn, each_offers }
-
-// No `count` courses are enough to satisfy the lists by their ways in.
-pub spec fn takes_more_than(count: Int, required: [List<Choice>], ways: WaysIn) -> Bool {
-  every taken: List<Course> {
-    if every list in required {
-      any choice in list { ways.has(choice) and taken.has(choice.course) }
-    } {
-      taken.size > count
-    }
-  }
-}
 
 // Returns none if a new student needs more than `max_lists` different courses, since no lists that
 // fit could then ask for enough. Each merged list keeps a way in.

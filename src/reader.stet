@@ -1,6 +1,6 @@
 // Reads the input's statements, and checks that they make sense together.
 import graph
-import ./approvals
+import ./approval_reader
 import ./choices { Course }
 import ./double_counting
 import ./source { Change, Requirement, Source }
@@ -18,7 +18,7 @@ pub fn read(text: Str) -> Reading {
   var source = Source.new(), mistakes = List<Mistake>(), malformed_approvals = List<Mistake>()
   var statements = tokens.statements(text)
   for edit statement in statements {
-    if approvals.is_next(statement) {
+    if approval_reader.is_next(statement) {
       read_approval(edit source, statement) catch mistake { malformed_approvals.push(mistake) }
       continue
     }
@@ -95,7 +95,7 @@ fn read_safety(edit source: Source, edit input: Statement) {
 
 fn read_approval(edit source: Source, input: Statement) {
   input.check_comments()
-  approval = approvals.read(input, edit source.names)
+  approval = approval_reader.read(input, edit source.names)
   if source.approvals.get(approval.course) is some(earlier) {
     fail input.mistake(
       "{source.names.of(approval.course)} is already approved, on line {earlier.line}"

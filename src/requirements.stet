@@ -1,5 +1,5 @@
 // The old, nested requirements: what they mean, and how they become lists.
-part credit, manageable, substitute
+part substitute, requirements_terms, requirements_lemmas
 
 import ./choices { Attempt, Choice, Course, satisfies }
 import ./growth { multiplied_out }

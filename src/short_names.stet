@@ -1,5 +1,5 @@
 // Cuts names to fit the new system's fields, unless that would change whom the catalog admits.
-part short_name_terms
+part short_names_terms
 
 import unicode
 import ./admission { Item, Place, Row }

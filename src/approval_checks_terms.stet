@@ -1,5 +1,5 @@
 // The terms that an approved entry's claims use.
-part of approved
+part of approval_checks
 
 pub spec fn is_as_written(entry: Entry, approval: Approval) -> Bool {
   entry.course == approval.course

@@ -1,5 +1,6 @@
 // Every claim about whom a requirement admits rests on `has_credit`, which works backward as the
-// code does. These lemmas show that it means what the README says.
+// code does. These lemmas show that it means what the README says. The last two are about counting
+// a requirement's lists.
 part of requirements
 
 // Equivalences chain: credit that a student has by any route counts toward every transfer.
@@ -131,4 +132,27 @@ proof fn shorter_chain(
       shorter + [choice.course],
     )
   }
+}
+
+// The count isn't wildly high: "any two of" three courses, of which one was split, is five lists.
+pub proof fn a_typical_count() {
+  spec split = [
+    Transfer { needs: [1, 2], gives: 0 },
+    Transfer { needs: [0], gives: 1 },
+    Transfer { needs: [0], gives: 2 },
+  ]
+  claim lists_for_credit([0], split) == 2 and lists_for_credit([3], split) == 1
+  claim multiplied_out(2, [2, 1, 1]) == 5
+}
+
+proof fn more_needs_make_more(group: [Course], transfers: [Transfer], done: Int) {
+  spec all = way_in(group, transfers)?.needs.size else 0
+
+  require 0 <= done <= all
+
+  claim lists_for_needs(group, transfers, done) <= lists_for_needs(group, transfers, all)
+
+  decreases all - done
+
+  if done < all { more_needs_make_more(group, transfers, done + 1) }
 }

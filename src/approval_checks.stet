@@ -1,5 +1,5 @@
 // Checks the lists that staff approved for one course, and makes its entry from them.
-part acceptable
+part approval_checks_terms
 
 import ./admission { Admission }
 import ./choices { Attempt, Choice, Course, best_grade }

@@ -248,3 +248,20 @@ spec fn keeps_a_way_in(
     is_new_to(course, history, setting) and admits(written, history)
   }
 }
+
+pub spec fn are_converted(
+  originals: [Original],
+  converted: [List<List<Choice>>],
+  setting: Setting,
+) -> Bool {
+  converted.size == originals.size
+    and (every part in converted { is_lean(part) and lists.has_no_repeats(part) })
+    and every at in 0..originals.size { is_converted(originals[at].rule, converted[at], setting) }
+}
+
+// Each original asks for all that the others do.
+spec fn all_agree(converted: [List<List<Choice>>], required: [List<Choice>]) -> Bool {
+  every part in converted {
+    every list in required { lists.enforce(part, list) }
+  }
+}

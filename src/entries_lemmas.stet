@@ -1,26 +1,9 @@
 // The lemmas that prove an entry's claims.
 part of entries
 
-pub spec fn are_converted(
-  originals: [Original],
-  converted: [List<List<Choice>>],
-  setting: Setting,
-) -> Bool {
-  converted.size == originals.size
-    and (every part in converted { is_lean(part) and lists.has_no_repeats(part) })
-    and every at in 0..originals.size { is_converted(originals[at].rule, converted[at], setting) }
-}
-
 proof fn stricter_is_safe(written: [List<Choice>], rule: Rule, setting: Setting) {
   require admits_nobody_new(written, rule, setting)
   claim keeps_safety(written, rule, setting)
-}
-
-// Each original asks for all that the others do.
-spec fn all_agree(converted: [List<List<Choice>>], required: [List<Choice>]) -> Bool {
-  every part in converted {
-    every list in required { lists.enforce(part, list) }
-  }
 }
 
 // What keeps `required` from being an exact entry would keep any other lists from it too.

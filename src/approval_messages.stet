@@ -1,5 +1,5 @@
 // Tells staff why an approval was refused.
-import ./approved { Refusal }
+import ./approval_checks { Refusal }
 import ./names { Names }
 import ./report { history_text, list_text }
 import ./tokens { Mistake }

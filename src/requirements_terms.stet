@@ -1,4 +1,5 @@
-// Which requirements are sure to be worked out, and not left to staff as too large.
+// The terms that claims use for which requirements are sure to be worked out, and not left to staff
+// as too large.
 part of requirements
 
 // Neither the rule nor any part of it has over 10,000 lists, even with the redundant ones left in.
@@ -15,17 +16,6 @@ pub spec fn list_count(rule: Rule, transfers: [Transfer]) -> Int {
     :at_least(needed, parts) =>
       multiplied_out(needed, parts.map(part => list_count(part, transfers)))
   }
-}
-
-// The count isn't wildly high: "any two of" three courses, of which one was split, is five lists.
-pub proof fn a_typical_count() {
-  spec split = [
-    Transfer { needs: [1, 2], gives: 0 },
-    Transfer { needs: [0], gives: 1 },
-    Transfer { needs: [0], gives: 2 },
-  ]
-  claim lists_for_credit([0], split) == 2 and lists_for_credit([3], split) == 1
-  claim multiplied_out(2, [2, 1, 1]) == 5
 }
 
 // The lists that ask for credit for one of the group. A transfer that leads into it makes a wider
@@ -52,16 +42,4 @@ spec fn lists_for_needs(group: [Course], transfers: [Transfer], done: Int) -> In
 
 spec fn unused_count(group: [Course], transfers: [Transfer]) -> Int {
   transfers.count(transfer => not transfer.needs.any(course => group.has(course)))
-}
-
-proof fn more_needs_make_more(group: [Course], transfers: [Transfer], done: Int) {
-  spec all = way_in(group, transfers)?.needs.size else 0
-
-  require 0 <= done <= all
-
-  claim lists_for_needs(group, transfers, done) <= lists_for_needs(group, transfers, all)
-
-  decreases all - done
-
-  if done < all { more_needs_make_more(group, transfers, done + 1) }
 }
