@@ -214,7 +214,7 @@ Of entries that aren't approved:
   meet the originals. If that didn't take having finished the course itself, it still doesn't. It
   isn't proved that they can get into the courses on those lists.
 
-Of `--max-name` (`cut` and `shortened` in src/short_names.stet):
+Of `--max-name` (`cut` and `names_to_cut` in src/short_names.stet):
 
 - A cut name is a beginning of the full one, and is within the limit. One that fits is left alone.
 - The list of shortened names has just the entries' names that are too long, each with its cut form.

@@ -6,7 +6,7 @@ import ./choices { Attempt, Choice, Course, best_grade }
 import ./entries { Comparison, Entry, Original, Setting, is_converted, keeps_safety, keeps_timing }
 import ./examples
 import ./fit { Limits, fits }
-import ./lists { admits, is_lean }
+import ./lists { admits, is_lean, max_in_memory }
 import ./loosen
 import ./requirements { Rule, meets }
 import ./safety
@@ -225,7 +225,7 @@ fn check_waivers(
   original: Original,
   required: [List<Choice>],
 ) {
-  require written.size + waived.size <= 1 << 48  // They're both in memory.
+  require written.size + waived.size <= max_in_memory
   claim every setting: Setting {
     if is_converted(original.rule, required, setting) {
       succeeds == skips_only(waived, written, original.rule, setting)

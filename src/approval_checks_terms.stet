@@ -21,8 +21,7 @@ pub spec fn skips_only(
   setting: Setting,
 ) -> Bool {
   every history: List<Attempt> {
-    // The bound is true of any history in memory.
-    if admits(written, history) and history.size + waived.size <= 1 << 48 {
+    if admits(written, history) and history.size + waived.size <= max_in_memory {
       meets(excused(history, waived), rule, setting.transfers)
     }
   }

@@ -5,7 +5,7 @@ import ./admission { Admission }
 import ./choices { Attempt, Choice, Course }
 import ./examples
 import ./fit { Limits, fits }
-import ./lists { admits, is_lean }
+import ./lists { admits, is_lean, max_in_memory }
 import ./loosen
 import ./merge
 import ./requirements { Rule, Transfer, meets }

@@ -15,7 +15,7 @@ proof fn required_is_best(
 ) {
   require are_converted(originals, converted, setting), asks_for_all(required, originals, setting)
   require is_lean(required), lists.has_no_repeats(required)
-  require required.size <= 1 << 48, converted.all(part => part.size <= 1 << 48)
+  require required.size <= max_in_memory, converted.all(part => part.size <= max_in_memory)
   claim every full: List<List<Choice>> {
     if asks_for_all(full, originals, setting) {
       full.size >= required.size and every list in required { full.any(it => it.size >= list.size) }
@@ -82,7 +82,8 @@ proof fn finishing_is_needed(
   converted: [List<List<Choice>>],
   setting: Setting,
 ) {
-  require are_converted(originals, converted, setting), converted.all(part => part.size <= 1 << 48)
+  require are_converted(originals, converted, setting),
+    converted.all(part => part.size <= max_in_memory)
   claim every at, part in converted {
     every list in part {
       every choice in list {
@@ -105,7 +106,7 @@ proof fn taking_is_not_enough(
   setting: Setting,
 ) {
   require is_converted(rule, converted, setting), is_lean(converted)
-  require converted.size <= 1 << 48, converted.all(other => other.size <= 1 << 48)
+  require converted.size <= max_in_memory, converted.all(other => other.size <= max_in_memory)
   require converted.has(list), choices.names_each_once(list)
   require list.has(choice), not choice.is_concurrent
   claim any history: List<Attempt> {
@@ -128,7 +129,9 @@ pub proof fn timing_by_lists(
   setting: Setting,
 ) {
   require is_converted(rule, required, setting), is_lean(required), lists.has_no_repeats(required)
-  require written.size <= 1 << 48, required.size <= 1 << 48, required.all(it => it.size <= 1 << 48)
+  require written.size <= max_in_memory,
+    required.size <= max_in_memory,
+    required.all(it => it.size <= max_in_memory)
   require any list in required { not lists.enforce(written, list) }
   require every list in required {
     every choice in list { choice.is_concurrent or finished.has(choice.course) }

@@ -45,13 +45,17 @@ pub fn tightened(required: [List<Choice>], limits: Limits, ways: WaysIn) -> List
   }
 
   if limits.max_choices is some(longest) and written.any(list => list.size > longest) {
-    written = shortened(written, longest, ways)
+    written = with_fewer_choices(written, longest, ways)
   }
 
   written
 }
 
-fn shortened(required: [List<Choice>], max_choices: Limit, ways: WaysIn) -> List<List<Choice>> {
+fn with_fewer_choices(
+  required: [List<Choice>],
+  max_choices: Limit,
+  ways: WaysIn,
+) -> List<List<Choice>> {
   claim result.size <= required.size and is_lean(result)
   claim every list in result { list.size <= max_choices }
   claim every history: List<Attempt> {

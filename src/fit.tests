@@ -25,12 +25,12 @@ test "a course that needs itself even in full is kept like any current course" {
   expect fitted(required, Limits { max_lists: 1 }) == lists_of([[0]])
 }
 
-test "a list that shortening makes redundant is removed" {
+test "a list that dropping choices makes redundant is removed" {
   required = lists_of([[0, 1, 2], [0, 1, 3]])
   expect tightened(required, Limits { max_choices: 2 }, any_current()) == lists_of([[0, 1]])
 }
 
-test "lists are merged before they're shortened, which could lose what they share" {
+test "lists are merged before choices are dropped, which could lose what they share" {
   required = lists_of([[0, 2, 3], [1, 2, 3]])
   expect tightened(required, Limits { max_lists: 1, max_choices: 1 }, any_current())
     == lists_of([[2]])

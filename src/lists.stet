@@ -18,6 +18,10 @@ import ./growth { multiplied_out }
 // take days to compare. Giving up on such a requirement lets the rest of the catalog be written.
 pub const max_working_lists = 10_000
 
+// No list in memory has more items than this, but a proof's lists have no limit. So a proof has to
+// state this bound before it hands one to ordinary code. It rules out no real input.
+pub const max_in_memory = 1 << 48
+
 pub data TooLarge {}
 
 pub spec fn admits(lists: [List<Choice>], history: [Attempt]) -> Bool {

@@ -5,7 +5,7 @@ part of lists
 pub proof fn lean_is_smallest(lean: [List<Choice>], other: [List<Choice>]) {
   require is_lean(lean), has_no_repeats(lean)
   require every history: List<Attempt> { admits(lean, history) == admits(other, history) }
-  require lean.size <= 1 << 48, other.size <= 1 << 48  // This is true of any list in memory.
+  require lean.size <= max_in_memory, other.size <= max_in_memory
   claim lean.size <= other.size
   claim every list in lean {
     any longer in other { list.size <= longer.size }
@@ -32,7 +32,7 @@ spec fn twin(list: [Choice], other: [List<Choice>]) -> List<Choice> {
 }
 
 pub proof fn implied_is_enforced(lists: [List<Choice>], wide: [Choice]) {
-  require lists.size <= 1 << 48
+  require lists.size <= max_in_memory
   require every history: List<Attempt> {
     if admits(lists, history) { satisfies(history, wide) }
   }

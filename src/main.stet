@@ -33,7 +33,7 @@ fn main() -> u8 {
     return refuse(invalid.mistakes, options)
   }
 
-  shortened = short_names.shortened(entries, source, options.max_name) catch refused {
+  shortened = short_names.names_to_cut(entries, source, options.max_name) catch refused {
     for problem in refused.problems { io.print_error("recatalog: {problem.message()}") }
     return bad_input
   }

@@ -45,7 +45,7 @@ pub fn read(text: Str) -> Reading {
 }
 
 fn read_statement(edit source: Source, edit input: Statement) {
-  input.check_comments()
+  input.check_layout()
   if input.eat("safety") { return read_safety(edit source, edit input) }
   subjects = source.names.read_courses(edit input, "and")
   if subjects.size == 1 and input.eat("requires") {
@@ -94,7 +94,7 @@ fn read_safety(edit source: Source, edit input: Statement) {
 }
 
 fn read_approval(edit source: Source, input: Statement) {
-  input.check_comments()
+  input.check_layout()
   approval = approval_reader.read(input, edit source.names)
   if source.approvals.get(approval.course) is some(earlier) {
     fail input.mistake(

@@ -28,7 +28,7 @@ pub fn cut(name: Str, max_name: Limit?) -> Str {
 }
 
 // The catalog's names that don't fit, sorted by the full name.
-pub fn shortened(catalog: [Entry], source: Source, max_name: Limit?) -> List<Shortened> {
+pub fn names_to_cut(catalog: [Entry], source: Source, max_name: Limit?) -> List<Shortened> {
   spec names = source.names
   spec items = all_items(names)
 

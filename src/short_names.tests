@@ -3,7 +3,7 @@ import ./test_helpers/inputs { source_of }
 
 fn shortened_in(input: Str, most: Limit) -> List<Text> {
   parsed = source_of(input)
-  shortened(catalog.build(parsed), parsed, most).map(it => "{it.full} -> {it.short}")
+  names_to_cut(catalog.build(parsed), parsed, most).map(it => "{it.full} -> {it.short}")
 }
 
 test "only the spaces that cutting leaves at the end are dropped" {

@@ -15,7 +15,9 @@ pub type Statement {
   tokens: List<Token>,
   at: Size = 0,
   is_one_line: Bool = false,  // It's one line of a statement, so no other line can continue it.
-  misplaced_comment: Mistake? = none,  // This is the first, if it has several.
+
+  // Its first line that comes past a comment in the first column, or has a `#` that touches text.
+  layout_mistake: Mistake? = none,
 } where not tokens.is_empty()
 
 const word_bytes = ascii_set_where(c => c is 'a'..='z' | 'A'..='Z' | '0'..='9' | '-' | '+' | '_')
@@ -51,7 +53,7 @@ pub fn statements(text: Str) -> List<Statement> {
 }
 
 fn Statement.refuse(edit self, line: Int, message: Str) {
-  if @misplaced_comment is none { @misplaced_comment = Mistake { line, message } }
+  if @layout_mistake is none { @layout_mistake = Mistake { line, message } }
 }
 
 // Any break that an editor shows has to end a comment, or the comment would hide what follows.
@@ -90,8 +92,8 @@ fn stands_apart(line: Str, at: Size) -> Bool {
 }
 
 // Call this before reading a statement, since its tokens may not be all that was meant.
-pub fn Statement.check_comments(self) {
-  if @misplaced_comment is some(mistake) { fail mistake }
+pub fn Statement.check_layout(self) {
+  if @layout_mistake is some(mistake) { fail mistake }
 }
 
 pub fn Statement.line(self) -> Int { @tokens[0].line }
