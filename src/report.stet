@@ -88,9 +88,10 @@ pub fn list_text(list: [Choice], names: Names) -> Text {
   list.map(it => choice_text(names.of(it.course), it.minimum, it.is_concurrent)).join(" or ")
 }
 
-fn choice_text(name: Str, minimum: Grade, is_concurrent: Bool) -> Text {
-  grade = if minimum == any_pass { "" } else { " min {grade_names[minimum]}" }
-  "{name}{grade}{if is_concurrent { " concurrent" } else { "" }}"
+fn choice_text(take name: Text, minimum: Grade, is_concurrent: Bool) -> Text {
+  if minimum != any_pass { name.add(" min {grade_names[minimum]}") }
+  if is_concurrent { name.add(" concurrent") }
+  name
 }
 
 pub fn history_text(history: [Attempt], names: Names) -> Text {
