@@ -72,7 +72,8 @@ None.
   Approvals are only checked against the requirements once the other statements have no mistakes.
 
 ### The catalog and the report
-- Entries are sorted by course code, as text. Lists and choices mostly keep the order of the wording.
+- Entries are sorted by course code, as text. Lists and choices mostly keep the order of the
+  wording.
 - A course is spelled everywhere as the input first spells it.
 - A course with no requirement has no rows in the catalog.
 - Unicode's other spaces are dropped from the end of a cut name too. A name that this would leave

@@ -1,10 +1,36 @@
 // The README's examples.
-import server/scenarios { read_file, run_command }
+import server/scenarios { read_file, run_command, write_file }
 import ../test_helpers/command { with_input }
 
 const automotive: Str = embed "../../examples/automotive.txt"
+const small: Str = embed "../../examples/small.txt"
+const readme: Str = embed "../../README.md"
 
-test "the README's example" with scenarios {
+// The README has these lines as a block of their own.
+fn is_shown(text: Str) -> Bool {
+  indented = text.trim_end().lines().map(line => if line.is_empty() { "" } else { "    {line}" })
+  readme.contains(":\n\n{indented.join("\n")}\n\n")
+}
+
+test "the README's first run goes as it shows" with scenarios {
+  options = "--out catalog.csv --max-choices 2"
+  approval = "approve AUT 290\n  1. AUTO 100 min C or AUT 101 min C\n"
+    + "  2. MATH 90 or \"Placement test\"\n"
+  expect is_shown(small) and is_shown(approval) and readme.contains("small.txt {options}\n")
+  with_input(small, () => {
+    first = run_command("in {options}")
+    expect first.exit_code == 1 and is_shown(first.stdout)
+    expect read_file("catalog.csv") is some(catalog) and is_shown(catalog)
+
+    write_file("in", small + approval)
+    second = run_command("in {options}")
+    expect second.exit_code == 0 and is_shown(second.stdout.cut_text("Exact: ").0)
+    rows = (read_file("catalog.csv") else "").lines().filter(row => row.starts_with("AUT 290,"))
+    expect is_shown(rows.join("\n"))
+  })
+}
+
+test "the larger example" with scenarios {
   with_input(automotive, () => {
     outcome = run_command("in --out out.csv --max-lists 4 --max-choices 5")
     expect outcome.exit_code == 1
@@ -21,7 +47,7 @@ test "the README's example" with scenarios {
   })
 }
 
-test "the README's approval" with scenarios {
+test "the README's waiver, in the larger example" with scenarios {
   with_input(
     "{automotive}approve AUT 125 waiving MATH 90\n  1. AUTO 100 min C or AUT 101 min C",
     () => {
