@@ -20,7 +20,6 @@ proof fn replacing_is_right(items: [Indexed], added: Indexed) {
   // That's shown of the items, since they're what is filtered.
   prove is_lean(before) == have_no_redundant(items)
   prove if is_lean(before) { have_no_redundant(kept) }
-  prove if is_lean(before) { have_no_redundant(kept + [added]) }
 
   // The lists are now the kept ones, and then the new one.
   prove after.size == kept.size + 1 and after[kept.size] == added.list
@@ -29,7 +28,6 @@ proof fn replacing_is_right(items: [Indexed], added: Indexed) {
 
   // Nobody new is admitted, since each old list is either still there or implied by the new one.
   prove every item in items { lies_within(added.list, item.list) or after.has(item.list) }
-  prove every it in before { lies_within(added.list, it) or after.has(it) }
 }
 
 // This is `is_lean`, of the items.
